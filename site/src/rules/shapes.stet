@@ -1,0 +1,74 @@
+// The kinds of signal that turn up on the bench.
+import math { tau }
+import ./signal { Corner, Signal }
+
+// With this many corners in a cycle, a curve that fills the screen is off by less than a pixel.
+const corners_per_cycle = 96
+
+// Corners along a curve, which is given how far through `duration` each one is, from 0 up to 1.
+fn corners_along(duration: Int, count: Int, curve: fn(F64) -> F64) -> List<Corner> {
+  List.filled_by(count, i => Corner {
+    time: duration * i / count,
+    voltage: curve(F64(i) / F64(count)).round().to_int() else panic("a curve must be finite"),
+  })
+}
+
+pub fn sine(period: Int, peak: Int) -> Signal {
+  corners = corners_along(period, corners_per_cycle, part => F64(peak) * (tau * part).sin())
+  Signal(corners, period, period)
+}
+
+// A note with a strong second harmonic, which makes it taller on one side than on the other.
+pub fn plucked_note(period: Int, peak: Int) -> Signal {
+  corners = corners_along(period, 2 * corners_per_cycle, part => {
+    F64(peak) * (0.7 * (tau * part).sin() + 0.4 * (2.0 * tau * part - 0.6).sin())
+  })
+
+  Signal(corners, period, period / 2)
+}
+
+// A square wave from 0 V, with the rounded shoulders that come of charging a capacitor.
+pub fn rounded_square(period: Int, high: Int) -> Signal {
+  corners = corners_along(period, corners_per_cycle, part => {
+    left_to_go = (-30.0 * part.floor_mod(0.5)).exp()
+    F64(high) * (if part < 0.5 { 1.0 - left_to_go } else { left_to_go })
+  })
+
+  Signal(corners, period, period)
+}
+
+// A supply whose capacitor is topped up quickly, and then drains for the rest of each cycle.
+pub fn rippling_supply(period: Int, level: Int, ripple: Int) -> Signal {
+  corners = corners_along(period, corners_per_cycle, part => {
+    charge = if part < 0.25 { (tau * part).sin() } else { (1.0 - part) / 0.75 }
+    F64(level) + F64(ripple) * charge
+  })
+
+  Signal(corners, period, period)
+}
+
+// One pulse at the start of each period. It's halfway from `rest` to `peak` at time 0, and again at
+// `width`, which is the signal's detail.
+pub fn pulse(period: Int, width: Int, rest: Int, peak: Int) -> Signal {
+  half_edge = width / 40
+  corners: List<Corner> = [
+    Corner { time: 0, voltage: (rest + peak) / 2 },
+    Corner { time: half_edge, voltage: peak },
+    Corner { time: width - half_edge, voltage: peak },
+    Corner { time: width + half_edge, voltage: rest },
+    Corner { time: period - half_edge, voltage: rest },
+  ]
+  Signal(corners, period, width)
+}
+
+// A kick at the start of each period, which rings and dies away. Each ring lasts for `cycle`.
+pub fn ringing_kick(period: Int, cycle: Int, strength: Int) -> Signal {
+  rings = 8
+  var corners = corners_along(rings * cycle, rings * corners_per_cycle / 2, part => {
+    turns = F64(rings) * part
+    F64(strength) * (-0.7 * turns).exp() * (tau * turns).sin()
+  })
+
+  corners.push(Corner { time: rings * cycle, voltage: 0 })
+  Signal(corners, period, cycle)
+}
