@@ -1,0 +1,112 @@
+// The front panel's settings, and the size of the screen that they apply to.
+import ./signal { millivolt }
+
+// Places on the screen are counted in points, from the middle of its left edge.
+pub const points_per_division = 100
+pub const screen_width = 10 * points_per_division
+pub const screen_top = 4 * points_per_division
+
+// The scope's memory is fixed, so a slower sweep has to take its samples further apart.
+pub const samples_per_division = 25
+
+// Position and Level move by a tenth of a division for each click of their knobs.
+pub const clicks_per_division = 10
+pub const position_reach = 4 * clicks_per_division
+pub const level_reach = 8 * clicks_per_division
+
+pub const last_volts_step = 11
+pub const last_time_step = 17
+
+pub type VoltsStep = Int where 0 <= it <= last_volts_step
+pub type TimeStep = Int where 0 <= it <= last_time_step
+pub type Position = Int where -position_reach <= it <= position_reach
+
+pub table Probe | factor: Int | label: Str {
+  x1            | 1           | "×1"
+  x10           | 10          | "×10"
+  x100          | 100         | "×100"
+}
+
+pub table Coupling | label: Str {
+  dc               | "DC"
+  ac               | "AC"
+}
+
+pub table Slope | label: Str {
+  rising        | "Rising"
+  falling       | "Falling"
+}
+
+pub table Mode | label: Str {
+  auto         | "Auto"
+  normal       | "Normal"
+}
+
+pub data Settings {
+  volts_step: VoltsStep,
+  time_step: TimeStep,
+  position: Position = 0,
+  coupling: Coupling = :dc,
+  // The probe that the scope has been told it has. As on a real one, this only changes the labels.
+  multiplier: Probe = :x1,
+  // The trigger's voltage, as it arrives at the scope's socket.
+  level: Int = 0,
+  slope: Slope = :rising,
+  mode: Mode = :auto,
+}
+
+// The scale knobs click through 1, 2, 5, 10, 20, 50 and so on.
+fn one_two_five(step: Int) -> Int { [1, 2, 5][step % 3] * 10.pow(step / 3) }
+
+// The voltage at the socket that moves the trace by one division, from 1 mV to 5 V.
+pub fn Settings.sensitivity(self) -> Int { one_two_five(@volts_step) * millivolt }
+
+// What the screen says that a division is worth, which is only true if the multiplier is right.
+pub fn Settings.volts_per_division(self) -> Int { @sensitivity() * @multiplier.factor }
+
+// This runs from 100 ns to 50 ms.
+pub fn Settings.time_per_division(self) -> Int { one_two_five(@time_step) * 100 }
+
+pub fn Settings.sample_interval(self) -> Int { @time_per_division() / samples_per_division }
+
+pub fn Settings.time_across(self, points: Int) -> Int {
+  points * @time_per_division() / points_per_division
+}
+
+pub fn Settings.volts_across(self, points: Int) -> Int {
+  points * @volts_per_division() / points_per_division
+}
+
+pub fn Settings.ground_height(self) -> Int { @position * points_per_division / clicks_per_division }
+
+pub fn Settings.level_height(self) -> Int {
+  @ground_height() + @level * points_per_division / @sensitivity()
+}
+
+pub fn Settings.shown_level(self) -> Int { @level * @multiplier.factor }
+
+// The level keeps its voltage when the scale changes, which can leave it beyond the knob's reach.
+pub fn Settings.level_clicks(self) -> Int {
+  (@level * clicks_per_division / @sensitivity()).clamp(-level_reach, level_reach)
+}
+
+// A knob that's turned too far stops at its end.
+pub fn Settings.turn_volts(edit self, to: Int) { @volts_step = to.clamp(0, last_volts_step) }
+
+pub fn Settings.turn_time(edit self, to: Int) { @time_step = to.clamp(0, last_time_step) }
+
+pub fn Settings.turn_position(edit self, to: Int) {
+  @position = to.clamp(-position_reach, position_reach)
+}
+
+pub fn Settings.turn_level(edit self, to: Int) {
+  @level = to.clamp(-level_reach, level_reach) * @sensitivity() / clicks_per_division
+}
+
+// Settings with these scales, which have to be ones that the knobs have.
+pub fn scales(sensitivity: Int, time_per_division: Int) -> Settings {
+  var settings = Settings { volts_step: 0, time_step: 0 }
+  while settings.sensitivity() != sensitivity { settings.volts_step += 1 }
+  while settings.time_per_division() != time_per_division { settings.time_step += 1 }
+  settings
+}
