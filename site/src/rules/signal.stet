@@ -10,7 +10,11 @@ pub const second = 1_000_000_000
 pub const millivolt = 1_000
 pub const volt = 1_000_000
 
-pub data Corner { time: Int, voltage: Int }
+// No signal on the bench takes over a second to repeat, or goes beyond a kilovolt.
+pub type Phase = Int where 0 <= it <= second
+pub type Voltage = Int where -1000 * volt <= it <= 1000 * volt
+
+pub data Corner { time: Phase, voltage: Voltage }
 
 pub data Extremes { lowest: Int, highest: Int }
 
@@ -23,14 +27,16 @@ fn Extremes.include(edit self, voltage: Int) {
 
 // A voltage that runs in straight lines from corner to corner, and repeats for ever.
 pub type Signal {
-  // The first corner is at time 0, and the last is its repeat, one period later.
   pub readonly corners: List<Corner>,
   pub readonly period: Int,
   // How long the briefest thing worth seeing lasts, such as one cycle or one glitch.
   pub readonly detail: Int,
   pub readonly extremes: Extremes,
   pub readonly mean: Int,
-} where 0 < detail <= period and corners.size >= 2
+}
+  claim 0 < @detail <= @period
+  // The first corner is at time 0, and the last is its repeat, one period later.
+  claim @corners.size >= 2 and @corners[0].time == 0 and @corners[@corners.size - 1].time == @period
 
 pub fn Signal.new(take corners: List<Corner>, period: Int, detail: Int) -> Signal {
   require corners.size > 0 and corners[0].time == 0 and corners[corners.size - 1].time < period
@@ -51,6 +57,8 @@ pub fn Signal.new(take corners: List<Corner>, period: Int, detail: Int) -> Signa
 }
 
 pub fn Signal.voltage_at(self, time: Int) -> Int {
+  claim never panics
+
   phase = time.floor_mod(@period)
   next = @corner_after(phase)
   (from, to) = (@corners[next - 1], @corners[next])

@@ -1,0 +1,68 @@
+// The trigger, which waits for the signal to cross a level. As in a real scope, it watches the
+// signal itself and not the samples, so it catches a glitch that the samples step over.
+import ./settings { Slope }
+import ./signal { Signal }
+
+// The signal was short of the level a nanosecond before `time`, and has reached it at `time`. A
+// level that's only touched by the signal's very top or bottom is never crossed.
+pub spec fn crosses(signal: Signal, level: Int, slope: Slope, time: Int) -> Bool {
+  signal.extremes.lowest < level < signal.extremes.highest and match slope {
+    :rising => signal.voltage_at(time - 1) < level <= signal.voltage_at(time)
+    :falling => signal.voltage_at(time - 1) > level >= signal.voltage_at(time)
+  }
+}
+
+fn has_reached(signal: Signal, level: Int, slope: Slope, time: Int) -> Bool {
+  voltage = signal.voltage_at(time)
+  if slope == :rising { voltage >= level } else { voltage <= level }
+}
+
+// The first crossing that's later than `after`, or none if the signal never makes one.
+pub fn next_crossing(signal: Signal, level: Int, slope: Slope, after: Int) -> Int? {
+  claim if result is some(time) { time > after and crosses(signal, level, slope, time) }
+
+  if not (signal.extremes.lowest < level < signal.extremes.highest) { return none }
+
+  // The signal can't turn back between two corners, so it's enough to look at those.
+  var previous = after
+  for repeat in 0..2 {
+    invariant previous >= after
+
+    period_start = after.round_down(signal.period) + repeat * signal.period
+    for corner in signal.corners {
+      invariant previous >= after
+
+      time = period_start + corner.time
+      if time <= previous { continue }
+      was_short = not has_reached(signal, level, slope, previous)
+      if was_short and has_reached(signal, level, slope, time) {
+        return narrow_down(signal, level, slope, previous, time)
+      }
+
+      previous = time
+    }
+  }
+
+  none
+}
+
+fn narrow_down(signal: Signal, level: Int, slope: Slope, from: Int, to: Int) -> Int {
+  proved require from < to
+  proved require not has_reached(signal, level, slope, from)
+  proved require has_reached(signal, level, slope, to)
+  claim result > from
+  claim not has_reached(signal, level, slope, result - 1)
+  claim has_reached(signal, level, slope, result)
+
+  var short = from, reached = to
+  while reached - short > 1 {
+    invariant from <= short < reached
+    invariant not has_reached(signal, level, slope, short)
+    invariant has_reached(signal, level, slope, reached)
+
+    middle = short + (reached - short) / 2
+    if has_reached(signal, level, slope, middle) { reached = middle } else { short = middle }
+  }
+
+  reached
+}
