@@ -56,16 +56,19 @@ pub data Settings {
 }
 
 // The scale knobs click through 1, 2, 5, 10, 20, 50 and so on.
-fn one_two_five(step: Int) -> Int { [1, 2, 5][step % 3] * 10.pow(step / 3) }
+type Rung = Int where 1 <= it <= 500_000
+
+const one_two_five: List<Rung> =
+  List.filled_by(last_time_step + 1, step => [1, 2, 5][step % 3] * 10.pow(step / 3))
 
 // The voltage at the socket that moves the trace by one division, from 1 mV to 5 V.
-pub fn Settings.sensitivity(self) -> Int { one_two_five(@volts_step) * millivolt }
+pub fn Settings.sensitivity(self) -> Int { one_two_five[@volts_step] * millivolt }
 
 // What the screen says that a division is worth, which is only true if the multiplier is right.
 pub fn Settings.volts_per_division(self) -> Int { @sensitivity() * @multiplier.factor }
 
 // This runs from 100 ns to 50 ms.
-pub fn Settings.time_per_division(self) -> Int { one_two_five(@time_step) * 100 }
+pub fn Settings.time_per_division(self) -> Int { one_two_five[@time_step] * 100 }
 
 pub fn Settings.sample_interval(self) -> Int { @time_per_division() / samples_per_division }
 

@@ -1,0 +1,103 @@
+// One sweep of the scope, from the probe's tip to the screen.
+import ./settings { Probe, Settings, points_per_division, samples_per_division, screen_top }
+import ./signal { Signal, millisecond }
+import ./trigger
+
+// A few samples from just before the sweep are kept, so that the edge that started it can be seen.
+pub const lead_in_samples = 10
+pub const sample_count = lead_in_samples + 10 * samples_per_division + 1
+
+// In Auto, the scope waits this long for a crossing, and then sweeps without one.
+pub const auto_timeout = 50 * millisecond
+
+// A signal, and the probe that's really clipped to it.
+pub data Source { signal: Signal, probe: Probe }
+
+// The steady voltage that AC coupling keeps out of the scope.
+pub fn Source.blocked_voltage(self, settings: Settings) -> Int {
+  if settings.coupling == :ac { @signal.mean } else { 0 }
+}
+
+// The trigger's level, as a voltage at the probe's tip.
+pub fn Source.threshold(self, settings: Settings) -> Int {
+  settings.level * @probe.factor + @blocked_voltage(settings)
+}
+
+// Where a voltage at the tip would be drawn if the screen had no edges, to the nearest point.
+pub fn Source.height_of(self, settings: Settings, voltage: Int) -> Int {
+  per_division = settings.sensitivity() * @probe.factor
+  passed = voltage - @blocked_voltage(settings)
+  above_ground = (passed * points_per_division + per_division / 2).floor_div(per_division)
+  settings.ground_height() + above_ground
+}
+
+fn sample_time(settings: Settings, start: Int, index: Int) -> Int {
+  start + (index - lead_in_samples) * settings.sample_interval()
+}
+
+fn Source.sample(self, settings: Settings, start: Int, index: Int) -> Int {
+  @height_of(settings, @signal.voltage_at(sample_time(settings, start, index)))
+}
+
+// What a sample has to be, written apart from the code above so that a slip there is caught. The
+// probe divides the voltage, AC coupling takes away its mean, and the knobs scale and shift it.
+pub spec fn true_height(source: Source, settings: Settings, start: Int, index: Int) -> Int {
+  time = start + (index - 10) * (settings.time_per_division() / 25)
+  at_tip = source.signal.voltage_at(time.floor_mod(source.signal.period))
+  coupled = if settings.coupling == :dc { at_tip } else { at_tip - source.signal.mean }
+  division = source.probe.factor * settings.sensitivity()
+  10 * settings.position + (100 * coupled + division / 2).floor_div(division)
+}
+
+spec fn true_level(source: Source, settings: Settings) -> Int {
+  at_tip = source.probe.factor * settings.level
+  if settings.coupling == :dc { at_tip } else { at_tip + source.signal.mean }
+}
+
+// A trace carries the source and the settings that it was made from, and only `sweep` can make one.
+pub type Trace {
+  pub readonly source: Source,
+  pub readonly settings: Settings,
+  pub readonly armed_at: Int,
+  pub readonly start: Int,
+  pub readonly is_triggered: Bool,
+  pub readonly heights: List<Int>,
+}
+  // Each point is the real signal through the settings, and is cut off at the screen's edges.
+  claim @heights.size == sample_count
+  claim every i in 0..@heights.size {
+    @heights[i] == true_height(@source, @settings, @start, i).clamp(-400, 400)
+  }
+  // A triggered sweep starts at a crossing in the chosen direction.
+  claim if @is_triggered {
+    @start > @armed_at
+      and trigger.crosses(@source.signal, true_level(@source, @settings), @settings.slope, @start)
+  }
+
+// The first sweep after the scope is armed. It's none if Normal would wait for ever.
+pub fn sweep(source: Source, settings: Settings, armed_at: Int) -> Trace? {
+  claim if result is some(trace) { trace.source == source and trace.settings == settings }
+  claim if settings.mode == :auto { result is not none }
+  claim if settings.mode == :normal and result is some(trace) { trace.is_triggered }
+
+  crossing = awaited_crossing(source, settings, armed_at)
+  if crossing is none and settings.mode == :normal { return none }
+
+  start = crossing else armed_at
+  heights = List.filled_by(sample_count, i => {
+    source.sample(settings, start, i).clamp(-screen_top, screen_top)
+  })
+
+  Trace { source, settings, armed_at, start, is_triggered: crossing is not none, heights }
+}
+
+fn awaited_crossing(source: Source, settings: Settings, armed_at: Int) -> Int? {
+  level = source.threshold(settings)
+  time = try trigger.next_crossing(source.signal, level, settings.slope, armed_at)
+  if settings.mode == :auto and time - armed_at > auto_timeout { none } else { time }
+}
+
+pub fn Trace.time_of(self, index: Int) -> Int { sample_time(@settings, @start, index) }
+
+// Where a sample would be if the screen had no edges.
+pub fn Trace.unclipped_height(self, index: Int) -> Int { @source.sample(@settings, @start, index) }
