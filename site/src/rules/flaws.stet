@@ -1,0 +1,71 @@
+// The ways in which a trace can mislead someone who takes a measurement from it.
+import ./measure { Quantity }
+import ./settings { points_per_division, screen_top }
+import ./signal { Extremes }
+import ./trace { Trace, sample_count }
+
+// Two samples a cycle avoid a false wave, but it takes about ten to show a shape's edges and peaks.
+pub const fewest_samples = 10
+
+// These are in the order in which they're best put right.
+pub table Flaw     | label: Str {
+  wrong_multiplier | "Wrong multiplier"
+  clipped          | "Clipped"
+  too_flat         | "Too flat"
+  untriggered      | "Not triggered"
+  undersampled     | "Undersampled"
+  too_narrow       | "Too narrow"
+  out_of_view      | "Out of view"
+}
+
+pub fn flaws_of(trace: Trace, quantity: Quantity) -> List<Flaw> {
+  Flaw.all.filter(flaw => has_flaw(trace, quantity, flaw))
+}
+
+fn has_flaw(trace: Trace, quantity: Quantity, flaw: Flaw) -> Bool {
+  match flaw {
+    :wrong_multiplier => quantity.is_voltage and trace.settings.multiplier != trace.source.probe
+    :clipped => clipped_samples(trace) > 0
+    :too_flat => full_height(trace) < points_per_division
+    :untriggered => not trace.is_triggered
+    :undersampled => is_undersampled(trace)
+    :too_narrow => not quantity.is_voltage and is_narrow(trace) and not is_undersampled(trace)
+
+    // What a rolling trace has in view is a matter of luck, and it's flagged already.
+    :out_of_view => trace.is_triggered and not is_in_view(trace, quantity)
+  }
+}
+
+pub fn clipped_samples(trace: Trace) -> Int {
+  var count = 0
+  for i in 0..sample_count {
+    if trace.unclipped_height(i).abs() > screen_top { count += 1 }
+  }
+
+  count
+}
+
+// How many points tall the whole signal would be, if the screen had no edges.
+pub fn full_height(trace: Trace) -> Int {
+  Extremes { lowest, highest } = trace.source.signal.extremes
+  trace.source.height_of(trace.settings, highest) - trace.source.height_of(trace.settings, lowest)
+}
+
+fn is_undersampled(trace: Trace) -> Bool {
+  trace.source.signal.detail < fewest_samples * trace.settings.sample_interval()
+}
+
+fn is_narrow(trace: Trace) -> Bool {
+  trace.source.signal.detail < trace.settings.time_per_division()
+}
+
+// Whether the sweep covers all that the measurement needs: a cycle, both peaks, or a whole pulse.
+pub fn is_in_view(trace: Trace, quantity: Quantity) -> Bool {
+  signal = trace.source.signal
+  (from, to) = (trace.time_of(0), trace.time_of(sample_count - 1))
+  match quantity {
+    :frequency => signal.period <= to - from
+    :peak_to_peak => signal.extremes_between(from, to) == signal.extremes
+    :width => from.round_up(signal.period) + signal.detail <= to
+  }
+}

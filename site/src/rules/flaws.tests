@@ -1,0 +1,53 @@
+import ./settings { Settings, scales }
+import ./shapes
+import ./signal { Signal, microsecond, millisecond, millivolt, volt }
+import ./trace { Source, swept }
+
+fn flaws_in(signal: Signal, settings: Settings, quantity: Quantity) -> List<Flaw> {
+  flaws_of(swept(Source { signal, probe: :x1 }, settings), quantity)
+}
+
+const usual = scales(volt, 200 * microsecond)
+
+test "a trace may touch the edge of the screen, but not go past it" {
+  quantity = each(Quantity.frequency, Quantity.peak_to_peak)
+  tall = shapes.sine(960 * microsecond, 4 * volt)
+  expect flaws_in(tall, usual, quantity) == []
+  expect flaws_in(tall, Settings { ..usual, position: each(-1, 1) }, quantity) == [:clipped]
+}
+
+test "a cycle needs ten samples, and a division if it's to be timed" {
+  expect flaws_in(shapes.sine(79_999, volt), usual, :frequency) == [:undersampled]
+  expect flaws_in(shapes.sine(79_999, volt), usual, :peak_to_peak) == [:undersampled]
+  expect flaws_in(shapes.sine(80_000, volt), usual, :peak_to_peak) == []
+  expect flaws_in(shapes.sine(199_999, volt), usual, :frequency) == [:too_narrow]
+  expect flaws_in(shapes.sine(200_000, volt), usual, :frequency) == []
+}
+
+test "a signal has to be a division tall" {
+  expect flaws_in(shapes.sine(millisecond, 490 * millivolt), usual, :frequency) == [:too_flat]
+  expect flaws_in(shapes.sine(millisecond, 500 * millivolt), usual, :frequency) == []
+}
+
+test "a wrong multiplier spoils a voltage, and not a time" {
+  settings = Settings { ..usual, multiplier: :x10 }
+  expect flaws_in(shapes.sine(millisecond, volt), settings, :peak_to_peak) == [:wrong_multiplier]
+  expect flaws_in(shapes.sine(millisecond, volt), settings, :frequency) == []
+}
+
+test "a trace that rolls is flagged" {
+  settings = Settings { ..usual, level: 2 * volt }
+  expect flaws_in(shapes.sine(millisecond, volt), settings, :frequency) == [:untriggered]
+}
+
+test "part of a cycle can show both peaks, but not the frequency" {
+  expect flaws_in(shapes.sine(2500 * microsecond, volt), usual, :frequency) == [:out_of_view]
+  expect flaws_in(shapes.sine(2500 * microsecond, volt), usual, :peak_to_peak) == []
+  expect flaws_in(shapes.sine(3 * millisecond, volt), usual, :peak_to_peak) == [:out_of_view]
+}
+
+test "a sweep that starts at the end of a pulse doesn't show its width" {
+  servo = shapes.pulse(20 * millisecond, millisecond, -volt, volt)
+  expect flaws_in(servo, usual, :width) == []
+  expect flaws_in(servo, Settings { ..usual, slope: :falling }, :width) == [:out_of_view]
+}
