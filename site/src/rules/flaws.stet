@@ -1,6 +1,6 @@
 // The ways in which a trace can mislead someone who takes a measurement from it.
 import ./measure { Quantity }
-import ./settings { points_per_division, screen_top }
+import ./settings { points_per_division }
 import ./signal { Extremes }
 import ./trace { Trace, sample_count }
 
@@ -25,7 +25,7 @@ pub fn flaws_of(trace: Trace, quantity: Quantity) -> List<Flaw> {
 fn has_flaw(trace: Trace, quantity: Quantity, flaw: Flaw) -> Bool {
   match flaw {
     :wrong_multiplier => quantity.is_voltage and trace.settings.multiplier != trace.source.probe
-    :clipped => clipped_samples(trace) > 0
+    :clipped => trace.is_clipped()
     :too_flat => full_height(trace) < points_per_division
     :untriggered => not trace.is_triggered
     :undersampled => is_undersampled(trace)
@@ -34,15 +34,6 @@ fn has_flaw(trace: Trace, quantity: Quantity, flaw: Flaw) -> Bool {
     // What a rolling trace has in view is a matter of luck, and it's flagged already.
     :out_of_view => trace.is_triggered and not is_in_view(trace, quantity)
   }
-}
-
-pub fn clipped_samples(trace: Trace) -> Int {
-  var count = 0
-  for i in 0..sample_count {
-    if trace.unclipped_height(i).abs() > screen_top { count += 1 }
-  }
-
-  count
 }
 
 // How many points tall the whole signal would be, if the screen had no edges.

@@ -41,7 +41,7 @@ fn Source.sample(self, settings: Settings, start: Int, index: Int) -> Int {
 
 // What a sample has to be, written apart from the code above so that a slip there is caught. The
 // probe divides the voltage, AC coupling takes away its mean, and the knobs scale and shift it.
-pub spec fn true_height(source: Source, settings: Settings, start: Int, index: Int) -> Int {
+spec fn true_height(source: Source, settings: Settings, start: Int, index: Int) -> Int {
   time = start + (index - 10) * (settings.time_per_division() / 25)
   at_tip = source.signal.voltage_at(time.floor_mod(source.signal.period))
   coupled = if settings.coupling == :dc { at_tip } else { at_tip - source.signal.mean }
@@ -100,4 +100,25 @@ fn awaited_crossing(source: Source, settings: Settings, armed_at: Int) -> Int? {
 pub fn Trace.time_of(self, index: Int) -> Int { sample_time(@settings, @start, index) }
 
 // Where a sample would be if the screen had no edges.
-pub fn Trace.unclipped_height(self, index: Int) -> Int { @source.sample(@settings, @start, index) }
+fn Trace.unclipped_height(self, index: Int) -> Int {
+  claim result == true_height(@source, @settings, @start, index)
+
+  @source.sample(@settings, @start, index)
+}
+
+// Some sample belongs more than four divisions from the middle of the screen.
+pub spec fn runs_off_screen(trace: Trace) -> Bool {
+  any i in 0..trace.heights.size {
+    not (-400 <= true_height(trace.source, trace.settings, trace.start, i) <= 400)
+  }
+}
+
+pub fn Trace.is_clipped(self) -> Bool {
+  claim result == runs_off_screen(self)
+
+  for i in 0..sample_count {
+    if @unclipped_height(i).abs() > screen_top { return true }
+  }
+
+  false
+}
