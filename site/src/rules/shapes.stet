@@ -18,10 +18,11 @@ pub fn sine(period: Int, peak: Int) -> Signal {
   Signal(corners, period, period)
 }
 
-// A note with a strong second harmonic, which makes it taller on one side than on the other.
+// A note whose second harmonic makes it lopsided. A stronger one would cross some levels twice in a
+// cycle, and the trace would hop between them.
 pub fn plucked_note(period: Int, peak: Int) -> Signal {
   corners = corners_along(period, 2 * corners_per_cycle, part => {
-    F64(peak) * (0.7 * (tau * part).sin() + 0.4 * (2.0 * tau * part - 0.6).sin())
+    F64(peak) * (0.9 * (tau * part).sin() + 0.22 * (2.0 * tau * part - 0.6).sin())
   })
 
   Signal(corners, period, period / 2)
