@@ -1,0 +1,98 @@
+// Which setting is to blame for a flaw, and which way to turn it.
+import ./flaws { Flaw, flaws_of, is_in_view }
+import ./measure { Quantity }
+import ./settings { Settings, position_reach, screen_top }
+import ./trace { Source, Trace, auto_timeout, sweep }
+
+pub table Control | label: Str {
+  volts           | "Volts/div"
+  position        | "Position"
+  coupling        | "Coupling"
+  multiplier      | "Probe"
+  time            | "Time/div"
+  level           | "Level"
+  slope           | "Slope"
+  mode            | "Mode"
+}
+
+pub table Remedy | control: Control | advice: Str {
+  match_probe    | :multiplier      | "Set Probe to match the tag on the probe's lead."
+  more_volts     | :volts           | "Raise Volts/div until the whole wave fits."
+  fewer_volts    | :volts           | "Lower Volts/div to make the wave taller."
+  move_up        | :position        | "Raise Position until the whole wave is on the screen."
+  move_down      | :position        | "Lower Position until the whole wave is on the screen."
+  block_dc       | :coupling        | "Set Coupling to AC, which takes away the steady voltage."
+  raise_level    | :level           | "Raise Level until it's well inside the signal's swing."
+  lower_level    | :level           | "Lower Level until it's well inside the signal's swing."
+  wait_longer    | :mode            | "Set Mode to Normal, so that the scope waits for a rare event."
+  flip_slope     | :slope           | "Change Slope, so that the sweep starts on the first edge."
+  sweep_faster   | :time            | "Lower Time/div to look more closely."
+  sweep_slower   | :time            | "Raise Time/div to fit more in."
+}
+
+pub fn remedy_for(flaw: Flaw, trace: Trace, quantity: Quantity) -> Remedy {
+  match flaw {
+    :wrong_multiplier => :match_probe
+    :clipped => remedy_for_clipping(trace)
+    :too_flat => if is_swamped_by_dc(trace) { :block_dc } else { :fewer_volts }
+    :untriggered => remedy_for_rolling(trace)
+    :undersampled | :too_narrow => :sweep_faster
+    :out_of_view => remedy_for_view(trace, quantity)
+  }
+}
+
+// The first thing to put right, or none if the trace is sound.
+pub fn next_remedy(source: Source, settings: Settings, quantity: Quantity) -> Remedy? {
+  // Between two rare events is where the scope spends most of its time.
+  armed_at = source.signal.period / 2
+
+  // When Normal leaves the screen blank, Auto shows why.
+  trace = sweep(source, settings, armed_at)
+    else sweep(source, Settings { ..settings, mode: :auto }, armed_at)
+    else panic("Auto always sweeps")
+  flaws_of(trace, quantity).first().map(flaw => remedy_for(flaw, trace, quantity))
+}
+
+// The signal rides on so much steady voltage that it leaves the screen before it's tall enough.
+fn is_swamped_by_dc(trace: Trace) -> Bool {
+  signal = trace.source.signal
+  trace.settings.coupling == :dc and signal.mean.abs() > 4 * signal.extremes.swing()
+}
+
+fn remedy_for_clipping(trace: Trace) -> Remedy {
+  if is_swamped_by_dc(trace) { return :block_dc }
+  for position in -position_reach..=position_reach {
+    if fits(trace.source, Settings { ..trace.settings, position }) {
+      return if position > trace.settings.position { :move_up } else { :move_down }
+    }
+  }
+
+  :more_volts
+}
+
+fn fits(source: Source, settings: Settings) -> Bool {
+  source.height_of(settings, source.signal.extremes.lowest) >= -screen_top
+    and source.height_of(settings, source.signal.extremes.highest) <= screen_top
+}
+
+fn remedy_for_rolling(trace: Trace) -> Remedy {
+  level = trace.source.threshold(trace.settings)
+  if level >= trace.source.signal.extremes.highest { return :lower_level }
+  if level <= trace.source.signal.extremes.lowest { return :raise_level }
+  :wait_longer
+}
+
+// A sweep misses something either because it starts too late, or because it ends too soon.
+fn remedy_for_view(trace: Trace, quantity: Quantity) -> Remedy {
+  var flipped = Settings { ..trace.settings, mode: :normal }
+  flipped.slope = if flipped.slope == :rising { :falling } else { :rising }
+  if sweep(trace.source, flipped, trace.armed_at) is some(other) and is_in_view(other, quantity) {
+    return :flip_slope
+  }
+
+  // A level at or below where a kick rests isn't crossed until its first peak is over.
+  signal = trace.source.signal
+  is_kick = quantity == :peak_to_peak and signal.period > auto_timeout
+  is_late = is_kick and trace.source.threshold(trace.settings) <= signal.voltage_at(0)
+  if is_late { :raise_level } else { :sweep_slower }
+}

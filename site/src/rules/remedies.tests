@@ -1,0 +1,92 @@
+import ./jobs { Job }
+import ./measure { Cursors }
+import ./settings { scales }
+import ./signal { microsecond, millisecond, millivolt, volt }
+import ./trace { swept }
+import ./verdict { judge }
+
+fn follow(remedy: Remedy, source: Source, edit settings: Settings) {
+  match remedy {
+    :match_probe => settings.multiplier = source.probe
+    :more_volts => settings.turn_volts(settings.volts_step + 1)
+    :fewer_volts => settings.turn_volts(settings.volts_step - 1)
+    :move_up => settings.turn_position(settings.position + 1)
+    :move_down => settings.turn_position(settings.position - 1)
+    :block_dc => settings.coupling = :ac
+    :raise_level => settings.turn_level(settings.level_clicks() + 1)
+    :lower_level => settings.turn_level(settings.level_clicks() - 1)
+    :wait_longer => settings.mode = :normal
+    :flip_slope => settings.slope = if settings.slope == :rising { :falling } else { :rising }
+    :sweep_faster => settings.turn_time(settings.time_step - 1)
+    :sweep_slower => settings.turn_time(settings.time_step + 1)
+  }
+}
+
+// The level is set through its knob, since that's the only way in which a person can set it.
+data Muddle { job: Job, seed: u32, settings: Settings, level_clicks: i8 }
+
+// Follows the advice a click at a time, until there's none left.
+fn put_right(muddle: Muddle) -> Trace {
+  source = muddle.job.source(muddle.seed)
+  var settings = copy muddle.settings
+  settings.turn_level(muddle.level_clicks)
+  for _ in 0..400 {
+    remedy = next_remedy(source, settings, muddle.job.quantity)
+      else return swept(source, settings, source.signal.period / 3)
+    follow(remedy, source, edit settings)
+  }
+
+  panic("the advice goes round in circles")
+}
+
+// Where a careful person would put the cursors for a height or a width, going by what's drawn.
+fn careful_cursors(heights: [Int], quantity: Quantity) -> Cursors {
+  (low, high) = (heights.min() else 0, heights.max() else 0)
+  if quantity == :peak_to_peak { return Cursors { a: low, b: high } }
+
+  half_height = F64(low + high) / 2.0
+  var edges = List<Int>()
+  for i in 1..heights.size {
+    (from, to) = (F64(heights[i - 1]) - half_height, F64(heights[i]) - half_height)
+    if (from < 0.0) != (to < 0.0) {
+      edges.push((4.0 * (F64(i - 11) + from / (from - to))).round().to_int_clamped())
+    }
+  }
+
+  Cursors { a: edges[0], b: edges[1] }
+}
+
+test "from any settings, the advice leads to a trace that gives the right answer" (muddle: Muddle) {
+  set_time_limit(120s)
+  (trace, quantity) = (put_right(muddle), muddle.job.quantity)
+  expect flaws_of(trace, quantity) == []
+  if quantity != :frequency {
+    expect judge(trace, quantity, careful_cursors(trace.heights, quantity))?.grade == :trusted
+  }
+}
+
+test "the advice for a job's first screen names the setting that was left wrong" (seed: u32) {
+  advice =
+    Job.all.filter_map(job => next_remedy(job.source(seed), job.first_settings(), job.quantity))
+  expect advice == [
+    :lower_level, :more_volts, :match_probe, :sweep_faster, :flip_slope, :block_dc, :raise_level,
+    :match_probe,
+  ]
+}
+
+test "clipping is blamed on Position when the wave would fit" {
+  settings = scales(volt, 500 * microsecond)
+  tone = Job.tone.source(1)
+  expect next_remedy(tone, Settings { ..settings, position: 30 }, :frequency) == :move_down
+  expect next_remedy(tone, Settings { ..settings, position: -30 }, :frequency) == :move_up
+}
+
+test "a supply that's off the top of the screen is blamed on Coupling" {
+  settings = scales(20 * millivolt, 5 * millisecond)
+  expect next_remedy(Job.supply.source(1), settings, :peak_to_peak) == :block_dc
+}
+
+test "a glitch that Auto gives up on is blamed on Mode" {
+  settings = Settings { ..Job.reset.first_settings(), level: 200 * millivolt }
+  expect next_remedy(Job.reset.source(1), settings, :width) == :wait_longer
+}
