@@ -122,3 +122,14 @@ pub fn Trace.is_clipped(self) -> Bool {
 
   false
 }
+
+// When the scope is armed for the frame that's drawn this long after it was switched on. Any moment
+// would do, but on a quick signal, unrelated moments would make a free sweep flicker. These fall a
+// little further round the cycle each time, so that it rolls.
+pub fn arming_time(signal: Signal, elapsed_ms: Int) -> Int {
+  now = elapsed_ms * millisecond
+  if signal.period > auto_timeout { return now }
+
+  roll_ms = 1100
+  now.round_down(signal.period) + signal.period * elapsed_ms.floor_mod(roll_ms) / roll_ms
+}

@@ -1,0 +1,32 @@
+// The state of the bench. No trace is stored, so the screen can't fall behind the knobs.
+import ./rules/jobs { Job }
+import ./rules/trace { arming_time, sweep }
+
+pub var job = Job.tone
+pub var source = @job.source(Random.below(1_000_000_000))
+pub var settings = @job.first_settings()
+
+var elapsed_ms = 0
+
+pub live trace = sweep(@source, @settings, arming_time(@source.signal, @elapsed_ms))
+pub live is_triggered = @trace?.is_triggered else false
+
+// The last few sweeps linger on the phosphor, though they only show when the trace is moving.
+pub live afterglow = if @is_triggered {
+  []
+} else {
+  [90, 180, 270].filter_map(
+    age => sweep(@source, @settings, arming_time(@source.signal, @elapsed_ms - age))
+  )
+}
+
+task keep_time {
+  var last_frame = await Window.next_frame()
+  loop {
+    now = await Window.next_frame()
+
+    // A hidden tab gets no frames, so a long gap counts as a short one.
+    @elapsed_ms += (now - last_frame).round().to_int_clamped(0, 100)
+    last_frame = now
+  }
+}

@@ -1,0 +1,17 @@
+// Steps and questions that the page tests share.
+import test_tabs { BrowserTab, css }
+
+pub fn text_of(tab: BrowserTab, selector: Str) -> Text { tab.texts(css(selector)).join(" | ") }
+
+// The corners of a line or a polygon, each as its x and its height.
+pub fn points_of(tab: BrowserTab, selector: Str) -> List<(Int, Int)> {
+  points = tab.attribute(css(selector), "points") else panic("it has no points")
+  points.split(' ').list().map(pair => {
+    (x, y) = pair.cut(',')
+    (x.to_int() else panic("bad x"), -(y?.to_int() else panic("bad y")))
+  })
+}
+
+pub fn drawn_heights(tab: BrowserTab) -> List<Int> {
+  points_of(tab, ".trace").map(point => point.1)
+}

@@ -1,0 +1,45 @@
+.screen {
+  padding: 8px 6px;
+  border: 7px solid #23282b;
+  border-radius: 18px;
+  background: var(--glass);
+  box-shadow: inset 0 0 14px #000, 0 1px 0 #fff9, 0 -1px 0 #0005;
+  color: #b4cfc5;
+  font-family: var(--font-readout);
+  user-select: none;
+}
+
+svg { display: block; width: 100%; }
+polyline { fill: none; stroke: var(--phosphor); stroke-linejoin: round; stroke-linecap: round; }
+text { text-anchor: middle; }
+
+.trace { stroke: #b2ffd6; stroke-width: 3.2; }
+.halo { stroke-width: 11; opacity: 0.26; }
+.afterglow { stroke-width: 3.2; }
+.notice { fill: var(--trigger); font-size: 32px; }
+.lead-in { fill: var(--glass); opacity: 0.5; }
+
+.graticule { stroke: #24423b; stroke-width: 1.6; }
+.ticks { stroke-width: 14; stroke-dasharray: 2 18; }
+
+.marker { fill: currentColor; }
+.marker text { fill: var(--glass); font-size: 24px; font-weight: 700; }
+.ground { color: var(--phosphor); }
+.level { color: var(--trigger); }
+.level line { stroke: currentColor; stroke-width: 2; stroke-dasharray: 3 9; opacity: 0.8; }
+.level circle, .beyond path { fill: none; stroke: currentColor; stroke-width: 3; }
+.beyond text { fill: currentColor; }
+.beyond line, .beyond circle { display: none; }
+
+.readouts {
+  display: flex;
+  justify-content: space-between;
+  padding: 0 12px;
+  font-size: clamp(0.66rem, 2.7vw, 0.82rem);
+  white-space: nowrap;
+}
+.vertical { color: var(--phosphor); }
+.trigger { color: var(--trigger); }
+
+#trigger-state { padding: 0 0.6em; border: 1px solid; border-radius: 4px; color: var(--trigger); }
+#trigger-state.locked { border-color: var(--phosphor); background: var(--phosphor); color: var(--glass); }

@@ -1,0 +1,114 @@
+// The scope's display.
+import ./bench
+import ./plot
+import ./rules/measure { frequency_of, lead_in_width }
+import ./rules/settings { points_per_division, screen_top, screen_width }
+import ./units
+
+// The drawing has a margin round the graticule, for the markers.
+const left = -lead_in_width - 40
+const top = -screen_top - 24
+const width = screen_width + 40 - left
+const height = -2 * top
+
+pub view Screen() {
+  <div class="screen">
+    <StatusLine/>
+    <svg
+      id="display"
+      viewBox="{left} {top} {width} {height}"
+      role="img"
+      aria-label="The oscilloscope's screen"
+    >
+      <Graticule/>
+      for age, earlier in bench.afterglow key age {
+        <polyline
+          class="afterglow"
+          opacity={0.4 / F64(age + 1)}
+          points={plot.polyline(earlier.heights)}
+        />
+      }
+      if bench.trace is some(trace) {
+        <Beam points={plot.polyline(trace.heights)}/>
+      } else {
+        <text class="notice" x={screen_width / 2} y="-40">
+          "Waiting for the signal to cross the level"
+        </text>
+      }
+      <Markers/>
+    </svg>
+    <ScaleLine/>
+  </div>
+}
+
+view Beam(points: Str) {
+  <polyline class="halo" points={points}/>
+  <polyline class="trace" points={points}/>
+}
+
+view Graticule() {
+  <g class="graticule">
+    for x in 0..=screen_width by points_per_division {
+      <line x1={x} x2={x} y1={-screen_top} y2={screen_top}/>
+    }
+    for y in -screen_top..=screen_top by points_per_division {
+      <line x1="0" x2={screen_width} y1={y} y2={y}/>
+    }
+    <path
+      class="ticks"
+      d="M -1 0 H {screen_width} M {screen_width / 2} {-screen_top - 1} V {screen_top}"
+    />
+  </g>
+}
+
+// A marker whose place is off the screen waits at the edge, and is drawn hollow.
+view Markers() {
+  live ground = bench.settings.ground_height()
+  live level = bench.settings.level_height()
+  live shown_level = @level.clamp(-screen_top, screen_top)
+
+  <rect class="lead-in" x={-lead_in_width - 8} y={top} width={lead_in_width + 8} height={height}/>
+  <g class="marker ground" transform="translate({-lead_in_width} {-@ground})">
+    <path d="M 0 0 l -12 -15 h -24 v 30 h 24 z"/>
+    <text x="-22" y="8">"0"</text>
+  </g>
+  <g
+    class="marker level"
+    class.beyond={@level != @shown_level}
+    transform="translate({screen_width} {-@shown_level})"
+  >
+    <line x1={-screen_width - lead_in_width}/>
+    <path d="M 0 0 l 12 -15 h 24 v 30 h -24 z"/>
+    <text x="22" y="8">"T"</text>
+    if bench.is_triggered { <circle cx={-screen_width} r="9"/> }
+  </g>
+}
+
+view StatusLine() {
+  live settings = bench.settings
+
+  <div class="readouts">
+    <span id="trigger-state" class.locked={bench.is_triggered}>
+      if bench.is_triggered {
+        "Triggered"
+      } else if bench.trace is none {
+        "Waiting"
+      } else {
+        "Rolling"
+      }
+    </span>
+    <span class="trigger">"{@settings.slope.label} at {units.volts(@settings.shown_level())}"</span>
+  </div>
+}
+
+view ScaleLine() {
+  live settings = bench.settings
+
+  <div class="readouts">
+    <span class="vertical">
+      "{units.marking(units.volts(@settings.volts_per_division()))}/div {@settings.coupling.label}"
+    </span>
+    <span>"{units.marking(units.seconds(@settings.time_per_division()))}/div"</span>
+    <span>"Sampling {units.marking(units.hertz(frequency_of(@settings.sample_interval())))}"</span>
+  </div>
+}

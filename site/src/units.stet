@@ -1,0 +1,50 @@
+// Numbers as an instrument prints them, with three figures and a prefix.
+import ./rules/measure { Quantity }
+
+pub fn volts(microvolts: Int) -> Text { three_figures(microvolts, ["µV", "mV", "V", "kV"]) }
+
+pub fn seconds(nanoseconds: Int) -> Text { three_figures(nanoseconds, ["ns", "µs", "ms", "s"]) }
+
+pub fn hertz(millihertz: Int) -> Text {
+  three_figures(millihertz, ["mHz", "Hz", "kHz", "MHz", "GHz"])
+}
+
+pub fn amount(quantity: Quantity, value: Int) -> Text {
+  match quantity {
+    :frequency => hertz(value)
+    :peak_to_peak => volts(value)
+    :width => seconds(value)
+  }
+}
+
+// A knob's markings are exact, so "2.00 V" is better written "2 V".
+pub fn marking(amount_text: Str) -> Text { amount_text.replace(".00 ", " ").replace(".0 ", " ") }
+
+// `value` counts the first unit, and each of the others is a thousand times the one before.
+fn three_figures(value: Int, units: [Str]) -> Text {
+  if value == 0 { return "0 {units.min_by(unit => unit.size) else ""}" }
+
+  var figures = value.abs(), exponent = figures.ilog10()
+  if exponent < 2 {
+    figures *= 10.pow(2 - exponent)
+  } else {
+    dropped = 10.pow(exponent - 2)
+    figures = (figures + dropped / 2) / dropped
+  }
+
+  // Rounding up can carry, as from 999.6 to 1000.
+  if figures == 1000 { (figures, exponent) = (100, exponent + 1) }
+
+  decimals = 2 - exponent % 3
+  number = (F64(figures) / F64(10.pow(decimals))).to_fixed(decimals)
+  "{if value < 0 { "−" } else { "" }}{number} {units[exponent / 3]}"
+}
+
+expect [0, 7, 45_600, -1_234_999, 999_600].map(volts)
+  == ["0 V", "7.00 µV", "45.6 mV", "−1.23 V", "1.00 V"]
+
+expect [500, 1_505_000, 9_995].map(seconds) == ["500 ns", "1.51 ms", "10.0 µs"]
+expect [1_923, 25_499_796, 10.pow(12)].map(hertz) == ["1.92 Hz", "25.5 kHz", "1.00 GHz"]
+
+expect ["2.00 V", "20.0 V", "200 V", "2.50 V"].map(it => marking(it))
+  == ["2 V", "20 V", "200 V", "2.50 V"]
