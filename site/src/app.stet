@@ -1,10 +1,10 @@
-import ./screen { Screen }
+import ./scope { Scope }
 
 view Page() {
   <div class="page dark">
     <header class="masthead">
       <h1>"Steady the Trace"</h1>
     </header>
-    <main class="scope light"><Screen/></main>
+    <main><Scope/></main>
   </div>
 }

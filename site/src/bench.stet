@@ -1,11 +1,13 @@
 // The state of the bench. No trace is stored, so the screen can't fall behind the knobs.
 import ./rules/jobs { Job }
+import ./rules/settings { Adjustment }
 import ./rules/trace { arming_time, sweep }
 
 pub var job = Job.tone
 pub var source = @job.source(Random.below(1_000_000_000))
 pub var settings = @job.first_settings()
 
+pub var is_running = not Window.matches_media("(prefers-reduced-motion: reduce)")
 var elapsed_ms = 0
 
 pub live trace = sweep(@source, @settings, arming_time(@source.signal, @elapsed_ms))
@@ -20,7 +22,14 @@ pub live afterglow = if @is_triggered {
   )
 }
 
+pub fn adjust(adjustment: Adjustment) { @settings.apply(adjustment) }
+
+// Stop only stops the clock. The knobs go on redrawing that moment of the signal.
+pub fn set_running(should_run: Bool) { @is_running = should_run }
+
 task keep_time {
+  run while @is_running
+
   var last_frame = await Window.next_frame()
   loop {
     now = await Window.next_frame()

@@ -15,3 +15,15 @@ pub fn points_of(tab: BrowserTab, selector: Str) -> List<(Int, Int)> {
 pub fn drawn_heights(tab: BrowserTab) -> List<Int> {
   points_of(tab, ".trace").map(point => point.1)
 }
+
+pub fn shown_on(tab: BrowserTab, knob: Str) -> Text {
+  tab.attribute(dial(knob), "aria-valuetext") else panic("it isn't a knob")
+}
+
+pub fn dial(knob: Str) -> Text { css("[role=slider][aria-label='{knob}']") }
+
+pub fn turn(tab: BrowserTab, knob: Str, clicks: Int) {
+  key = if clicks > 0 { "up" } else { "down" }
+  for _ in 0..clicks.abs() / 10 { tab.press_in(dial(knob), "shift+{key}") }
+  for _ in 0..clicks.abs() % 10 { tab.press_in(dial(knob), key) }
+}

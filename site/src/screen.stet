@@ -84,19 +84,19 @@ view Markers() {
   </g>
 }
 
+table state_of(is_triggered: Bool, is_blank: Bool, is_running: Bool) -> Str {
+  true | _    | _     => "Triggered"
+  _    | true | _     => "Waiting"
+  _    | _    | true  => "Rolling"
+  _    | _    | false => "Stopped, not triggered"
+}
+
 view StatusLine() {
   live settings = bench.settings
+  live state = state_of(bench.is_triggered, bench.trace is none, bench.is_running)
 
   <div class="readouts">
-    <span id="trigger-state" class.locked={bench.is_triggered}>
-      if bench.is_triggered {
-        "Triggered"
-      } else if bench.trace is none {
-        "Waiting"
-      } else {
-        "Rolling"
-      }
-    </span>
+    <span id="trigger-state" class.locked={bench.is_triggered}>{@state}</span>
     <span class="trigger">"{@settings.slope.label} at {units.volts(@settings.shown_level())}"</span>
   </div>
 }

@@ -1,5 +1,5 @@
 import test_tabs { css, open_tab, wait }
-import ./helpers { drawn_heights, text_of }
+import ./helpers { drawn_heights, text_of, turn }
 
 with test_tabs
 
@@ -10,4 +10,45 @@ test "the first screen rolls, and says how it's set" {
   before = drawn_heights(tab)
   wait(200ms)
   expect drawn_heights(tab) != before and tab.count(css(".afterglow")) == 3
+}
+
+test "a level inside the wave steadies it, and the sweep starts there on the chosen slope" {
+  tab = open_tab("/")
+  turn(tab, "Level", -22)
+  rising = drawn_heights(tab)
+  wait(200ms)
+  expect drawn_heights(tab) == rising and text_of(tab, "#trigger-state") == "Triggered"
+  expect rising[9] < 100 and rising[10] == 100 and rising[11] > 100
+  expect tab.attribute(css(".marker.level"), "transform") == "translate(1000 -100)"
+
+  tab.click("Falling")
+  falling = drawn_heights(tab)
+  expect falling[9] > 100 and falling[10] == 100 and falling[11] < 100
+}
+
+test "Normal draws nothing until there's a crossing" {
+  tab = open_tab("/")
+  tab.click("Normal")
+  expect tab.count(css("#display polyline")) == 0 and text_of(tab, "#trigger-state") == "Waiting"
+  turn(tab, "Level", -30)
+  expect drawn_heights(tab).size == 261
+}
+
+test "a stopped trace stays put, but still follows the knobs" {
+  tab = open_tab("/")
+  tab.click("Stop")
+  before = drawn_heights(tab)
+  wait(200ms)
+  turn(tab, "Position", 30)
+  expect drawn_heights(tab) == before.map(height => min(height + 300, 400))
+  expect text_of(tab, "#trigger-state") == "Stopped, not triggered"
+}
+
+test "the multiplier relabels the screen, and leaves the trace alone" {
+  tab = open_tab("/")
+  turn(tab, "Level", -22)
+  before = drawn_heights(tab)
+  tab.click("×10")
+  expect drawn_heights(tab) == before
+  expect tab.is_visible("10 V/div DC") and tab.is_visible("Rising at 10.0 V")
 }

@@ -1,5 +1,6 @@
 // Numbers as an instrument prints them, with three figures and a prefix.
 import ./rules/measure { Quantity }
+import ./rules/settings { points_per_division }
 
 pub fn volts(microvolts: Int) -> Text { three_figures(microvolts, ["µV", "mV", "V", "kV"]) }
 
@@ -7,6 +8,10 @@ pub fn seconds(nanoseconds: Int) -> Text { three_figures(nanoseconds, ["ns", "µ
 
 pub fn hertz(millihertz: Int) -> Text {
   three_figures(millihertz, ["mHz", "Hz", "kHz", "MHz", "GHz"])
+}
+
+pub fn divisions(points: Int) -> Text {
+  "{(F64(points) / F64(points_per_division)).to_fixed(2)} div".replace("-", "−")
 }
 
 pub fn amount(quantity: Quantity, value: Int) -> Text {
@@ -48,3 +53,5 @@ expect [1_923, 25_499_796, 10.pow(12)].map(hertz) == ["1.92 Hz", "25.5 kHz", "1.
 
 expect ["2.00 V", "20.0 V", "200 V", "2.50 V"].map(it => marking(it))
   == ["2 V", "20 V", "200 V", "2.50 V"]
+
+expect [0, 250, -37].map(divisions) == ["0.00 div", "2.50 div", "−0.37 div"]

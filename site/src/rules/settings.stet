@@ -106,6 +106,30 @@ pub fn Settings.turn_level(edit self, to: Int) {
   @level = to.clamp(-level_reach, level_reach) * @sensitivity() / clicks_per_division
 }
 
+// One control, and where it's moved to.
+pub type Adjustment =
+  | volts(Int)
+  | position(Int)
+  | coupling(Coupling)
+  | multiplier(Probe)
+  | time(Int)
+  | level(Int)
+  | slope(Slope)
+  | mode(Mode)
+
+pub fn Settings.apply(edit self, adjustment: Adjustment) {
+  match adjustment {
+    :volts(step) => @turn_volts(step)
+    :position(clicks) => @turn_position(clicks)
+    :coupling(coupling) => @coupling = coupling
+    :multiplier(probe) => @multiplier = probe
+    :time(step) => @turn_time(step)
+    :level(clicks) => @turn_level(clicks)
+    :slope(slope) => @slope = slope
+    :mode(mode) => @mode = mode
+  }
+}
+
 // Settings with these scales, which have to be ones that the knobs have.
 pub fn scales(sensitivity: Int, time_per_division: Int) -> Settings {
   var settings = Settings { volts_step: 0, time_step: 0 }

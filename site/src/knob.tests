@@ -1,0 +1,43 @@
+import test_tabs { open_tab }
+import ./helpers { dial, shown_on, turn }
+
+with test_tabs
+
+test "a knob turns by its buttons and keys, and stops at its ends" {
+  tab = open_tab("/")
+  tab.click("Lower Volts/div")
+  expect shown_on(tab, "Volts/div") == "500 mV"
+  turn(tab, "Volts/div", 11)
+  expect shown_on(tab, "Volts/div") == "5 V" and tab.is_disabled("Raise Volts/div")
+  tab.press("home")
+  expect shown_on(tab, "Volts/div") == "1 mV" and tab.is_disabled("Lower Volts/div")
+}
+
+test "a knob follows a drag there and back, until it's let go" {
+  tab = open_tab("/")
+  tab.point_at(dial("Time/div"), 25.0, 25.0)
+  tab.pointer_down()
+  tab.point_at(dial("Time/div"), 25.0, -19.0)
+  expect shown_on(tab, "Time/div") == "2 ms"
+  tab.point_at(dial("Time/div"), 25.0, 25.0)
+  tab.pointer_up()
+  tab.point_at(dial("Time/div"), 45.0, 25.0)
+  expect shown_on(tab, "Time/div") == "500 µs"
+}
+
+test "an interrupted touch lets go of the knob" {
+  tab = open_tab("/")
+  tab.finger_down(dial("Position"), 25.0, 25.0)
+  tab.finger_move(dial("Position"), 65.0, 25.0)
+  tab.cancel_touch()
+  tab.point_at(dial("Position"), 10.0, 25.0)
+  expect shown_on(tab, "Position") == "1.00 div"
+}
+
+test "small turns of the wheel add up to a click" {
+  tab = open_tab("/")
+  tab.scroll_by(dial("Time/div"), 0.0, -25.0)
+  expect shown_on(tab, "Time/div") == "500 µs"
+  tab.scroll_by(dial("Time/div"), 0.0, -25.0)
+  expect shown_on(tab, "Time/div") == "1 ms"
+}

@@ -1,0 +1,138 @@
+// The knobs and switches beside the screen.
+import ./bench
+import ./knob { Knob }
+import ./rules/remedies { Control }
+import ./rules/settings { Coupling, Mode, Probe, Slope }
+import ./units
+
+// A scale has few clicks and a position has many, so they take different lengths of drag.
+const coarse_travel = 22.0
+const fine_travel = 4.0
+
+pub view Panel() {
+  <div class="panel"><Vertical/><Horizontal/><Trigger/></div>
+}
+
+view Vertical() {
+  live now = bench.settings
+
+  <section class="group vertical">
+    <h2>"Vertical"</h2>
+    <Slot control={:volts}>
+      <Knob
+        label={Control.volts.label}
+        value={@now.volts_step}
+        low={0}
+        high={settings.last_volts_step}
+        shown={units.marking(units.volts(@now.volts_per_division()))}
+        travel={coarse_travel}
+        on.turn={bench.adjust(:volts(value))}
+      />
+    </Slot>
+    <Slot control={:position}>
+      <Knob
+        label={Control.position.label}
+        value={@now.position}
+        low={-settings.position_reach}
+        high={settings.position_reach}
+        shown={units.divisions(@now.ground_height())}
+        travel={fine_travel}
+        on.turn={bench.adjust(:position(value))}
+      />
+    </Slot>
+    <Switch control={:coupling}>
+      for coupling in Coupling.all {
+        <button
+          aria-pressed={coupling == @now.coupling}
+          on.click={bench.adjust(:coupling(coupling))}
+        >
+          {coupling.label}
+        </button>
+      }
+    </Switch>
+    <Switch control={:multiplier}>
+      for probe in Probe.all {
+        <button aria-pressed={probe == @now.multiplier} on.click={bench.adjust(:multiplier(probe))}>
+          {probe.label}
+        </button>
+      }
+    </Switch>
+  </section>
+}
+
+view Horizontal() {
+  live now = bench.settings
+
+  <section class="group horizontal">
+    <h2>"Horizontal"</h2>
+    <Slot control={:time}>
+      <Knob
+        label={Control.time.label}
+        value={@now.time_step}
+        low={0}
+        high={settings.last_time_step}
+        shown={units.marking(units.seconds(@now.time_per_division()))}
+        travel={coarse_travel}
+        on.turn={bench.adjust(:time(value))}
+      />
+    </Slot>
+    <div class="slot">
+      <Keys label="Sweep">
+        <button aria-pressed={bench.is_running} on.click={bench.set_running(true)}>"Run"</button>
+        <button
+          class="stop"
+          aria-pressed={not bench.is_running}
+          on.click={bench.set_running(false)}
+        >
+          "Stop"
+        </button>
+      </Keys>
+    </div>
+  </section>
+}
+
+view Trigger() {
+  live now = bench.settings
+
+  <section class="group trigger">
+    <h2>"Trigger"</h2>
+    <Slot control={:level}>
+      <Knob
+        label={Control.level.label}
+        value={@now.level_clicks()}
+        low={-settings.level_reach}
+        high={settings.level_reach}
+        shown={units.volts(@now.shown_level())}
+        travel={fine_travel}
+        on.turn={bench.adjust(:level(value))}
+      />
+    </Slot>
+    <Switch control={:slope}>
+      for slope in Slope.all {
+        <button aria-pressed={slope == @now.slope} on.click={bench.adjust(:slope(slope))}>
+          {slope.label}
+        </button>
+      }
+    </Switch>
+    <Switch control={:mode}>
+      for mode in Mode.all {
+        <button aria-pressed={mode == @now.mode} on.click={bench.adjust(:mode(mode))}>
+          {mode.label}
+        </button>
+      }
+    </Switch>
+  </section>
+}
+
+view Slot(control: Control, children: view()) {
+  <div class="slot slot-{control.name}">children()</div>
+}
+
+view Switch(control: Control, children: view()) {
+  <Slot control={control}><Keys label={control.label}>children()</Keys></Slot>
+}
+
+view Keys(label: Str, children: view()) {
+  <span class="name">{label}</span>
+  <div class="keys" role="group" aria-label={label}>children()</div>
+}
