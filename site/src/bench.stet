@@ -1,11 +1,21 @@
 // The state of the bench. No trace is stored, so the screen can't fall behind the knobs.
+import router
+import ./rules/attempt { Attempt }
 import ./rules/jobs { Job }
+import ./rules/measure { Cursor }
 import ./rules/settings { Adjustment }
 import ./rules/trace { arming_time, sweep }
 
+// An address such as "?seed=7" gives everyone who opens it the same signals.
+var first_seed = router.query("seed")?.to_int() else new_seed()
+
+// Each job keeps its own signal and settings while another is on the bench.
+var attempts = Job.all.map(it => Attempt(it, @first_seed))
+
 pub var job = Job.tone
-pub var source = @job.source(Random.below(1_000_000_000))
-pub var settings = @job.first_settings()
+pub live source = @attempts[Int(@job)].source
+pub live settings = @attempts[Int(@job)].settings
+pub live cursors = @attempts[Int(@job)].cursors
 
 pub var is_running = not Window.matches_media("(prefers-reduced-motion: reduce)")
 var elapsed_ms = 0
@@ -22,7 +32,11 @@ pub live afterglow = if @is_triggered {
   )
 }
 
-pub fn adjust(adjustment: Adjustment) { @settings.apply(adjustment) }
+fn new_seed() -> Int { Random.below(1_000_000_000) }
+
+pub fn adjust(adjustment: Adjustment) { @attempts[Int(@job)].adjust(adjustment) }
+
+pub fn move_cursor(cursor: Cursor, to: Int) { @attempts[Int(@job)].move_cursor(cursor, to) }
 
 // Stop only stops the clock. The knobs go on redrawing that moment of the signal.
 pub fn set_running(should_run: Bool) { @is_running = should_run }

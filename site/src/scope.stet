@@ -1,5 +1,6 @@
 // The instrument as a whole.
 import ./bench
+import ./cursors { CursorKnobs }
 import ./panel { Panel }
 import ./screen { Screen }
 
@@ -7,7 +8,7 @@ pub view Scope() {
   <section class="scope light" aria-label="Oscilloscope">
     <div class="bezel"><Screen/></div>
     <div class="controls"><Panel/></div>
-    <div class="apron"><ProbeLead/></div>
+    <div class="apron"><ProbeLead/><CursorKnobs/></div>
   </section>
 }
 

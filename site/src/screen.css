@@ -9,7 +9,8 @@
   user-select: none;
 }
 
-svg { display: block; width: 100%; }
+svg { display: block; width: 100%; cursor: ew-resize; touch-action: none; }
+.measures-voltage, .marker path, .marker text { cursor: ns-resize; }
 polyline { fill: none; stroke: var(--phosphor); stroke-linejoin: round; stroke-linecap: round; }
 text { text-anchor: middle; }
 
@@ -38,6 +39,7 @@ text { text-anchor: middle; }
   font-size: clamp(0.66rem, 2.7vw, 0.82rem);
   white-space: nowrap;
 }
+#gap { color: var(--cursor); }
 .vertical { color: var(--phosphor); }
 .trigger { color: var(--trigger); }
 

@@ -1,22 +1,23 @@
 // The scope's display.
 import ./bench
+import ./cursors { CursorLines }
+import ./dragging
 import ./plot
 import ./rules/measure { frequency_of, lead_in_width }
 import ./rules/settings { points_per_division, screen_top, screen_width }
 import ./units
-
-// The drawing has a margin round the graticule, for the markers.
-const left = -lead_in_width - 40
-const top = -screen_top - 24
-const width = screen_width + 40 - left
-const height = -2 * top
 
 pub view Screen() {
   <div class="screen">
     <StatusLine/>
     <svg
       id="display"
-      viewBox="{left} {top} {width} {height}"
+      viewBox="{plot.left} {plot.top} {plot.width} {plot.height}"
+      class.measures-voltage={bench.job.quantity.is_voltage}
+      on.pointerdown={dragging.press(event)}
+      on.pointermove={dragging.move(event)}
+      on.pointerup={dragging.release(event)}
+      on.pointercancel={dragging.release(event)}
       role="img"
       aria-label="The oscilloscope's screen"
     >
@@ -36,6 +37,7 @@ pub view Screen() {
         </text>
       }
       <Markers/>
+      <CursorLines/>
     </svg>
     <ScaleLine/>
   </div>
@@ -67,7 +69,13 @@ view Markers() {
   live level = bench.settings.level_height()
   live shown_level = @level.clamp(-screen_top, screen_top)
 
-  <rect class="lead-in" x={-lead_in_width - 8} y={top} width={lead_in_width + 8} height={height}/>
+  <rect
+    class="lead-in"
+    x={-lead_in_width - 8}
+    y={plot.top}
+    width={lead_in_width + 8}
+    height={plot.height}
+  />
   <g class="marker ground" transform="translate({-lead_in_width} {-@ground})">
     <path d="M 0 0 l -12 -15 h -24 v 30 h 24 z"/>
     <text x="-22" y="8">"0"</text>
@@ -97,6 +105,7 @@ view StatusLine() {
 
   <div class="readouts">
     <span id="trigger-state" class.locked={bench.is_triggered}>{@state}</span>
+    <span id="gap">"Δ {cursors.span(bench.cursors.gap())}"</span>
     <span class="trigger">"{@settings.slope.label} at {units.volts(@settings.shown_level())}"</span>
   </div>
 }

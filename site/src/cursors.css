@@ -1,0 +1,5 @@
+.cursor line { stroke: var(--cursor); stroke-width: 2.2; stroke-dasharray: 14 7; }
+.cursor rect { fill: var(--cursor); }
+.cursor text { fill: var(--glass); font-size: 25px; font-weight: 700; text-anchor: middle; }
+
+.cursor-knobs { --accent: #17709b; --dial-size: 44px; display: flex; gap: 20px; padding-right: 12px; }

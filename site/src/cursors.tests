@@ -1,0 +1,51 @@
+import test_tabs { BrowserTab, css, open_tab }
+import ./helpers { shown_on, text_of, turn }
+
+with test_tabs
+
+fn drag(tab: BrowserTab, from: (F64, F64), to: (F64, F64)) {
+  tab.point_at(css("#display"), from.0, from.1)
+  tab.pointer_down()
+  tab.point_at(css("#display"), to.0, to.1)
+  tab.pointer_up()
+}
+
+test "the cursors' knobs move their lines, and the gap follows the scale" {
+  tab = open_tab("/")
+  turn(tab, "Cursor A", 50)
+  expect tab.attribute(css(".cursor-a line"), "x1") == "300"
+  expect shown_on(tab, "Cursor A") == "1.50 ms" and text_of(tab, "#gap") == "Δ 2.25 ms"
+  turn(tab, "Time/div", -1)
+  expect text_of(tab, "#gap") == "Δ 900 µs"
+}
+
+test "a drag takes the nearest cursor, keeps it past the other, and stops at the edge" {
+  tab = open_tab("/")
+  drag(tab, (600.0, 0.0), (100.0, 50.0))
+  expect (shown_on(tab, "Cursor A"), shown_on(tab, "Cursor B")) == ("1.25 ms", "500 µs")
+  drag(tab, (260.0, 0.0), (1200.0, 0.0))
+  tab.point_at(css("#display"), 500.0, 0.0)
+  expect shown_on(tab, "Cursor A") == "5.00 ms"
+}
+
+test "a cursor doesn't jump when it's picked up" {
+  tab = open_tab("/")
+  drag(tab, (265.0, 0.0), (315.0, 0.0))
+  expect shown_on(tab, "Cursor A") == "1.50 ms"
+}
+
+test "the markers at the edges drag Position and Level" {
+  tab = open_tab("/")
+  drag(tab, (-60.0, 0.0), (-60.0, 100.0))
+  drag(tab, (1020.0, -220.0), (1020.0, 50.0))
+  expect (shown_on(tab, "Position"), shown_on(tab, "Level")) == ("−1.00 div", "500 mV")
+  expect text_of(tab, "#trigger-state") == "Triggered"
+}
+
+test "an interrupted touch leaves the cursor where it was" {
+  tab = open_tab("/")
+  tab.finger_down(css("#display"), 400.0, 0.0)
+  tab.cancel_touch()
+  tab.point_at(css("#display"), 100.0, 0.0)
+  expect shown_on(tab, "Cursor A") == "2.00 ms"
+}

@@ -1,0 +1,58 @@
+// Dragging a cursor or a marker on the screen.
+import ./bench
+import ./plot { Point }
+import ./rules/measure { Cursor, lead_in_width }
+import ./rules/settings { clicks_per_division, points_per_division, screen_top, screen_width }
+
+// A press this close to a cursor picks it up where it is. One that's further off calls it over.
+const grab_distance = 20
+
+type Handle = level | ground | cursor(which: Cursor, offset: Int)
+
+data Grip { pointer: Int, handle: Handle }
+
+var grip: Grip? = none
+
+pub fn press(event: PointerEvent) {
+  if event.button != 0 { return }
+  @grip = Grip { pointer: event.id, handle: handle_at(point_under(event)) }
+  move(event)
+}
+
+pub fn move(event: PointerEvent) {
+  held = @grip else return
+  if event.id != held.pointer { return }
+
+  point = point_under(event)
+  height = point.height.clamp(-screen_top, screen_top)
+  match held.handle {
+    :level => bench.adjust(:level(nearest_click(height) - bench.settings.position))
+    :ground => bench.adjust(:position(nearest_click(height)))
+    :cursor(which, offset) => bench.move_cursor(which, along_cursors(point) + offset)
+  }
+}
+
+pub fn release(event: PointerEvent) {
+  if @grip?.pointer == event.id { @grip = none }
+}
+
+fn handle_at(point: Point) -> Handle {
+  if point.x > screen_width { return :level }
+  if point.x < -lead_in_width { return :ground }
+
+  nearest = bench.cursors.nearest_to(along_cursors(point))
+  offset = bench.cursors.place_of(nearest) - along_cursors(point)
+  :cursor(nearest, if offset.abs() <= grab_distance { offset } else { 0 })
+}
+
+fn along_cursors(point: Point) -> Int {
+  if bench.job.quantity.is_voltage { point.height } else { point.x }
+}
+
+fn nearest_click(height: Int) -> Int {
+  (height * clicks_per_division + points_per_division / 2).floor_div(points_per_division)
+}
+
+fn point_under(event: PointerEvent) -> Point {
+  plot.point_at(event.x / event.width, event.y / event.height)
+}
