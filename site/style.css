@@ -32,3 +32,21 @@ body { background: radial-gradient(ellipse at 55% 25%, #2a373d, var(--bench) 75%
 
 .masthead { display: flex; align-items: center; gap: 8px; }
 .masthead h1 { margin: 0 auto 0 0; font-size: 1.3rem; white-space: nowrap; }
+
+[role="tablist"] { overflow-x: auto; }
+[role="tab"] { white-space: nowrap; }
+
+.job-number {
+  display: inline-grid;
+  place-items: center;
+  width: 1.6em;
+  height: 1.6em;
+  border: 1px solid;
+  border-radius: 50%;
+  font-size: 0.8em;
+}
+
+.bench { display: grid; grid-template-columns: clamp(300px, 26%, 380px) minmax(0, 1fr); gap: 22px; margin: 6px 0 0; padding: 0; }
+
+.eyebrow { color: var(--faint-ink); font-size: 0.7rem; font-weight: 600; letter-spacing: 0.08em; text-transform: uppercase; }
+.aside { color: var(--faint-ink); font-size: 0.85rem; }

@@ -3,6 +3,7 @@ import router
 import ./rules/attempt { Attempt }
 import ./rules/jobs { Job }
 import ./rules/measure { Cursor }
+import ./rules/remedies { next_remedy }
 import ./rules/settings { Adjustment }
 import ./rules/trace { arming_time, sweep }
 
@@ -16,11 +17,14 @@ pub var job = Job.tone
 pub live source = @attempts[Int(@job)].source
 pub live settings = @attempts[Int(@job)].settings
 pub live cursors = @attempts[Int(@job)].cursors
+pub live wants_hints = @attempts[Int(@job)].wants_hints
+pub live hint = if @wants_hints { next_remedy(@source, @settings, @job.quantity) } else { none }
 
 pub var is_running = not Window.matches_media("(prefers-reduced-motion: reduce)")
 var elapsed_ms = 0
 
 pub live trace = sweep(@source, @settings, arming_time(@source.signal, @elapsed_ms))
+pub live is_blank = @trace is none
 pub live is_triggered = @trace?.is_triggered else false
 
 // The last few sweeps linger on the phosphor, though they only show when the trace is moving.
@@ -33,6 +37,10 @@ pub live afterglow = if @is_triggered {
 }
 
 fn new_seed() -> Int { Random.below(1_000_000_000) }
+
+pub fn open(chosen: Job) { @job = chosen }
+
+pub fn set_hints(are_wanted: Bool) { @attempts[Int(@job)].wants_hints = are_wanted }
 
 pub fn adjust(adjustment: Adjustment) { @attempts[Int(@job)].adjust(adjustment) }
 

@@ -27,3 +27,5 @@ pub fn turn(tab: BrowserTab, knob: Str, clicks: Int) {
   for _ in 0..clicks.abs() / 10 { tab.press_in(dial(knob), "shift+{key}") }
   for _ in 0..clicks.abs() % 10 { tab.press_in(dial(knob), key) }
 }
+
+pub fn open_job(tab: BrowserTab, title: Str) { tab.click(css("[role=tab]", showing: title)) }

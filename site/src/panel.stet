@@ -125,7 +125,7 @@ view Trigger() {
 }
 
 view Slot(control: Control, children: view()) {
-  <div class="slot slot-{control.name}">children()</div>
+  <div class="slot slot-{control.name}" class.lit={bench.hint?.control == control}>children()</div>
 }
 
 view Switch(control: Control, children: view()) {

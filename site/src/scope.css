@@ -1,6 +1,7 @@
 .scope {
   display: grid;
   grid-template: "bezel controls" auto "apron controls" 1fr / minmax(0, 1fr) 268px;
+  align-self: start;
   gap: 8px 12px;
   padding: 14px;
   border-radius: 20px;

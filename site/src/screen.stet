@@ -101,7 +101,7 @@ table state_of(is_triggered: Bool, is_blank: Bool, is_running: Bool) -> Str {
 
 view StatusLine() {
   live settings = bench.settings
-  live state = state_of(bench.is_triggered, bench.trace is none, bench.is_running)
+  live state = state_of(bench.is_triggered, bench.is_blank, bench.is_running)
 
   <div class="readouts">
     <span id="trigger-state" class.locked={bench.is_triggered}>{@state}</span>

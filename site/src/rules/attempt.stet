@@ -9,6 +9,7 @@ pub type Attempt {
   pub readonly source: Source,
   pub readonly settings: Settings,
   pub readonly cursors: Cursors,
+  pub wants_hints: Bool,
 }
 
 pub fn Attempt.new(job: Job, seed: Int) -> Attempt {
@@ -18,7 +19,13 @@ pub fn Attempt.new(job: Job, seed: Int) -> Attempt {
     Cursors { a: 250, b: 750 }
   }
 
-  Attempt { job, source: job.source(seed), settings: job.first_settings(), cursors }
+  Attempt {
+    job,
+    source: job.source(seed),
+    settings: job.first_settings(),
+    cursors,
+    wants_hints: job.number() == 1,
+  }
 }
 
 pub fn Attempt.adjust(edit self, adjustment: Adjustment) { @settings.apply(adjustment) }

@@ -1,0 +1,21 @@
+.job-card {
+  display: flex;
+  flex-direction: column;
+  gap: 10px;
+  padding: 18px 20px;
+  border-radius: 4px;
+  background: #fbf7ea;
+  box-shadow: 3px 4px 0 #cfc8b2, 0 14px 28px #0008;
+  color: var(--ink);
+  font-size: 0.92rem;
+  line-height: 1.45;
+}
+
+h2 { margin: -8px 0 0; font: 700 1.65rem/1.15 Georgia, serif; }
+.question { font: italic 700 1.2rem/1.25 Georgia, serif; }
+
+.hint-switch { margin-top: 6px; }
+#hint { display: grid; grid-template-columns: auto 1fr; gap: 8px; padding: 10px; border-radius: 6px; background: #ffe9a3; }
+
+.answer { display: grid; gap: 6px; margin-top: auto; padding-top: 12px; border-top: 1px dashed #0005; }
+.figure { color: #125d82; font: 700 2.1rem/1.2 var(--font-readout); }

@@ -1,0 +1,58 @@
+// The sheet of paper beside the scope.
+import icons { Icon }
+import ./bench
+import ./rules/jobs { Job }
+import ./stories
+import ./units
+
+pub view JobCard() {
+  <article class="job-card light">
+    <p class="eyebrow">"Job {bench.job.number()} of {Job.all.size}"</p>
+    <h2>{bench.job.title}</h2>
+    <Brief/>
+  </article>
+}
+
+view Brief() {
+  <p>{stories.story(bench.job)}</p>
+  <p class="question">{stories.question(bench.job)}</p>
+  <p class="aside">{stories.method(bench.job.quantity)}</p>
+  <Hint/>
+  <Answer/>
+}
+
+view Hint() {
+  <label class="hint-switch">
+    <input
+      type="checkbox"
+      role="switch"
+      checked={bench.wants_hints}
+      on.change={bench.set_hints(checked)}
+    />
+    "Show hints"
+  </label>
+  <div role="status">
+    if bench.wants_hints {
+      <p id="hint">
+        <Icon name={icons.lightbulb}/>
+        {bench.hint?.advice else "This trace is sound. Now place the cursors."}
+      </p>
+    }
+  </div>
+}
+
+view Answer() {
+  live quantity = bench.job.quantity
+  live reading = @quantity.reading(bench.settings, bench.cursors)
+
+  <div class="answer">
+    <p class="eyebrow">"{@quantity.label}, by your cursors"</p>
+    if bench.is_blank {
+      <p id="reading">"There's no trace to measure."</p>
+    } else if @reading is some(reading) {
+      <p id="reading" class="figure">{units.amount(@quantity, reading)}</p>
+    } else {
+      <p id="reading">"Move the cursors apart."</p>
+    }
+  </div>
+}

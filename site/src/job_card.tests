@@ -1,0 +1,49 @@
+import test_tabs { css, open_tab }
+import ./helpers { open_job, shown_on, text_of, turn }
+
+with test_tabs
+
+test "the reading follows the cursors, and says when there's none" {
+  tab = open_tab("/")
+  expect text_of(tab, "#reading") == "400 Hz"
+  turn(tab, "Cursor A", 500)
+  expect text_of(tab, "#reading") == "Move the cursors apart."
+  tab.click("Normal")
+  expect text_of(tab, "#reading") == "There's no trace to measure."
+}
+
+test "a voltage is measured by level cursors, through the multiplier" {
+  tab = open_tab("/")
+  open_job(tab, "Motor drive")
+  expect text_of(tab, "#probe-tag") == "×10" and text_of(tab, "#reading") == "3.50 V"
+  expect tab.attribute(css(".cursor-a line"), "y1") == "-350"
+  tab.click("×10")
+  turn(tab, "Position", -10)
+  expect text_of(tab, "#reading") == "35.0 V" and shown_on(tab, "Cursor A") == "22.5 V"
+}
+
+test "each job keeps its own settings" {
+  tab = open_tab("/")
+  turn(tab, "Time/div", -1)
+  open_job(tab, "Ripple")
+  expect shown_on(tab, "Time/div") == "5 ms"
+  open_job(tab, "Test tone")
+  expect shown_on(tab, "Time/div") == "200 µs"
+}
+
+test "the first job's hints light the control to turn, until the trace is sound" {
+  tab = open_tab("/")
+  expect text_of(tab, "#hint") == "Lower Level until it's well inside the signal's swing."
+  expect text_of(tab, ".lit .name") == "Level"
+  turn(tab, "Level", -30)
+  expect text_of(tab, "#hint") == "This trace is sound. Now place the cursors."
+  expect tab.count(css(".lit")) == 0
+}
+
+test "later jobs give no hint until they're asked" {
+  tab = open_tab("/")
+  open_job(tab, "Ripple")
+  expect tab.count(css("#hint, .lit")) == 0
+  tab.click("Show hints")
+  expect text_of(tab, ".lit .name") == "Coupling"
+}
