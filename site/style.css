@@ -50,3 +50,7 @@ body { background: radial-gradient(ellipse at 55% 25%, #2a373d, var(--bench) 75%
 
 .eyebrow { color: var(--faint-ink); font-size: 0.7rem; font-weight: 600; letter-spacing: 0.08em; text-transform: uppercase; }
 .aside { color: var(--faint-ink); font-size: 0.85rem; }
+
+.grade-trusted { color: #17744d; }
+.grade-flagged { color: #9c5400; }
+.grade-misled, .grade-misread { color: #b3261e; }

@@ -1,9 +1,10 @@
 // The state of the bench. No trace is stored, so the screen can't fall behind the knobs.
 import router
+import ./findings { findings_of }
 import ./rules/attempt { Attempt }
 import ./rules/jobs { Job }
 import ./rules/measure { Cursor }
-import ./rules/remedies { next_remedy }
+import ./rules/remedies { Control, next_remedy }
 import ./rules/settings { Adjustment }
 import ./rules/trace { arming_time, sweep }
 
@@ -17,18 +18,32 @@ pub var job = Job.tone
 pub live source = @attempts[Int(@job)].source
 pub live settings = @attempts[Int(@job)].settings
 pub live cursors = @attempts[Int(@job)].cursors
+pub live verdict = @attempts[Int(@job)].verdict
 pub live wants_hints = @attempts[Int(@job)].wants_hints
 pub live hint = if @wants_hints { next_remedy(@source, @settings, @job.quantity) } else { none }
 
-pub var is_running = not Window.matches_media("(prefers-reduced-motion: reduce)")
+// The controls to light up are those that misled, or before an answer, the one that the hint names.
+pub live lit_controls: List<Control> = if @verdict is some(given) {
+  findings_of(given).map(finding => finding.remedy.control)
+} else if @hint is some(remedy) {
+  [remedy.control]
+} else {
+  []
+}
+
+var is_stopped = Window.matches_media("(prefers-reduced-motion: reduce)")
 var elapsed_ms = 0
 
-pub live trace = sweep(@source, @settings, arming_time(@source.signal, @elapsed_ms))
+// The debrief stays at the moment when the answer was handed in.
+pub live is_running = not @is_stopped and @verdict is none
+live armed_at = @verdict?.trace.armed_at else arming_time(@source.signal, @elapsed_ms)
+
+pub live trace = sweep(@source, @settings, @armed_at)
 pub live is_blank = @trace is none
 pub live is_triggered = @trace?.is_triggered else false
 
 // The last few sweeps linger on the phosphor, though they only show when the trace is moving.
-pub live afterglow = if @is_triggered {
+pub live afterglow = if @is_triggered or not @is_running {
   []
 } else {
   [90, 180, 270].filter_map(
@@ -40,6 +55,25 @@ fn new_seed() -> Int { Random.below(1_000_000_000) }
 
 pub fn open(chosen: Job) { @job = chosen }
 
+pub fn hand_in() {
+  if @attempts[Int(@job)].hand_in(@armed_at) { focus_card() }
+}
+
+pub fn try_again() {
+  var fresh = Attempt(@job, new_seed())
+  fresh.wants_hints = @wants_hints
+  @attempts[Int(@job)] = fresh
+  focus_card()
+}
+
+pub fn open_next() {
+  @job = Job.all[@job.number() % Job.all.size]
+  focus_card()
+}
+
+// The button that was pressed goes when the card changes, so the focus starts again from its top.
+fn focus_card() { Window.focus("job-card") }
+
 pub fn set_hints(are_wanted: Bool) { @attempts[Int(@job)].wants_hints = are_wanted }
 
 pub fn adjust(adjustment: Adjustment) { @attempts[Int(@job)].adjust(adjustment) }
@@ -47,7 +81,7 @@ pub fn adjust(adjustment: Adjustment) { @attempts[Int(@job)].adjust(adjustment) 
 pub fn move_cursor(cursor: Cursor, to: Int) { @attempts[Int(@job)].move_cursor(cursor, to) }
 
 // Stop only stops the clock. The knobs go on redrawing that moment of the signal.
-pub fn set_running(should_run: Bool) { @is_running = should_run }
+pub fn set_running(should_run: Bool) { @is_stopped = not should_run }
 
 task keep_time {
   run while @is_running

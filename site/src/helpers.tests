@@ -1,5 +1,5 @@
 // Steps and questions that the page tests share.
-import test_tabs { BrowserTab, css }
+import test_tabs { BrowserTab, css, open_tab }
 
 pub fn text_of(tab: BrowserTab, selector: Str) -> Text { tab.texts(css(selector)).join(" | ") }
 
@@ -29,3 +29,19 @@ pub fn turn(tab: BrowserTab, knob: Str, clicks: Int) {
 }
 
 pub fn open_job(tab: BrowserTab, title: Str) { tab.click(css("[role=tab]", showing: title)) }
+
+pub fn start_job(title: Str) -> BrowserTab {
+  tab = open_tab("/?seed=7")
+  open_job(tab, title)
+  tab
+}
+
+// Turns the cursors to these places on the screen, and hands in what they read.
+pub fn hand_in(tab: BrowserTab, a: Int, b: Int) {
+  for (knob, place) in [("Cursor A", a), ("Cursor B", b)] {
+    now = tab.attribute(dial(knob), "aria-valuenow")?.to_int() else panic("it isn't a knob")
+    turn(tab, knob, place - now)
+  }
+
+  tab.click("Hand in")
+}

@@ -1,4 +1,6 @@
 .job-card {
+  position: relative;
+  outline: none;
   display: flex;
   flex-direction: column;
   gap: 10px;

@@ -1,15 +1,20 @@
 // The sheet of paper beside the scope.
 import icons { Icon }
 import ./bench
+import ./debrief { Debrief }
 import ./rules/jobs { Job }
 import ./stories
 import ./units
 
 pub view JobCard() {
-  <article class="job-card light">
+  <article id="job-card" class="job-card light" tabindex="-1">
     <p class="eyebrow">"Job {bench.job.number()} of {Job.all.size}"</p>
     <h2>{bench.job.title}</h2>
-    <Brief/>
+    if bench.verdict is some(verdict) {
+      <Debrief key={bench.job} verdict={verdict}/>
+    } else {
+      <Brief/>
+    }
   </article>
 }
 
@@ -54,5 +59,12 @@ view Answer() {
     } else {
       <p id="reading">"Move the cursors apart."</p>
     }
+    <button
+      class="primary"
+      disabled={bench.is_blank or @reading is none}
+      on.click={bench.hand_in()}
+    >
+      "Hand in"
+    </button>
   </div>
 }

@@ -1,9 +1,9 @@
 // The knobs and switches beside the screen.
 import ./bench
+import ./findings { setting_of }
 import ./knob { Knob }
 import ./rules/remedies { Control }
 import ./rules/settings { Coupling, Mode, Probe, Slope }
-import ./units
 
 // A scale has few clicks and a position has many, so they take different lengths of drag.
 const coarse_travel = 22.0
@@ -18,28 +18,22 @@ view Vertical() {
 
   <section class="group vertical">
     <h2>"Vertical"</h2>
-    <Slot control={:volts}>
-      <Knob
-        label={Control.volts.label}
-        value={@now.volts_step}
-        low={0}
-        high={settings.last_volts_step}
-        shown={units.marking(units.volts(@now.volts_per_division()))}
-        travel={coarse_travel}
-        on.turn={bench.adjust(:volts(value))}
-      />
-    </Slot>
-    <Slot control={:position}>
-      <Knob
-        label={Control.position.label}
-        value={@now.position}
-        low={-settings.position_reach}
-        high={settings.position_reach}
-        shown={units.divisions(@now.ground_height())}
-        travel={fine_travel}
-        on.turn={bench.adjust(:position(value))}
-      />
-    </Slot>
+    <Dial
+      control={:volts}
+      clicks={@now.volts_step}
+      low={0}
+      high={settings.last_volts_step}
+      travel={coarse_travel}
+      on.turn={bench.adjust(:volts(value))}
+    />
+    <Dial
+      control={:position}
+      clicks={@now.position}
+      low={-settings.position_reach}
+      high={settings.position_reach}
+      travel={fine_travel}
+      on.turn={bench.adjust(:position(value))}
+    />
     <Switch control={:coupling}>
       for coupling in Coupling.all {
         <button
@@ -61,26 +55,31 @@ view Vertical() {
 }
 
 view Horizontal() {
+  live is_debrief = bench.verdict is not none
   live now = bench.settings
 
   <section class="group horizontal">
     <h2>"Horizontal"</h2>
-    <Slot control={:time}>
-      <Knob
-        label={Control.time.label}
-        value={@now.time_step}
-        low={0}
-        high={settings.last_time_step}
-        shown={units.marking(units.seconds(@now.time_per_division()))}
-        travel={coarse_travel}
-        on.turn={bench.adjust(:time(value))}
-      />
-    </Slot>
+    <Dial
+      control={:time}
+      clicks={@now.time_step}
+      low={0}
+      high={settings.last_time_step}
+      travel={coarse_travel}
+      on.turn={bench.adjust(:time(value))}
+    />
     <div class="slot">
       <Keys label="Sweep">
-        <button aria-pressed={bench.is_running} on.click={bench.set_running(true)}>"Run"</button>
+        <button
+          disabled={@is_debrief}
+          aria-pressed={bench.is_running}
+          on.click={bench.set_running(true)}
+        >
+          "Run"
+        </button>
         <button
           class="stop"
+          disabled={@is_debrief}
           aria-pressed={not bench.is_running}
           on.click={bench.set_running(false)}
         >
@@ -96,17 +95,14 @@ view Trigger() {
 
   <section class="group trigger">
     <h2>"Trigger"</h2>
-    <Slot control={:level}>
-      <Knob
-        label={Control.level.label}
-        value={@now.level_clicks()}
-        low={-settings.level_reach}
-        high={settings.level_reach}
-        shown={units.volts(@now.shown_level())}
-        travel={fine_travel}
-        on.turn={bench.adjust(:level(value))}
-      />
-    </Slot>
+    <Dial
+      control={:level}
+      clicks={@now.level_clicks()}
+      low={-settings.level_reach}
+      high={settings.level_reach}
+      travel={fine_travel}
+      on.turn={bench.adjust(:level(value))}
+    />
     <Switch control={:slope}>
       for slope in Slope.all {
         <button aria-pressed={slope == @now.slope} on.click={bench.adjust(:slope(slope))}>
@@ -125,7 +121,21 @@ view Trigger() {
 }
 
 view Slot(control: Control, children: view()) {
-  <div class="slot slot-{control.name}" class.lit={bench.hint?.control == control}>children()</div>
+  <div class="slot slot-{control.name}" class.lit={bench.lit_controls.has(control)}>children()</div>
+}
+
+view Dial(control: Control, clicks: Int, low: Int, high: Int, travel: F64, on.turn: Int) {
+  <Slot control={control}>
+    <Knob
+      label={control.label}
+      value={clicks}
+      low={low}
+      high={high}
+      shown={setting_of(control, bench.settings)}
+      travel={travel}
+      on.turn={on.turn(value)}
+    />
+  </Slot>
 }
 
 view Switch(control: Control, children: view()) {

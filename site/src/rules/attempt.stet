@@ -2,13 +2,15 @@
 import ./jobs { Job }
 import ./measure { Cursor, Cursors }
 import ./settings { Adjustment, Settings }
-import ./trace { Source }
+import ./trace { Source, sweep }
+import ./verdict { Verdict, judge }
 
 pub type Attempt {
   pub readonly job: Job,
   pub readonly source: Source,
   pub readonly settings: Settings,
   pub readonly cursors: Cursors,
+  pub readonly verdict: Verdict? = none,
   pub wants_hints: Bool,
 }
 
@@ -36,4 +38,20 @@ pub fn Attempt.move_cursor(edit self, cursor: Cursor, to: Int) {
     :a => @cursors.a = to.clamp(first, last)
     :b => @cursors.b = to.clamp(first, last)
   }
+}
+
+// Judges the cursors on the sweep that's armed at this time. Returns false if nothing was judged.
+pub fn Attempt.hand_in(edit self, armed_at: Int) -> Bool {
+  // The debrief gives the signal away, so the first answer is the only one.
+  claim if old @verdict is not none { not result }
+  claim if not result { identical(self, old self) }
+  claim if result {
+    @verdict is some(given) and given.trace.source == @source and given.trace.settings == @settings
+  }
+
+  if @verdict is not none { return false }
+  trace = sweep(@source, @settings, armed_at) else return false
+  given = judge(trace, @job.quantity, @cursors) else return false
+  @verdict = given
+  true
 }

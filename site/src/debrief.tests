@@ -1,0 +1,115 @@
+// With seed 7, the tone's period is 1.161 ms, the motor's drive is 10.672 V, the sonar's period is
+// 39.33 µs, the servo's pulse is 1.681 ms, the ripple is 112 mV and the glitch is 3.817 µs.
+import test_tabs { BrowserTab, css, wait }
+import ./helpers { drawn_heights, hand_in, shown_on, start_job, text_of, turn }
+
+with test_tabs
+
+fn outcome(tab: BrowserTab) -> Text { text_of(tab, ".stamp, .comparison dd") }
+
+test "a steady trace and careful cursors are trusted" {
+  tab = start_job("Test tone")
+  turn(tab, "Level", -32)
+  hand_in(tab, 250, 480)
+  expect outcome(tab) == "Trusted | 870 Hz | 861 Hz" and tab.count(css(".finding")) == 0
+  expect text_of(tab, "#error") == "That's 1.0% high, and 5% is allowed."
+}
+
+test "the same right number is flagged if the trace was clipped" {
+  tab = start_job("Test tone")
+  turn(tab, "Level", -32)
+  turn(tab, "Volts/div", -2)
+  hand_in(tab, 250, 480)
+  expect outcome(tab) == "Flagged | 870 Hz | 861 Hz"
+  expect text_of(tab, ".finding h3") == "Clipped: Volts/div at 200 mV"
+  expect tab.has_text(css(".finding"), "ran 5.40 div past the edge")
+  expect text_of(tab, ".lit .name") == "Volts/div"
+}
+
+test "the right number is flagged if the trace was undersampled" {
+  tab = start_job("Sonar")
+  hand_in(tab, 250, 254)
+  expect outcome(tab) == "Flagged | 25.0 kHz | 25.4 kHz"
+  expect text_of(tab, ".finding h3") == "Undersampled: Time/div at 1 ms"
+  expect tab.has_text(css(".finding"), "Sampling at 25 kHz can't follow a wave of 25.4 kHz")
+}
+
+test "a wrong multiplier misleads by ten times" {
+  tab = start_job("Motor drive")
+  turn(tab, "Level", 20)
+  hand_in(tab, 213, 0)
+  expect outcome(tab) == "Misled | 1.07 V | 10.7 V"
+  expect text_of(tab, ".finding h3") == "Wrong multiplier: Probe at ×1"
+  expect tab.has_text(css(".finding"), "really a ×10, so every voltage read 10 times too small")
+}
+
+test "cursors that are off are told how far apart they belonged" {
+  tone = start_job("Test tone")
+  turn(tone, "Level", -32)
+  hand_in(tone, 250, 714)
+  expect outcome(tone) == "Misread | 431 Hz | 861 Hz"
+  expect text_of(tone, ".remark")
+    == "Your cursors were 2.00 cycles apart, and should span just one."
+
+  servo = start_job("Servo")
+  servo.click("Rising")
+  hand_in(servo, 250, 750)
+  expect text_of(servo, ".remark") == "Your cursors were 5.00 div apart, and should span 3.36 div."
+}
+
+test "every misleading setting is named" {
+  tab = start_job("Ripple")
+  tab.click("Hand in")
+  expect text_of(tab, ".finding h3") == "Too flat: Coupling at DC | Not triggered: Level at 0 V"
+}
+
+test "the glitch is caught in Normal, on a falling slope" {
+  tab = start_job("Glitch")
+  turn(tab, "Level", 20)
+  turn(tab, "Time/div", -7)
+  tab.click("Normal")
+  tab.click("Falling")
+  hand_in(tab, 0, 380)
+  expect outcome(tab) == "Trusted | 3.80 µs | 3.82 µs"
+}
+
+test "the sweep that was handed in stays, and mending it afterward doesn't change the verdict" {
+  tab = start_job("Test tone")
+  wait(300ms)
+  handed_in = drawn_heights(tab)
+  hand_in(tab, 250, 480)
+  wait(300ms)
+  expect drawn_heights(tab) == handed_in and tab.is_disabled("Run")
+
+  turn(tab, "Level", -32)
+  expect drawn_heights(tab) != handed_in and outcome(tab) == "Flagged | 870 Hz | 861 Hz"
+}
+
+test "a new signal starts the job afresh" {
+  tab = start_job("Guitar pedal")
+  first = drawn_heights(tab)
+  turn(tab, "Volts/div", 2)
+  tab.click("Hand in")
+  tab.click("Try a new signal")
+  expect shown_on(tab, "Volts/div") == "200 mV" and drawn_heights(tab) != first
+  expect tab.is_enabled("Hand in") and tab.is_focused(css("#job-card"))
+}
+
+test "nothing can be handed in from a blank screen, or from cursors that lie together" {
+  tab = start_job("Test tone")
+  tab.click("Normal")
+  expect tab.is_disabled("Hand in")
+  tab.click("Auto")
+  turn(tab, "Cursor A", 500)
+  expect tab.is_disabled("Hand in")
+}
+
+test "a double click on Hand in doesn't skip the debrief" {
+  tab = start_job("Servo")
+  tab.click("Rising")
+  tab.point_at("Hand in", 30.0, 15.0)
+  tab.double_click("Hand in")
+  expect outcome(tab) == "Misread | 2.50 ms | 1.68 ms"
+  tab.double_click("Next job")
+  expect text_of(tab, "#job-card h2") == "Ripple" and tab.is_enabled("Hand in")
+}

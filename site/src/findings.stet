@@ -1,0 +1,94 @@
+// Puts a verdict into words.
+import ./rules/flaws { Flaw, fewest_samples, full_height }
+import ./rules/measure { frequency_of }
+import ./rules/remedies { Control, Remedy, remedy_for }
+import ./rules/settings { Settings, points_per_division, screen_top, screen_width }
+import ./rules/trace { Trace, auto_timeout }
+import ./rules/verdict { Verdict, tolerance_percent }
+import ./units { divisions, hertz, marking, seconds, volts }
+
+pub data Finding { key flaw: Flaw, remedy: Remedy, setting: Text, explanation: Text }
+
+pub fn findings_of(verdict: Verdict) -> List<Finding> {
+  verdict.flaws.map(flaw => {
+    remedy = remedy_for(flaw, verdict.trace, verdict.quantity)
+    setting = "{remedy.control.label} at {setting_of(remedy.control, verdict.trace.settings)}"
+    Finding { flaw, remedy, setting, explanation: explain(flaw, remedy, verdict.trace) }
+  })
+}
+
+pub fn setting_of(control: Control, settings: Settings) -> Text {
+  match control {
+    :volts => marking(volts(settings.volts_per_division()))
+    :position => divisions(settings.ground_height())
+    :coupling => settings.coupling.label
+    :multiplier => settings.multiplier.label
+    :time => marking(seconds(settings.time_per_division()))
+    :level => volts(settings.shown_level())
+    :slope => settings.slope.label
+    :mode => settings.mode.label
+  }
+}
+
+fn explain(flaw: Flaw, remedy: Remedy, trace: Trace) -> Text {
+  match flaw {
+    :wrong_multiplier => explain_multiplier(trace)
+    :clipped => "The signal ran {divisions(overshoot(trace))} past the edge of the screen, and was cut off flat."
+    :too_flat =>
+      "The signal stood only {divisions(full_height(trace))} tall, which is too little to read."
+    :untriggered if remedy == :wait_longer => "Auto waits {marking(seconds(auto_timeout))} for a crossing, but they come {seconds(trace.source.signal.period)} apart."
+    :untriggered =>
+      "The signal never crossed that level, so each sweep started somewhere different."
+    :undersampled => explain_sampling(trace)
+    :too_narrow => {
+      width = trace.source.signal.detail * points_per_division / trace.settings.time_per_division()
+      "What you had to time was only {divisions(width)} wide, which is too little to read."
+    }
+    :out_of_view if remedy == :sweep_slower => "The sweep lasted only {marking(seconds(trace.settings.time_across(screen_width)))}, and ended too soon to show it all."
+    :out_of_view => "The sweep started too late to show all that you had to measure."
+  }
+}
+
+fn explain_multiplier(trace: Trace) -> Text {
+  (real, told) = (trace.source.probe, trace.settings.multiplier)
+  ratio = max(real.factor, told.factor) / min(real.factor, told.factor)
+  way = if told.factor < real.factor { "small" } else { "large" }
+  "The probe is really a {real.label}, so every voltage read {ratio} times too {way}."
+}
+
+fn overshoot(trace: Trace) -> Int {
+  extremes = trace.source.signal.extremes
+  top = trace.source.height_of(trace.settings, extremes.highest)
+  bottom = trace.source.height_of(trace.settings, extremes.lowest)
+  max(top, -bottom) - screen_top
+}
+
+fn explain_sampling(trace: Trace) -> Text {
+  signal = trace.source.signal
+  interval = trace.settings.sample_interval()
+  if signal.period < 2 * interval {
+    return "Sampling at {marking(hertz(frequency_of(interval)))} can't follow a wave of "
+      + "{hertz(frequency_of(signal.period))}, so the samples joined up into a false, slower one."
+  }
+
+  "Samples came {marking(seconds(interval))} apart, but the signal has detail that lasts "
+    + "{seconds(signal.detail)} and needs {fewest_samples} of them."
+}
+
+pub fn error_of(verdict: Verdict) -> Text {
+  percent = (100.0 * F64((verdict.answer - verdict.truth).abs()) / F64(verdict.truth)).to_fixed(1)
+  if percent == "0.0" { return "Spot on." }
+  way = if verdict.answer < verdict.truth { "low" } else { "high" }
+  "That's {percent}% {way}, and {tolerance_percent}% is allowed."
+}
+
+// For a sound trace, this says how far apart the cursors belonged.
+pub fn explain_cursors(verdict: Verdict) -> Text {
+  gap = verdict.cursors.gap()
+  if verdict.quantity == :frequency {
+    cycles = F64(verdict.truth) / F64(verdict.answer)
+    return "Your cursors were {cycles.to_fixed(2)} cycles apart, and should span just one."
+  }
+
+  "Your cursors were {divisions(gap)} apart, and should span {divisions(gap * verdict.truth / verdict.answer)}."
+}
