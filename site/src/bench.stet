@@ -19,6 +19,7 @@ pub live source = @attempts[Int(@job)].source
 pub live settings = @attempts[Int(@job)].settings
 pub live cursors = @attempts[Int(@job)].cursors
 pub live verdict = @attempts[Int(@job)].verdict
+pub live has_strayed = @attempts[Int(@job)].has_strayed()
 pub live wants_hints = @attempts[Int(@job)].wants_hints
 pub live hint = if @wants_hints { next_remedy(@source, @settings, @job.quantity) } else { none }
 
@@ -57,6 +58,11 @@ pub fn open(chosen: Job) { @job = chosen }
 
 pub fn hand_in() {
   if @attempts[Int(@job)].hand_in(@armed_at) { focus_card() }
+}
+
+pub fn put_back() {
+  @attempts[Int(@job)].put_back()
+  focus_card()
 }
 
 pub fn try_again() {

@@ -31,5 +31,6 @@
 .finding mark { padding: 1px 4px; border-radius: 4px; background: #ffe9a3; white-space: nowrap; }
 .remark { font: italic 1.05rem/1.4 Georgia, serif; }
 
-.next-steps { display: flex; gap: 8px; margin-top: auto; }
+.explore { margin-top: auto; }
+.next-steps { display: flex; gap: 8px; }
 .next-steps button { flex: auto; }

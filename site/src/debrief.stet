@@ -22,6 +22,13 @@ pub view Debrief(verdict: Verdict) {
   for finding in findings.findings_of(verdict) { <Cause finding={finding}/> }
   if verdict.grade == :misread { <p class="remark">{findings.explain_cursors(verdict)}</p> }
   if verdict.grade == :trusted { <p class="remark">{stories.moral(bench.job)}</p> }
+  <p class="aside explore">
+    if bench.has_strayed {
+      <button class="link" on.click={bench.put_back()}>"Put back my settings"</button>
+    } else {
+      "The knobs still work, so try them."
+    }
+  </p>
   <div class="next-steps">
     <button class.primary={verdict.grade != :trusted} on.click={bench.try_again()}>
       "Try a new signal"

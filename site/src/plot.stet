@@ -1,7 +1,7 @@
 // Turns traces into SVG. Its units are the screen's points, but its y axis points down.
 import ./rules/measure { lead_in_width, points_per_sample }
 import ./rules/settings { screen_top, screen_width }
-import ./rules/trace { lead_in_samples }
+import ./rules/trace { Source, Trace, lead_in_samples }
 
 // The drawing has a margin round the graticule, for the markers.
 pub const left = -lead_in_width - 40
@@ -24,5 +24,36 @@ pub fn x_of(sample: Int) -> Int { (sample - lead_in_samples) * points_per_sample
 pub fn polyline(heights: [Int]) -> Text {
   List.filled_by(heights.size, i => "{x_of(i)},{-heights[i]}").join(" ")
 }
+
+// A polygon that covers the columns from `first` to `last`, each from its top y to its bottom one.
+// A slow signal comes out as a line, and one that's too fast to draw as a band.
+pub fn envelope(first: Int, last: Int, column: fn(Int) -> (Int, Int)) -> Text {
+  var upper = List<Text>(), lower = List<Text>()
+  for x in first..=last {
+    (top_y, bottom_y) = column(x)
+    upper.push("{x},{top_y}")
+    lower.push("{x},{bottom_y}")
+  }
+
+  (upper + lower.reversed()).join(" ")
+}
+
+// The real signal during a sweep, neither sampled nor clipped. It's drawn as if the multiplier were
+// right, so that the screen's labels are true of it.
+pub fn real_signal(trace: Trace) -> Text {
+  (signal, chosen) = (trace.source.signal, trace.settings)
+  as_labeled = Source { signal, probe: chosen.multiplier }
+  envelope(-lead_in_width, screen_width, x => {
+    from = trace.start + chosen.time_across(2 * x - 1) / 2
+    found = signal.extremes_between(from, from + chosen.time_across(1))
+    (
+      y_of(as_labeled.height_of(chosen, found.highest)),
+      y_of(as_labeled.height_of(chosen, found.lowest)),
+    )
+  })
+}
+
+// What's far outside the drawing is brought nearer, since browsers draw huge shapes badly.
+fn y_of(screen_height: Int) -> Int { -screen_height.clamp(-height, height) }
 
 expect polyline([5, 0, -400]) == "-40,-5 -36,0 -32,400"

@@ -1,4 +1,5 @@
 .screen {
+  position: relative;
   padding: 8px 6px;
   border: 7px solid #23282b;
   border-radius: 18px;
@@ -19,6 +20,12 @@ text { text-anchor: middle; }
 .afterglow { stroke-width: 3.2; }
 .notice { fill: var(--trigger); font-size: 32px; }
 .lead-in { fill: var(--glass); opacity: 0.5; }
+
+.truth { fill: var(--truth); stroke: var(--truth); stroke-width: 9; stroke-linejoin: round; opacity: 0.62; }
+.revealed .halo { stroke: var(--glass); stroke-width: 5; opacity: 0.8; }
+.revealed .trace { stroke: var(--phosphor); }
+.legend { position: absolute; right: 5%; bottom: 9%; padding: 1px 8px; border-radius: 4px; background: var(--glass); color: var(--truth); font-size: 0.75rem; pointer-events: none; }
+.legend::before { content: ""; display: inline-block; width: 18px; margin-right: 6px; border-top: 3px solid; vertical-align: middle; }
 
 .graticule { stroke: #24423b; stroke-width: 1.6; }
 .ticks { stroke-width: 14; stroke-dasharray: 2 18; }

@@ -8,7 +8,7 @@ import ./rules/settings { points_per_division, screen_top, screen_width }
 import ./units
 
 pub view Screen() {
-  <div class="screen">
+  <div class="screen" class.revealed={bench.verdict is not none}>
     <StatusLine/>
     <svg
       id="display"
@@ -30,6 +30,7 @@ pub view Screen() {
         />
       }
       if bench.trace is some(trace) {
+        if bench.verdict is not none { <polygon class="truth" points={plot.real_signal(trace)}/> }
         <Beam points={plot.polyline(trace.heights)}/>
       } else {
         <text class="notice" x={screen_width / 2} y="-40">
@@ -39,6 +40,7 @@ pub view Screen() {
       <Markers/>
       <CursorLines/>
     </svg>
+    if bench.verdict is not none and not bench.is_blank { <Legend/> }
     <ScaleLine/>
   </div>
 }
@@ -46,6 +48,14 @@ pub view Screen() {
 view Beam(points: Str) {
   <polyline class="halo" points={points}/>
   <polyline class="trace" points={points}/>
+}
+
+view Legend() {
+  <p class="legend">
+    "Real signal"
+    if bench.settings.coupling == :ac { ", less its DC" }
+    if bench.settings.multiplier != bench.source.probe { ", at the marked scale" }
+  </p>
 }
 
 view Graticule() {

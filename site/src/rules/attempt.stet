@@ -55,3 +55,14 @@ pub fn Attempt.hand_in(edit self, armed_at: Int) -> Bool {
   @verdict = given
   true
 }
+
+// Whether a setting or a cursor has been moved since the answer was handed in.
+pub fn Attempt.has_strayed(self) -> Bool {
+  @verdict is some(given) and (given.trace.settings != @settings or given.cursors != @cursors)
+}
+
+pub fn Attempt.put_back(edit self) {
+  given = @verdict else return
+  @settings = given.trace.settings
+  @cursors = given.cursors
+}
