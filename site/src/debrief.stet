@@ -1,5 +1,6 @@
 // What the job card says once an answer has been handed in.
 import ./bench
+import ./close_up { CloseUp }
 import ./findings { Finding }
 import ./rules/verdict { Verdict }
 import ./stories
@@ -19,6 +20,7 @@ pub view Debrief(verdict: Verdict) {
     </div>
   </dl>
   <p id="error" class="aside">{findings.error_of(verdict)}</p>
+  <CloseUp trace={verdict.trace}/>
   for finding in findings.findings_of(verdict) { <Cause finding={finding}/> }
   if verdict.grade == :misread { <p class="remark">{findings.explain_cursors(verdict)}</p> }
   if verdict.grade == :trusted { <p class="remark">{stories.moral(bench.job)}</p> }

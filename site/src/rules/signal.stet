@@ -20,7 +20,7 @@ pub data Extremes { lowest: Int, highest: Int }
 
 pub fn Extremes.swing(self) -> Int { @highest - @lowest }
 
-fn Extremes.include(edit self, voltage: Int) {
+pub fn Extremes.include(edit self, voltage: Int) {
   @lowest = min(@lowest, voltage)
   @highest = max(@highest, voltage)
 }

@@ -1,0 +1,41 @@
+import test_tabs { BrowserTab, css, wait }
+import ./helpers { points_of, start_job, text_of, turn }
+
+with test_tabs
+
+// The picture's top is at a height of 0, and its bottom at -170.
+fn range_of(tab: BrowserTab, shape: Str) -> (Int?, Int?) {
+  heights = points_of(tab, ".close-up {shape}").map(point => point.1)
+  (heights.min(), heights.max())
+}
+
+test "a false wave has about one sample on each real cycle" {
+  tab = start_job("Sonar")
+  tab.click("Hand in")
+  expect text_of(tab, "figcaption span") == "787 µs of real signal | 20 samples of yours"
+  expect tab.count(css(".close-up circle")) == 20
+}
+
+test "clipped samples stop short of the real peaks" {
+  tab = start_job("Guitar pedal")
+  tab.click("Hand in")
+
+  // The note runs from -2.142 V to 2.613 V, and the screen from -0.8 V to 0.8 V.
+  expect range_of(tab, "polygon") == (-170, 0)
+  expect range_of(tab, "polyline") == (-122, -64)
+}
+
+test "a wrong multiplier leaves the samples a tenth as tall, wherever Position is" {
+  tab = start_job("Motor drive")
+  turn(tab, "Position", -10)
+  tab.click("Hand in")
+  expect range_of(tab, "polyline") == (-170, -153)
+}
+
+test "a glitch that the sweep missed is still shown" {
+  tab = start_job("Glitch")
+  wait(200ms)
+  tab.click("Hand in")
+  expect range_of(tab, "polygon") == (-170, 0)
+  expect text_of(tab, "figcaption span") == "19.1 µs of real signal | 0 samples of yours"
+}

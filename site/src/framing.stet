@@ -1,0 +1,55 @@
+// Frames the real signal for the debrief's small picture, whatever the scope was set to.
+import ./plot
+import ./rules/signal { Extremes }
+import ./rules/trace { Trace, sample_count }
+
+pub const width = 520
+pub const height = 170
+
+// Any more cycles than this would blur together.
+const most_cycles = 20
+
+// `samples` has the x and y of each sample that falls in the picture.
+pub data Framed { duration: Int, outline: Text, samples: List<(Int, Int)> }
+
+pub fn frame(trace: Trace) -> Framed {
+  signal = trace.source.signal
+  (from, duration) = time_window(trace)
+  shown = List
+    .filled_by(sample_count, i => (trace.time_of(i) - from, shown_voltage(trace, i)))
+    .filter(sample => 0 <= sample.0 <= duration)
+
+  var range = copy signal.extremes
+  for (_, voltage) in shown { range.include(voltage) }
+
+  outline = plot.envelope(0, width, x => {
+    found = signal.extremes_between(from + duration * x / width, from + duration * (x + 1) / width)
+    (y_of(range, found.highest), y_of(range, found.lowest))
+  })
+
+  samples = shown.map(((time, voltage)) => (time * width / duration, y_of(range, voltage)))
+  Framed { duration, outline, samples }
+}
+
+// When the picture starts, and how long it lasts.
+fn time_window(trace: Trace) -> (Int, Int) {
+  signal = trace.source.signal
+
+  // A line that's mostly quiet is framed round the event that's nearest to the sweep's start.
+  if signal.period > 5 * signal.detail {
+    event = (trace.start + signal.period / 2).round_down(signal.period)
+    return (event - signal.detail, 5 * signal.detail)
+  }
+
+  // A false wave takes a good many samples to show itself.
+  wanted = most_cycles * trace.settings.sample_interval()
+  (trace.start, wanted.clamp(2 * signal.period, most_cycles * signal.period))
+}
+
+// The voltage that the screen gave for a sample, with what AC coupling took away put back.
+fn shown_voltage(trace: Trace, index: Int) -> Int {
+  above_ground = trace.heights[index] - trace.settings.ground_height()
+  trace.settings.volts_across(above_ground) + trace.source.blocked_voltage(trace.settings)
+}
+
+fn y_of(range: Extremes, voltage: Int) -> Int { (range.highest - voltage) * height / range.swing() }
