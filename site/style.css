@@ -30,9 +30,6 @@ body { background: radial-gradient(ellipse at 55% 25%, #2a373d, var(--bench) 75%
   background: none;
 }
 
-.masthead { display: flex; align-items: center; gap: 8px; }
-.masthead h1 { margin: 0 auto 0 0; font-size: 1.3rem; white-space: nowrap; }
-
 [role="tablist"] { overflow-x: auto; }
 [role="tab"] { white-space: nowrap; }
 
@@ -45,6 +42,7 @@ body { background: radial-gradient(ellipse at 55% 25%, #2a373d, var(--bench) 75%
   border-radius: 50%;
   font-size: 0.8em;
 }
+.job-number.done { border: 0; background: var(--phosphor); color: var(--glass); }
 
 .bench { display: grid; grid-template-columns: clamp(300px, 26%, 380px) minmax(0, 1fr); gap: 22px; margin: 6px 0 0; padding: 0; }
 

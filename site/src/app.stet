@@ -1,15 +1,17 @@
 // An oscilloscope to practice on, with eight signals to measure.
+import icons { Icon }
 import widgets/tabs
 import ./bench
 import ./job_card { JobCard }
+import ./masthead { Masthead }
+import ./progress
 import ./rules/jobs { Job }
+import ./rules/log
 import ./scope { Scope }
 
 view Page() {
   <div class="page dark">
-    <header class="masthead">
-      <h1>"Steady the Trace"</h1>
-    </header>
+    <Masthead/>
     <JobTabs/>
     <main>
       <tabs.Panel id="jobs" class="bench"><JobCard/><Scope/></tabs.Panel>
@@ -26,7 +28,11 @@ view JobTabs() {
     on.select={bench.open(value)}
   >
     view label(job) {
-      <span class="job-number" aria-hidden="true">"{job.number()}"</span>
+      if log.is_done(progress.entries, job) {
+        <span class="job-number done" role="img" aria-label="Done"><Icon name={icons.check}/></span>
+      } else {
+        <span class="job-number" aria-hidden="true">"{job.number()}"</span>
+      }
       {job.title}
     }
   </tabs.Tabs>

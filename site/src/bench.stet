@@ -1,8 +1,10 @@
 // The state of the bench. No trace is stored, so the screen can't fall behind the knobs.
 import router
 import ./findings { findings_of }
+import ./progress
 import ./rules/attempt { Attempt }
 import ./rules/jobs { Job }
+import ./rules/log
 import ./rules/measure { Cursor }
 import ./rules/remedies { Control, next_remedy }
 import ./rules/settings { Adjustment }
@@ -14,7 +16,7 @@ var first_seed = router.query("seed")?.to_int() else new_seed()
 // Each job keeps its own signal and settings while another is on the bench.
 var attempts = Job.all.map(it => Attempt(it, @first_seed))
 
-pub var job = Job.tone
+pub var job = log.first_undone(progress.entries) else Job.tone
 pub live source = @attempts[Int(@job)].source
 pub live settings = @attempts[Int(@job)].settings
 pub live cursors = @attempts[Int(@job)].cursors
@@ -57,7 +59,10 @@ fn new_seed() -> Int { Random.below(1_000_000_000) }
 pub fn open(chosen: Job) { @job = chosen }
 
 pub fn hand_in() {
-  if @attempts[Int(@job)].hand_in(@armed_at) { focus_card() }
+  if @attempts[Int(@job)].hand_in(@armed_at) and @verdict is some(given) {
+    progress.record(@job, given)
+    focus_card()
+  }
 }
 
 pub fn put_back() {

@@ -1,0 +1,59 @@
+import test_tabs { BrowserTab, css, open_blank_tab, open_tab }
+import ./helpers { hand_in, start_job, text_of, turn }
+
+with test_tabs
+
+test "the logbook starts empty" {
+  tab = open_tab("/")
+  tab.click("Logbook")
+  expect text_of(tab, "#tally") == "0 of 8 jobs trusted, 0 at the first try."
+  expect tab.is_visible("Each answer that you hand in will be noted here.")
+}
+
+test "answers from two tabs outlast a reload, and only a trusted one finishes its job" {
+  (first, second) = (start_job("Test tone"), start_job("Test tone"))
+  hand_in(first, 250, 480)
+  expect first.count(css(".job-number.done")) == 0
+  turn(second, "Level", -32)
+  hand_in(second, 250, 490)
+
+  first.reload()
+  expect first.count(css(".job-number.done")) == 1
+  expect text_of(first, "#job-card h2") == "Guitar pedal"
+  first.click("Logbook")
+  expect text_of(first, "#tally") == "1 of 8 jobs trusted, 0 at the first try."
+  expect first.texts(css("tbody tr", showing: "Test tone"))
+    == ["2 Test tone 833 Hz 861 Hz Trusted", "1 Test tone 870 Hz 861 Hz Flagged Level at 3.20 V"]
+}
+
+test "a log that can't be read is started again" {
+  tab = open_blank_tab()
+  tab.store(:local, "logbook", "[7]")
+  tab.visit("/")
+  tab.click("Hand in")
+  tab.click("Logbook")
+  expect tab.count(css("tbody tr"), showing: "Test tone") == 1
+}
+
+fn finish_job(tab: BrowserTab, keys: [Str], turns: [(Str, Int)], a: Int, b: Int) {
+  for key in keys { tab.click(key) }
+  for (knob, clicks) in turns { turn(tab, knob, clicks) }
+  expect tab.count(css(".finished")) == 0
+  hand_in(tab, a, b)
+  expect text_of(tab, ".stamp") == "Trusted"
+  tab.click("Next job")
+}
+
+test "all eight jobs can be finished in turn" {
+  set_time_limit(120s)
+  tab = start_job("Test tone")
+  finish_job(tab, [], [("Level", -30)], 520, 750)
+  finish_job(tab, [], [("Volts/div", 2)], 260, -210)
+  finish_job(tab, ["×10"], [("Level", 20)], 210, 0)
+  finish_job(tab, [], [("Time/div", -6)], 360, 750)
+  finish_job(tab, ["Rising"], [], 0, 340)
+  finish_job(tab, ["AC"], [("Volts/div", -7)], 260, -300)
+  finish_job(tab, ["Normal", "Falling"], [("Level", 20), ("Time/div", -8)], 0, 760)
+  finish_job(tab, ["Normal", "×100"], [("Volts/div", 2), ("Time/div", -5)], 360, -260)
+  expect text_of(tab, ".finished") == "The bench is clear: 8 of 8 jobs trusted, 8 at the first try."
+}
