@@ -52,3 +52,5 @@ body { background: radial-gradient(ellipse at 55% 25%, #2a373d, var(--bench) 75%
 .grade-trusted { color: #17744d; }
 .grade-flagged { color: #9c5400; }
 .grade-misled, .grade-misread { color: #b3261e; }
+
+[data-tip] { cursor: help; }

@@ -1,6 +1,7 @@
 // An oscilloscope to practice on, with eight signals to measure.
 import icons { Icon }
 import widgets/tabs
+import widgets/tooltips
 import ./bench
 import ./job_card { JobCard }
 import ./masthead { Masthead }
@@ -16,6 +17,7 @@ view Page() {
     <main>
       <tabs.Panel id="jobs" class="bench"><JobCard/><Scope/></tabs.Panel>
     </main>
+    <tooltips.Tooltips/>
   </div>
 }
 

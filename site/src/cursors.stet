@@ -33,6 +33,7 @@ pub view CursorKnobs() {
       place = bench.cursors.place_of(cursor)
       <Knob
         label="Cursor {cursor.label}"
+        tip="Drag the cursor on the screen, and make small changes here."
         value={place}
         low={@reach.0}
         high={@reach.1}

@@ -32,6 +32,7 @@ pub fn open_job(tab: BrowserTab, title: Str) { tab.click(css("[role=tab]", showi
 
 pub fn start_job(title: Str) -> BrowserTab {
   tab = open_tab("/?seed=7")
+  tab.set_frame_rate(10)
   open_job(tab, title)
   tab
 }

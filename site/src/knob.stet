@@ -9,13 +9,13 @@ data Grip { pointer: Int, x: F64, y: F64, value: Int }
 // `shown` is the value in words. `travel` is how many pixels of dragging make one click.
 pub view Knob(
   label: Str,
+  tip: Str,
   value: Int,
   low: Int,
   high: Int,
   shown: Str,
   travel: F64,
   on.turn: Int,
-  ...div,
 ) {
   var grip: Grip? = none
   var wheeled = 0.0
@@ -54,8 +54,8 @@ pub view Knob(
     event.prevent_default()
   }
 
-  <div class="knob" ...>
-    <span class="name">{label}</span>
+  <div class="knob">
+    <span class="name" data-tip={tip}>{label}</span>
     <button
       class="plain"
       tabindex="-1"

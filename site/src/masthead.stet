@@ -2,9 +2,10 @@
 import icons { Icon }
 import widgets/dialog
 import ./logbook { Logbook, Tally }
+import ./manual { Manual }
 import ./progress
 
-type Booklet = logbook
+type Booklet = manual | logbook
 
 pub view Masthead() {
   var open: Booklet? = none
@@ -18,10 +19,16 @@ pub view Masthead() {
         "Make the signal stand still, and prove that your measurement can be trusted."
       </p>
     }
+    <button class="ghost small" on.click={@open = :manual}>
+      <Icon name={icons.book_open}/>"Manual"
+    </button>
     <button class="ghost small" on.click={@open = :logbook}>
       <Icon name={icons.notebook_text}/>"Logbook"
     </button>
   </header>
+  if @open == :manual {
+    <Paper title="Manual" on.close={@open = none}><Manual/></Paper>
+  }
   if @open == :logbook {
     <Paper title="Logbook" on.close={@open = none}><Logbook/></Paper>
   }

@@ -2,6 +2,7 @@
 import ./bench
 import ./findings { setting_of }
 import ./knob { Knob }
+import ./manual { purpose_of }
 import ./rules/remedies { Control }
 import ./rules/settings { Coupling, Mode, Probe, Slope }
 
@@ -69,7 +70,7 @@ view Horizontal() {
       on.turn={bench.adjust(:time(value))}
     />
     <div class="slot">
-      <Keys label="Sweep">
+      <Keys label="Sweep" tip="Stop freezes the picture, but that isn't the same as triggering it.">
         <button
           disabled={@is_debrief}
           aria-pressed={bench.is_running}
@@ -128,6 +129,7 @@ view Dial(control: Control, clicks: Int, low: Int, high: Int, travel: F64, on.tu
   <Slot control={control}>
     <Knob
       label={control.label}
+      tip={purpose_of(control)}
       value={clicks}
       low={low}
       high={high}
@@ -139,10 +141,12 @@ view Dial(control: Control, clicks: Int, low: Int, high: Int, travel: F64, on.tu
 }
 
 view Switch(control: Control, children: view()) {
-  <Slot control={control}><Keys label={control.label}>children()</Keys></Slot>
+  <Slot control={control}>
+    <Keys label={control.label} tip={purpose_of(control)}>children()</Keys>
+  </Slot>
 }
 
-view Keys(label: Str, children: view()) {
-  <span class="name">{label}</span>
+view Keys(label: Str, tip: Str, children: view()) {
+  <span class="name" data-tip={tip}>{label}</span>
   <div class="keys" role="group" aria-label={label}>children()</div>
 }

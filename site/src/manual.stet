@@ -1,0 +1,55 @@
+// What each control does, and what it takes to be trusted.
+import ./rules/flaws { fewest_samples }
+import ./rules/remedies { Control }
+import ./rules/verdict { tolerance_percent }
+
+pub table purpose_of(control: Control) -> Str {
+  :volts      => "How many volts one square of the screen stands for. Whatever doesn't fit is cut off flat."
+  :position   => "Slides the trace up or down. The 0 marker shows where ground is, and can be dragged."
+  :coupling   => "DC shows the whole voltage. AC takes away its steady part, and leaves what changes."
+  :multiplier => "A ×10 probe passes on a tenth of the voltage. Tell the scope which probe it has, or its numbers will be wrong."
+  :time       => "How long one square lasts. Each square gets 25 samples, so a slow sweep misses quick things."
+  :level      => "The voltage at which each sweep starts. The T marker shows it, and can be dragged."
+  :slope      => "Whether a sweep starts as the signal rises through the level, or as it falls through it."
+  :mode       => "If no crossing comes within 50 ms, Auto sweeps anyway. Normal waits for as long as it takes."
+}
+
+pub view Manual() {
+  <div class="manual">
+    <section>
+      <h3>"Taking a measurement"</h3>
+      <ol>
+        <li>"Fit the signal on the screen, with Volts/div and Time/div."</li>
+        <li>"Steady it, by putting Level inside its swing."</li>
+        <li>"Drag the two cursors into place, and hand in what they read."</li>
+      </ol>
+      <p>
+        "To turn a knob, drag it up or down, scroll over it, or use the arrow keys. With Shift, a key makes ten clicks."
+      </p>
+      <p>
+        "A sweep starts at the left edge of the grid. The dim strip beside it shows the moment just before."
+      </p>
+      <h3>"An answer is trusted when"</h3>
+      <ul>
+        <li>"it's within {tolerance_percent}% of the truth;"</li>
+        <li>"the trace is triggered, and isn't clipped;"</li>
+        <li>
+          "the signal's finest detail, such as a cycle or a pulse, gets {fewest_samples} samples;"
+        </li>
+        <li>
+          "what you measure is all in view, at least a square tall, and a square wide if it's timed;"
+        </li>
+        <li>"and for a voltage, Probe matches the tag on the lead."</li>
+      </ul>
+    </section>
+    <section>
+      <h3>"The controls"</h3>
+      <dl>
+        for control in Control.all {
+          <dt>{control.label}</dt>
+          <dd>{purpose_of(control)}</dd>
+        }
+      </dl>
+    </section>
+  </div>
+}
