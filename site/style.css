@@ -6,6 +6,7 @@
   --font-readout: ui-monospace, "SF Mono", Menlo, Consolas, "DejaVu Sans Mono", monospace;
   --bench: #151c20;
   --glass: #06130f;
+  --paper: #fbf7ea;
   --ink: #22282b;
   --faint-ink: #555d60;
 
@@ -23,7 +24,8 @@ body { background: radial-gradient(ellipse at 55% 25%, #2a373d, var(--bench) 75%
   grid-template-columns: minmax(0, 1fr);
   align-content: start;
   gap: 12px;
-  max-width: 1560px;
+  /* The scope grows taller as it widens, so a short window gets a narrower page. */
+  max-width: clamp(1200px, 132dvh + 330px, 1760px);
   min-height: 100dvh;
   margin: 0 auto;
   padding: 12px 20px 20px;
@@ -45,6 +47,16 @@ body { background: radial-gradient(ellipse at 55% 25%, #2a373d, var(--bench) 75%
 .job-number.done { border: 0; background: var(--phosphor); color: var(--glass); }
 
 .bench { display: grid; grid-template-columns: clamp(300px, 26%, 380px) minmax(0, 1fr); gap: 22px; margin: 6px 0 0; padding: 0; }
+
+@media (width < 1080px) {
+  html { scroll-padding-bottom: 80px; }
+  .page { padding-bottom: 88px; }
+  .bench { grid-template-columns: minmax(0, 1fr); }
+}
+
+@media (width < 720px) {
+  .page { gap: 4px; padding-inline: 10px; }
+}
 
 .eyebrow { color: var(--faint-ink); font-size: 0.7rem; font-weight: 600; letter-spacing: 0.08em; text-transform: uppercase; }
 .aside { color: var(--faint-ink); font-size: 0.85rem; }

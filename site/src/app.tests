@@ -1,4 +1,5 @@
-import test_tabs { css, open_tab, role, wait }
+import test_tabs { css, open_blank_tab, open_tab, role, wait }
+import ./helpers { dial, text_of }
 
 with test_tabs
 
@@ -12,4 +13,28 @@ test "the manual opens and closes, and a control's name explains it" {
   tab.hover(css(".slot-level .name"))
   wait(1s)
   expect tab.has_text(role(:tooltip), "The voltage at which each sweep starts.")
+}
+
+test "the page fits a narrow window, where the screen stays in sight of the last knob" {
+  tab = open_tab("/")
+  tab.resize(each(340, 390, 760), 800)
+  tab.click("Hand in")
+  tab.click("Normal")
+  expect not tab.overflows_horizontally(css("html"))
+  screen = tab.bounding_box(css(".screen"))
+  expect screen.y >= 0.0 and not screen.overlaps(tab.bounding_box(dial("Level")))
+}
+
+test "someone who asks for less motion starts with the sweep stopped" {
+  tab = open_blank_tab()
+  tab.set_reduced_motion(true)
+  tab.visit("/")
+  expect text_of(tab, "#trigger-state") == "Stopped, not triggered"
+}
+
+test "nothing panics under random use" {
+  set_time_limit(120s)
+  tab = open_tab("/")
+  tab.set_frame_rate(4)
+  tab.run_random_steps(80)
 }

@@ -1,4 +1,4 @@
-.close-up { margin: 0; padding: 12px 12px 6px; border-radius: 8px; background: var(--glass); }
+.close-up { max-width: 420px; margin: 0; padding: 12px 12px 6px; border-radius: 8px; background: var(--glass); }
 
 svg { display: block; width: 100%; overflow: visible; stroke-linejoin: round; }
 polygon { fill: var(--truth); stroke: var(--truth); stroke-width: 3; opacity: 0.85; }

@@ -3,3 +3,7 @@
 .cursor text { fill: var(--glass); font-size: 25px; font-weight: 700; text-anchor: middle; }
 
 .cursor-knobs { --accent: #17709b; --dial-size: 44px; display: flex; gap: 20px; padding-right: 12px; }
+
+@media (width < 840px) {
+  .cursor-knobs { --dial-size: 40px; gap: 6px; padding-right: 0; }
+}

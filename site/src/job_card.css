@@ -6,7 +6,7 @@
   gap: 10px;
   padding: 18px 20px;
   border-radius: 4px;
-  background: #fbf7ea;
+  background: var(--paper);
   box-shadow: 3px 4px 0 #cfc8b2, 0 14px 28px #0008;
   color: var(--ink);
   font-size: 0.92rem;
@@ -22,3 +22,22 @@ h2 { margin: -8px 0 0; font: 700 1.65rem/1.15 Georgia, serif; }
 
 .answer { display: grid; gap: 6px; margin-top: auto; padding-top: 12px; border-top: 1px dashed #0005; }
 .figure { color: #125d82; font: 700 2.1rem/1.2 var(--font-readout); }
+
+/* With the scope below the card, the answer moves to a bar that's always in reach. */
+@media (width < 1080px) and (height >= 560px) {
+  .answer {
+    position: fixed;
+    inset: auto 0 0;
+    z-index: 2;
+    grid-template-columns: 1fr auto;
+    align-items: center;
+    gap: 0 12px;
+    padding: 8px 16px;
+    border: 0;
+    background: var(--paper);
+    box-shadow: 0 -4px 14px #0008;
+  }
+  .answer button { grid-area: 1 / 2 / 3; }
+  #reading { line-height: 1.9rem; }
+  .figure { font-size: 1.5rem; }
+}

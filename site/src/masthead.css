@@ -5,6 +5,13 @@ h1 { margin: 0 8px 0 0; font-size: 1.3rem; white-space: nowrap; }
 .tagline { color: #a7b4b9; }
 .finished { display: flex; align-items: center; gap: 6px; color: var(--phosphor); font-weight: 600; }
 
-.paper { width: min(54rem, 100vw - 24px); max-width: none; background: #fbf7ea; color: var(--ink); }
+.paper { width: min(54rem, 100vw - 24px); max-width: none; background: var(--paper); color: var(--ink); }
 .paper-top { display: flex; align-items: center; justify-content: space-between; }
 h2 { margin: 0; font: 700 1.5rem Georgia, serif; }
+
+@media (width < 960px) {
+  .masthead { flex-wrap: wrap; column-gap: 0; }
+  h1 { margin-right: auto; font-size: 1.1rem; }
+  .tagline { display: none; }
+  .finished { flex-basis: 100%; order: 1; }
+}

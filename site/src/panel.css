@@ -4,7 +4,7 @@
   display: grid;
   grid-template-columns: 1fr 1fr;
   grid-template-rows: auto 1fr;
-  gap: 2px;
+  gap: 5px 4px;
   padding: 6px;
   border: 1px solid #0002;
   border-radius: 10px;

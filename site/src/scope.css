@@ -1,6 +1,6 @@
 .scope {
   display: grid;
-  grid-template: "bezel controls" auto "apron controls" 1fr / minmax(0, 1fr) 268px;
+  grid-template: "bezel controls" auto "apron controls" 1fr / minmax(0, 1fr) 272px;
   align-self: start;
   gap: 8px 12px;
   padding: 14px;
@@ -14,9 +14,22 @@
 .controls { display: grid; grid-area: controls; }
 .apron { display: flex; grid-area: apron; align-items: center; justify-content: space-between; gap: 8px; }
 
-.lead { flex: 0 1 200px; min-width: 120px; mask: linear-gradient(#000 90%, transparent); }
+.lead { flex: 0 1 200px; min-width: 0; mask: linear-gradient(#000 90%, transparent); }
 .lead text { fill: var(--ink); font-weight: 700; text-anchor: middle; }
 .socket { fill: #b9bcbc; stroke: #7d8283; stroke-width: 4; stroke-dasharray: 2 2; }
 .plug { fill: #2a2f32; stroke: #eef0f0; stroke-width: 3; }
 .cable { fill: none; stroke: #2a2f32; stroke-width: 8; }
 .tag { fill: #ffd94a; stroke: #9b7f10; }
+
+@media (width >= 1500px) {
+  .scope { --dial-size: 72px; grid-template-columns: minmax(0, 1fr) 316px; }
+}
+
+@media (width < 720px) {
+  .scope { grid-template: "bezel" "apron" "controls" / minmax(0, 1fr); padding: 6px; }
+}
+
+/* On a phone the knobs are below the screen, which has to stay in sight while they're turned. */
+@media (width < 720px) and (orientation: portrait) {
+  .bezel { position: sticky; top: 0; z-index: 1; }
+}

@@ -52,3 +52,7 @@ text { text-anchor: middle; }
 
 #trigger-state { padding: 0 0.6em; border: 1px solid; border-radius: 4px; color: var(--trigger); }
 #trigger-state.locked { border-color: var(--phosphor); background: var(--phosphor); color: var(--glass); }
+
+@media (width < 560px) {
+  .trace, .afterglow { stroke-width: 5; }
+}
