@@ -18,6 +18,7 @@
 }
 
 body { background: radial-gradient(ellipse at 55% 25%, #2a373d, var(--bench) 75%) no-repeat var(--bench); }
+p { margin-block: 0; }
 
 .page {
   display: grid;

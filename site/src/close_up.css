@@ -1,7 +1,7 @@
 .close-up { max-width: 420px; margin: 0; padding: 12px 12px 6px; border-radius: 8px; background: var(--glass); }
 
 svg { display: block; width: 100%; overflow: visible; stroke-linejoin: round; }
-polygon { fill: var(--truth); stroke: var(--truth); stroke-width: 3; opacity: 0.85; }
+polygon { fill: var(--truth); stroke: var(--truth); stroke-width: 5; opacity: 0.85; }
 polyline { fill: none; stroke: var(--phosphor); stroke-width: 3.5; }
 circle { fill: var(--phosphor); stroke: var(--glass); stroke-width: 2; }
 

@@ -71,8 +71,8 @@ fn explain_sampling(trace: Trace) -> Text {
       + "{hertz(frequency_of(signal.period))}, so the samples joined up into a false, slower one."
   }
 
-  "Samples came {marking(seconds(interval))} apart, but the signal has detail that lasts "
-    + "{seconds(signal.detail)} and needs {fewest_samples} of them."
+  "Samples came {marking(seconds(interval))} apart, but detail that lasts "
+    + "{seconds(signal.detail)} needs one every {seconds(signal.detail / fewest_samples)}."
 }
 
 pub fn error_of(verdict: Verdict) -> Text {

@@ -13,7 +13,6 @@
   line-height: 1.45;
 }
 
-.job-card :global(p) { margin-block: 0; }
 h2 { margin: -8px 0 0; font: 700 1.65rem/1.15 Georgia, serif; }
 .question { font: italic 700 1.2rem/1.25 Georgia, serif; }
 

@@ -33,7 +33,7 @@ test "each job keeps its own settings" {
 
 test "the first job's hints light the control to turn, until the trace is sound" {
   tab = open_tab("/")
-  expect text_of(tab, "#hint") == "Lower Level until it's well inside the signal's swing."
+  expect text_of(tab, "#hint") == "Turn Level down until it's well inside the signal's swing."
   expect text_of(tab, ".lit .name") == "Level"
   turn(tab, "Level", -30)
   expect text_of(tab, "#hint") == "This trace is sound. Now place the cursors."

@@ -31,20 +31,13 @@ pub view Logbook() {
     data_table.column("grade", "Verdict"),
     data_table.column("misled_by", "Misleading settings", sortable: false),
   ]
-  live table = data_table.table(
-    @rows,
-    row => "{row.number}",
-    @columns,
-    default_sort: "-number",
-    is_paged: false,
-  )
+  live table = data_table.table(@rows, row => "{row.number}", @columns, default_sort: "-number")
 
   <p id="tally"><Tally/></p>
   <data_table.Table
     table={@table}
     label="Answers"
     empty="Each answer that you hand in will be noted here."
-    style.max-height="60vh"
   >
     view cell(row, field) {
       if field == "grade" {
@@ -54,6 +47,7 @@ pub view Logbook() {
       }
     }
   </data_table.Table>
+  if not @rows.is_empty() { <data_table.Footer table={@table}/> }
 }
 
 pub view Tally() {

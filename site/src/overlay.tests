@@ -30,6 +30,7 @@ test "the real signal shows the cycles that a false wave hides" {
   expect crests(points_of(tab, ".trace")) == 5
   outline = points_of(tab, ".truth")
   expect crests(outline[..outline.size / 2]) == 255
+  expect text_of(tab, ".legend") == "Real signal, too fast to make out"
 }
 
 fn crests(points: [(Int, Int)]) -> Int {

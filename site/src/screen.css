@@ -24,7 +24,10 @@ text { text-anchor: middle; }
 .truth { fill: var(--truth); stroke: var(--truth); stroke-width: 9; stroke-linejoin: round; opacity: 0.62; }
 .revealed .halo { stroke: var(--glass); stroke-width: 5; opacity: 0.8; }
 .revealed .trace { stroke: var(--phosphor); }
-.legend { position: absolute; right: 5%; bottom: 9%; padding: 1px 8px; border-radius: 4px; background: var(--glass); color: var(--truth); font-size: 0.75rem; pointer-events: none; }
+.blurred { stroke-width: 1; opacity: 0.45; }
+
+.legend { margin: 2px 0 0; color: #7f968e; font-size: 0.72rem; text-align: center; }
+.revealed .legend { color: var(--truth); }
 .legend::before { content: ""; display: inline-block; width: 18px; margin-right: 6px; border-top: 3px solid; vertical-align: middle; }
 
 .graticule { stroke: #24423b; stroke-width: 1.6; }

@@ -7,6 +7,11 @@ import ./rules/measure { frequency_of, lead_in_width }
 import ./rules/settings { points_per_division, screen_top, screen_width }
 import ./units
 
+// Cycles that are fewer points wide than this would merge under the overlay's usual thick line.
+const narrowest_cycle = 20
+
+live is_blurred = bench.source.signal.period < bench.settings.time_across(narrowest_cycle)
+
 pub view Screen() {
   <div class="screen" class.revealed={bench.verdict is not none}>
     <StatusLine/>
@@ -30,7 +35,9 @@ pub view Screen() {
         />
       }
       if bench.trace is some(trace) {
-        if bench.verdict is not none { <polygon class="truth" points={plot.real_signal(trace)}/> }
+        if bench.verdict is not none {
+          <polygon class="truth" class.blurred={@is_blurred} points={plot.real_signal(trace)}/>
+        }
         <Beam points={plot.polyline(trace.heights)}/>
       } else {
         <text class="notice" x={screen_width / 2} y="-40">
@@ -40,8 +47,8 @@ pub view Screen() {
       <Markers/>
       <CursorLines/>
     </svg>
-    if bench.verdict is not none and not bench.is_blank { <Legend/> }
     <ScaleLine/>
+    <Legend/>
   </div>
 }
 
@@ -53,8 +60,13 @@ view Beam(points: Str) {
 view Legend() {
   <p class="legend">
     "Real signal"
-    if bench.settings.coupling == :ac { ", less its DC" }
-    if bench.settings.multiplier != bench.source.probe { ", at the marked scale" }
+    if bench.verdict is none {
+      ", hidden until you hand in"
+    } else {
+      if @is_blurred { ", too fast to make out" }
+      if bench.settings.coupling == :ac { ", less its DC" }
+      if bench.settings.multiplier != bench.source.probe { ", at the marked scale" }
+    }
   </p>
 }
 

@@ -17,17 +17,18 @@ pub table Control | label: Str {
 
 pub table Remedy | control: Control | advice: Str {
   match_probe    | :multiplier      | "Set Probe to match the tag on the probe's lead."
-  more_volts     | :volts           | "Raise Volts/div until the whole wave fits."
-  fewer_volts    | :volts           | "Lower Volts/div to make the wave taller."
-  move_up        | :position        | "Raise Position until the whole wave is on the screen."
-  move_down      | :position        | "Lower Position until the whole wave is on the screen."
+  more_volts     | :volts           | "Turn Volts/div up until the whole wave fits."
+  fewer_volts    | :volts           | "Turn Volts/div down to make the wave taller."
+  move_up        | :position        | "Turn Position up until the whole wave is on the screen."
+  move_down      | :position        | "Turn Position down until the whole wave is on the screen."
   block_dc       | :coupling        | "Set Coupling to AC, which takes away the steady voltage."
-  raise_level    | :level           | "Raise Level until it's well inside the signal's swing."
-  lower_level    | :level           | "Lower Level until it's well inside the signal's swing."
+  raise_level    | :level           | "Turn Level up until it's well inside the signal's swing."
+  lower_level    | :level           | "Turn Level down until it's well inside the signal's swing."
+  start_sooner   | :level           | "Turn Level up, so that the very first rise crosses it."
   wait_longer    | :mode            | "Set Mode to Normal, so that the scope waits for a rare event."
   flip_slope     | :slope           | "Change Slope, so that the sweep starts on the first edge."
-  sweep_faster   | :time            | "Lower Time/div to look more closely."
-  sweep_slower   | :time            | "Raise Time/div to fit more in."
+  sweep_faster   | :time            | "Turn Time/div down to look more closely."
+  sweep_slower   | :time            | "Turn Time/div up to fit more in."
 }
 
 pub fn remedy_for(flaw: Flaw, trace: Trace, quantity: Quantity) -> Remedy {
@@ -94,5 +95,5 @@ fn remedy_for_view(trace: Trace, quantity: Quantity) -> Remedy {
   signal = trace.source.signal
   is_kick = quantity == :peak_to_peak and signal.period > auto_timeout
   is_late = is_kick and trace.source.threshold(trace.settings) <= signal.voltage_at(0)
-  if is_late { :raise_level } else { :sweep_slower }
+  if is_late { :start_sooner } else { :sweep_slower }
 }

@@ -13,7 +13,7 @@ fn follow(remedy: Remedy, source: Source, edit settings: Settings) {
     :move_up => settings.turn_position(settings.position + 1)
     :move_down => settings.turn_position(settings.position - 1)
     :block_dc => settings.coupling = :ac
-    :raise_level => settings.turn_level(settings.level_clicks() + 1)
+    :raise_level | :start_sooner => settings.turn_level(settings.level_clicks() + 1)
     :lower_level => settings.turn_level(settings.level_clicks() - 1)
     :wait_longer => settings.mode = :normal
     :flip_slope => settings.slope = if settings.slope == :rising { :falling } else { :rising }

@@ -1,0 +1,45 @@
+import ./rules/measure { Cursors, Quantity }
+import ./rules/settings { scales }
+import ./rules/shapes
+import ./rules/signal { Signal, microsecond, millisecond, second, volt }
+import ./rules/trace { Source, swept }
+import ./rules/verdict { judge }
+
+fn told(signal: Signal, settings: Settings, quantity: Quantity) -> Text {
+  trace = swept(Source { signal, probe: :x1 }, settings)
+  given = judge(trace, quantity, Cursors { a: 0, b: 100 }) else panic("the cursors are apart")
+  findings_of(given).map(it => "{it.setting}. {it.explanation}").join(" ")
+}
+
+// The glitch is 2 V tall and 4 µs wide, and comes twice a second.
+fn told_of_glitch(settings: Settings) -> Text {
+  told(shapes.pulse(500 * millisecond, 4 * microsecond, -volt, volt), settings, :width)
+}
+
+fn normal(sensitivity: Int, time_per_division: Int) -> Settings {
+  Settings { ..scales(sensitivity, time_per_division), mode: :normal }
+}
+
+test "each bad setting is explained with its own figures" {
+  expect told_of_glitch(normal(volt, microsecond)) == ""
+  expect told_of_glitch(scales(volt, microsecond))
+    == "Mode at Auto. Auto waits 50 ms for a crossing, but they come 500 ms apart."
+  expect told_of_glitch(normal(5 * volt, microsecond))
+    == "Volts/div at 5 V. The signal stood only 0.40 div tall, which is too little to read."
+  expect told_of_glitch(normal(volt, 200))
+    == "Time/div at 200 ns. The sweep lasted only 2 µs, and ended too soon to show it all."
+  expect told_of_glitch(normal(volt, 5 * microsecond))
+    == "Time/div at 5 µs. What you had to time was only 0.80 div wide, which is too little to read."
+  expect told_of_glitch(normal(volt, 50 * microsecond))
+    == "Time/div at 50 µs. Samples came 2 µs apart, but detail that lasts 4.00 µs needs one every 400 ns."
+  expect told_of_glitch(Settings { ..normal(volt, microsecond), position: -35 })
+    == "Position at −3.50 div. The signal ran 0.50 div past the edge of the screen, and was cut off flat."
+  expect told_of_glitch(Settings { ..normal(volt, microsecond), slope: :falling })
+    == "Slope at Falling. The sweep started too late to show all that you had to measure."
+}
+
+test "a kick whose first peak comes before the sweep is blamed on Level" {
+  kick = shapes.ringing_kick(second, 10 * microsecond, 3 * volt)
+  expect told(kick, normal(volt, 2 * microsecond), :peak_to_peak)
+    == "Level at 0 V. The sweep started too late to show all that you had to measure."
+}

@@ -1,0 +1,1 @@
+#tally { margin-bottom: 12px; }
