@@ -38,3 +38,12 @@ test "nothing panics under random use" {
   tab.set_frame_rate(4)
   tab.run_random_steps(80)
 }
+
+test "on a phone, handing in from beside the knobs brings the verdict into sight" {
+  tab = open_tab("/")
+  tab.resize(390, 800)
+  tab.click("Falling")
+  tab.click("Hand in")
+  wait(1s)
+  expect 0.0 <= tab.bounding_box(css("#summary")).y <= 700.0
+}

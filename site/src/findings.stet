@@ -4,7 +4,7 @@ import ./rules/measure { frequency_of }
 import ./rules/remedies { Control, Remedy, remedy_for }
 import ./rules/settings { Settings, points_per_division, screen_top, screen_width }
 import ./rules/trace { Trace, auto_timeout }
-import ./rules/verdict { Verdict, tolerance_percent }
+import ./rules/verdict { Verdict, is_close, tolerance_percent }
 import ./units { divisions, hertz, marking, seconds, volts }
 
 pub data Finding { key flaw: Flaw, remedy: Remedy, setting: Text, explanation: Text }
@@ -79,7 +79,10 @@ pub fn error_of(verdict: Verdict) -> Text {
   percent = (100.0 * F64((verdict.answer - verdict.truth).abs()) / F64(verdict.truth)).to_fixed(1)
   if percent == "0.0" { return "Spot on." }
   way = if verdict.answer < verdict.truth { "low" } else { "high" }
-  "That's {percent}% {way}, and {tolerance_percent}% is allowed."
+
+  // A near miss mustn't be rounded down into what's allowed.
+  is_near_miss = percent == "{tolerance_percent}.0" and not is_close(verdict.answer, verdict.truth)
+  "That's {if is_near_miss { "just over " } else { "" }}{percent}% {way}, and {tolerance_percent}% is allowed."
 }
 
 // For a sound trace, this says how far apart the cursors belonged.

@@ -43,3 +43,18 @@ test "a kick whose first peak comes before the sweep is blamed on Level" {
   expect told(kick, normal(volt, 2 * microsecond), :peak_to_peak)
     == "Level at 0 V. The sweep started too late to show all that you had to measure."
 }
+
+test "an error is never rounded into the wrong verdict" {
+  errors = [500_000, 476_191, 476_100, 600_000].map(peak => {
+    source = Source { signal: shapes.sine(millisecond, peak), probe: :x1 }
+    trace = swept(source, scales(volt, millisecond))
+    error_of(judge(trace, :peak_to_peak, Cursors { a: 0, b: 100 }) else panic("they're apart"))
+  })
+
+  expect errors == [
+    "Spot on.",
+    "That's 5.0% high, and 5% is allowed.",
+    "That's just over 5.0% high, and 5% is allowed.",
+    "That's 16.7% low, and 5% is allowed.",
+  ]
+}

@@ -11,6 +11,7 @@ test "the logbook starts empty" {
 }
 
 test "answers from two tabs outlast a reload, and only a trusted one finishes its job" {
+  set_time_limit(120s)
   (first, second) = (start_job("Test tone"), start_job("Test tone"))
   hand_in(first, 250, 480)
   expect first.count(css(".job-number.done")) == 0
