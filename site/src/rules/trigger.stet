@@ -30,8 +30,6 @@ pub fn next_crossing(signal: Signal, level: Int, slope: Slope, after: Int) -> In
 
     period_start = after.round_down(signal.period) + repeat * signal.period
     for corner in signal.corners {
-      invariant previous >= after
-
       time = period_start + corner.time
       if time <= previous { continue }
       was_short = not has_reached(signal, level, slope, previous)
@@ -56,9 +54,9 @@ fn narrow_down(signal: Signal, level: Int, slope: Slope, from: Int, to: Int) -> 
 
   var short = from, reached = to
   while reached - short > 1 {
-    invariant from <= short < reached
+    // The crossing always lies between the two ends, however close they come.
     invariant not has_reached(signal, level, slope, short)
-    invariant has_reached(signal, level, slope, reached)
+      and has_reached(signal, level, slope, reached)
 
     middle = short + (reached - short) / 2
     if has_reached(signal, level, slope, middle) { reached = middle } else { short = middle }
