@@ -39,3 +39,15 @@ test "a glitch that the sweep missed is still shown" {
   expect range_of(tab, "polygon") == (-170, 0)
   expect text_of(tab, "figcaption span") == "19.1 µs of real signal | 0 samples of yours"
 }
+
+test "sound samples lie on the real signal, and stay there when the knobs move on" {
+  tab = start_job("Ripple")
+  tab.click("AC")
+  turn(tab, "Volts/div", -7)
+  tab.click("Hand in")
+  turn(tab, "Volts/div", -2)
+
+  (outline, samples) = (points_of(tab, ".close-up polygon"), points_of(tab, ".close-up polyline"))
+  expect samples.size == 101 and samples[100].0 == 520
+  for (x, height) in samples { expect (outline[x].1 - height).abs() <= 5 }
+}

@@ -1,5 +1,5 @@
 import test_tabs { BrowserTab, css, open_tab }
-import ./helpers { shown_on, text_of, turn }
+import ./helpers { shown_on, start_job, text_of, turn }
 
 with test_tabs
 
@@ -48,4 +48,11 @@ test "an interrupted touch leaves the cursor where it was" {
   tab.cancel_touch()
   tab.point_at(css("#display"), 100.0, 0.0)
   expect shown_on(tab, "Cursor A") == "2.00 ms"
+}
+
+test "a voltage cursor is dragged up and down, and its line stays level" {
+  tab = start_job("Guitar pedal")
+  drag(tab, (500.0, -350.0), (300.0, -120.0))
+  expect shown_on(tab, "Cursor A") == "240 mV" and text_of(tab, "#reading") == "940 mV"
+  for end in ["y1", "y2"] { expect tab.attribute(css(".cursor-a line"), end) == "-120" }
 }

@@ -47,3 +47,12 @@ test "later jobs give no hint until they're asked" {
   tab.click("Show hints")
   expect text_of(tab, ".lit .name") == "Coupling"
 }
+
+test "hints that were asked for stay on for a new signal" {
+  tab = open_tab("/")
+  open_job(tab, "Servo")
+  tab.click("Show hints")
+  tab.click("Hand in")
+  tab.click("Try a new signal")
+  expect text_of(tab, "#hint") == "Change Slope, so that the sweep starts on the first edge."
+}

@@ -52,3 +52,11 @@ test "the multiplier relabels the screen, and leaves the trace alone" {
   expect drawn_heights(tab) == before
   expect tab.is_visible("10 V/div DC") and tab.is_visible("Rising at 10.0 V")
 }
+
+test "the markers move with Position, and one that's off the screen waits at its edge" {
+  tab = open_tab("/")
+  expect tab.count(css(".beyond")) == 0
+  turn(tab, "Position", 10)
+  expect tab.attribute(css(".marker.ground"), "transform") == "translate(-40 -100)"
+  expect tab.attribute(css(".marker.level.beyond"), "transform") == "translate(1000 -400)"
+}
