@@ -37,32 +37,92 @@ pub type Signal {
   claim 0 < @detail <= @period
   // The first corner is at time 0, and the last is its repeat, one period later.
   claim @corners.size >= 2 and @corners[0].time == 0 and @corners[@corners.size - 1].time == @period
+  claim @corners[@corners.size - 1].voltage == @corners[0].voltage
+  claim every later in 0..@corners.size {
+    every earlier in 0..later { @corners[earlier].time < @corners[later].time }
+  }
+  // The extremes are those of the corners, and `voltage_at` never goes beyond them.
+  claim every corner in @corners { @extremes.lowest <= corner.voltage <= @extremes.highest }
+  claim any corner in @corners { corner.voltage == @extremes.lowest }
+  claim any corner in @corners { corner.voltage == @extremes.highest }
+  // The mean is the area under one period over its length, in whole microvolts.
+  claim @mean == twice_the_area_under(@corners, @corners.size) / (2 * @period)
+  // So AC coupling never leaves the whole signal on one side of ground.
+  claim @extremes.lowest <= @mean <= @extremes.highest
+
+// Each of the first `count` corners makes a trapezoid with the one before it.
+spec fn twice_the_area_under(corners: [Corner], count: Int) -> Int {
+  if not (2 <= count <= corners.size) { return 0 }
+  (left, right) = (corners[count - 2], corners[count - 1])
+  twice_the_area_under(corners, count - 1)
+    + (right.time - left.time) * (left.voltage + right.voltage)
+}
 
 pub fn Signal.new(take corners: List<Corner>, period: Int, detail: Int) -> Signal {
   require corners.size > 0 and corners[0].time == 0 and corners[corners.size - 1].time < period
   require every i in 1..corners.size { corners[i - 1].time < corners[i].time }
   require 0 < detail <= period
+  claim result.period == period and result.detail == detail
+  claim result.corners.size == old corners.size + 1
+  claim every i, corner in old corners { result.corners[i] == corner }
 
   first = corners[0].voltage
   corners.push(Corner { time: period, voltage: first })
 
   var extremes = Extremes { lowest: first, highest: first }, twice_the_area = 0
   for i in 1..corners.size {
+    invariant twice_the_area == twice_the_area_under(corners, i)
+
     (from, to) = (corners[i - 1], corners[i])
     extremes.include(to.voltage)
     twice_the_area += (from.voltage + to.voltage) * (to.time - from.time)
   }
 
+  proof area_is_bounded(corners, corners.size, extremes.lowest, extremes.highest)
   Signal { corners, period, detail, extremes, mean: twice_the_area / (2 * period) }
+}
+
+proof fn area_is_bounded(corners: [Corner], count: Int, low: Int, high: Int) {
+  require 1 <= count <= corners.size and corners[0].time == 0
+  require every i in 1..corners.size { corners[i - 1].time < corners[i].time }
+  require every corner in corners { low <= corner.voltage <= high }
+  claim 2 * low * corners[count - 1].time <= twice_the_area_under(corners, count)
+  claim twice_the_area_under(corners, count) <= 2 * high * corners[count - 1].time
+
+  if count > 1 {
+    area_is_bounded(corners, count - 1, low, high)
+    (left, right) = (corners[count - 2], corners[count - 1])
+    lasts = right.time - left.time
+    prove lasts * (2 * low) <= lasts * (left.voltage + right.voltage) <= lasts * (2 * high)
+  }
+}
+
+// The voltage on the straight line between two corners, rounded toward the first.
+pub spec fn on_line(left: Corner, right: Corner, phase: Int) -> Int {
+  require left.time < right.time
+
+  left.voltage + (phase - left.time) * (right.voltage - left.voltage) / (right.time - left.time)
 }
 
 pub fn Signal.voltage_at(self, time: Int) -> Int {
   claim never panics
+  claim every i in 1..@corners.size {
+    if @corners[i - 1].time <= time.floor_mod(@period) < @corners[i].time {
+      result == on_line(@corners[i - 1], @corners[i], time.floor_mod(@period))
+    }
+  }
+
+  claim @extremes.lowest <= result <= @extremes.highest
 
   phase = time.floor_mod(@period)
   next = @corner_after(phase)
   (from, to) = (@corners[next - 1], @corners[next])
   from.voltage + (to.voltage - from.voltage) * (phase - from.time) / (to.time - from.time)
+}
+
+// The signal passes through every corner, and so it does reach both of its extremes.
+pub proof fn passes_through_its_corners(signal: Signal) {
+  claim every corner in signal.corners { signal.voltage_at(corner.time) == corner.voltage }
 }
 
 fn Signal.corner_after(self, phase: Int) -> Int {

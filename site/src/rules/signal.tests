@@ -34,3 +34,11 @@ test "no peak is missed between two times" (first: Leg, rest: List<Leg>, start: 
   found = signal.extremes_between(start, Int(start) + length)
   expect voltages.min() == found.lowest and voltages.max() == found.highest
 }
+
+test "the mean is the average over every nanosecond" (first: Leg, rest: List<Leg>) {
+  signal = jagged(first, rest)
+  total = List.filled_by(signal.period, time => signal.voltage_at(time)).sum()
+
+  // Each voltage is rounded by under a microvolt, and so is the mean.
+  expect (total - signal.mean * signal.period).abs() < 2 * signal.period
+}
