@@ -2,6 +2,7 @@
 //
 // All through the rules, times are whole nanoseconds and voltages are whole microvolts. So a claim
 // about them is exact, and no rounding builds up however long the page stays open.
+part proofs/signal
 
 pub const microsecond = 1_000
 pub const millisecond = 1_000_000
@@ -80,21 +81,6 @@ pub fn Signal.new(take corners: List<Corner>, period: Int, detail: Int) -> Signa
 
   proof area_is_bounded(corners, corners.size, extremes.lowest, extremes.highest)
   Signal { corners, period, detail, extremes, mean: twice_the_area / (2 * period) }
-}
-
-proof fn area_is_bounded(corners: [Corner], count: Int, low: Int, high: Int) {
-  require 1 <= count <= corners.size and corners[0].time == 0
-  require every i in 1..corners.size { corners[i - 1].time < corners[i].time }
-  require every corner in corners { low <= corner.voltage <= high }
-  claim 2 * low * corners[count - 1].time <= twice_the_area_under(corners, count)
-  claim twice_the_area_under(corners, count) <= 2 * high * corners[count - 1].time
-
-  if count > 1 {
-    area_is_bounded(corners, count - 1, low, high)
-    (left, right) = (corners[count - 2], corners[count - 1])
-    lasts = right.time - left.time
-    prove lasts * (2 * low) <= lasts * (left.voltage + right.voltage) <= lasts * (2 * high)
-  }
 }
 
 // The voltage on the straight line between two corners, rounded toward the first.

@@ -1,0 +1,66 @@
+// Facts about straight lines, for the proofs about signals.
+part of signal
+
+proof fn area_is_bounded(corners: [Corner], count: Int, low: Int, high: Int) {
+  require 1 <= count <= corners.size and corners[0].time == 0
+  require every i in 1..corners.size { corners[i - 1].time < corners[i].time }
+  require every corner in corners { low <= corner.voltage <= high }
+  claim 2 * low * corners[count - 1].time <= twice_the_area_under(corners, count)
+  claim twice_the_area_under(corners, count) <= 2 * high * corners[count - 1].time
+
+  if count > 1 {
+    area_is_bounded(corners, count - 1, low, high)
+    (left, right) = (corners[count - 2], corners[count - 1])
+    lasts = right.time - left.time
+    prove lasts * (2 * low) <= lasts * (left.voltage + right.voltage) <= lasts * (2 * high)
+  }
+}
+
+// From one corner to the next, in any period, the signal only rises or only falls.
+pub proof fn never_turns_back(signal: Signal, period_start: Int, next: Int, early: Int, late: Int) {
+  require period_start % signal.period == 0 and 1 <= next < signal.corners.size
+  require Int.min_value() <= early <= late <= Int.max_value()
+  require period_start + signal.corners[next - 1].time <= early
+  require late <= period_start + signal.corners[next].time
+  claim if signal.corners[next - 1].voltage <= signal.corners[next].voltage {
+    signal.voltage_at(early) <= signal.voltage_at(late)
+  } else {
+    signal.voltage_at(early) >= signal.voltage_at(late)
+  }
+
+  lies_on_line(signal, period_start, next, early)
+  lies_on_line(signal, period_start, next, late)
+  line_keeps_direction(
+    signal.corners[next - 1],
+    signal.corners[next],
+    early - period_start,
+    late - period_start,
+  )
+}
+
+proof fn lies_on_line(signal: Signal, period_start: Int, next: Int, time: Int) {
+  require period_start % signal.period == 0 and 1 <= next < signal.corners.size
+  require Int.min_value() <= time <= Int.max_value()
+  require signal.corners[next - 1].time <= time - period_start <= signal.corners[next].time
+  claim signal.voltage_at(time)
+    == on_line(signal.corners[next - 1], signal.corners[next], time - period_start)
+
+  phase_of(signal.period, period_start, time)
+  passes_through_its_corners(signal)
+}
+
+pub proof fn phase_of(period: Int, period_start: Int, time: Int) {
+  require period > 0 and period_start % period == 0
+  require period_start <= time <= period_start + period
+  claim time.floor_mod(period)
+    == if time == period_start + period { 0 } else { time - period_start }
+}
+
+proof fn line_keeps_direction(left: Corner, right: Corner, early: Int, late: Int) {
+  require left.time < right.time and left.time <= early <= late
+  claim if left.voltage <= right.voltage {
+    on_line(left, right, early) <= on_line(left, right, late)
+  } else {
+    on_line(left, right, early) >= on_line(left, right, late)
+  }
+}
