@@ -54,6 +54,17 @@ spec fn true_level(source: Source, settings: Settings) -> Int {
   if settings.coupling == :dc { at_tip } else { at_tip + source.signal.mean }
 }
 
+// The signal goes to both sides of the trigger's level.
+pub spec fn can_trigger(source: Source, settings: Settings) -> Bool {
+  trigger.is_inside_swing(source.signal, true_level(source, settings))
+}
+
+// The signal doesn't cross the level in the chosen direction for this long after `armed_at`.
+spec fn is_quiet(source: Source, settings: Settings, armed_at: Int, duration: Int) -> Bool {
+  level = true_level(source, settings)
+  trigger.never_crosses(source.signal, level, settings.slope, armed_at, armed_at + duration)
+}
+
 // A trace carries the source and the settings that it was made from, and only `sweep` can make one.
 pub type Trace {
   pub readonly source: Source,
@@ -73,11 +84,26 @@ pub type Trace {
     @start > @armed_at
       and trigger.crosses(@source.signal, true_level(@source, @settings), @settings.slope, @start)
   }
+  // That's the first one since the scope was armed, and Auto waits 50 ms for it at most.
+  claim if @is_triggered {
+    is_quiet(@source, @settings, @armed_at, @start - @armed_at - 1)
+      and (@settings.mode == :normal or @start - @armed_at <= 50_000_000)
+  }
+  // Any other sweep starts when the scope was armed, and Auto waited all that time in vain.
+  claim if not @is_triggered {
+    @start == @armed_at
+      and @settings.mode == :auto
+      and is_quiet(@source, @settings, @armed_at, 50_000_000)
+  }
+  // So a trace never rolls if its level is crossed, unless the signal is a rare one.
+  claim if can_trigger(@source, @settings) and @source.signal.period <= 50_000_000 { @is_triggered }
 
 // The first sweep after the scope is armed. It's none if Normal would wait for ever.
 pub fn sweep(source: Source, settings: Settings, armed_at: Int) -> Trace? {
   claim if result is some(trace) { trace.source == source and trace.settings == settings }
+  claim if result is some(trace) { trace.armed_at == armed_at }
   claim if settings.mode == :auto { result is not none }
+  claim if settings.mode == :normal { (result is not none) == can_trigger(source, settings) }
   claim if settings.mode == :normal and result is some(trace) { trace.is_triggered }
 
   crossing = awaited_crossing(source, settings, armed_at)

@@ -1,7 +1,7 @@
 // The trigger, which waits for the signal to cross a level. As in a real scope, it watches the
 // signal itself and not the samples, so it catches a glitch that the samples step over.
 import ./settings { Slope }
-import ./signal { Signal, never_turns_back, passes_through_its_corners, phase_of }
+import ./signal { Signal, never_turns_back, comes_round, passes_through_its_corners }
 
 part proofs/trigger
 
@@ -40,9 +40,11 @@ fn has_reached(signal: Signal, level: Int, slope: Slope, time: Int) -> Bool {
 pub fn next_crossing(signal: Signal, level: Int, slope: Slope, after: Int) -> Int? {
   claim if result is some(time) { time > after and crosses(signal, level, slope, time) }
   claim if result is some(time) { never_crosses(signal, level, slope, after, time - 1) }
+  claim if result is some(time) { time <= after + signal.period }
   claim (result is not none) == is_inside_swing(signal, level)
 
   if not (signal.extremes.lowest < level < signal.extremes.highest) { return none }
+  proof crosses_in_every_period(signal, level, slope, after)
 
   // The signal can't turn back between two corners, so it's enough to look at those.
   var previous = after
@@ -68,12 +70,6 @@ pub fn next_crossing(signal: Signal, level: Int, slope: Slope, after: Int) -> In
     }
   }
 
-  proof crosses_in_every_period(
-    signal,
-    level,
-    slope,
-    after.round_down(signal.period) + signal.period,
-  )
   none
 }
 

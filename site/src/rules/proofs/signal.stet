@@ -49,7 +49,7 @@ proof fn lies_on_line(signal: Signal, period_start: Int, next: Int, time: Int) {
   passes_through_its_corners(signal)
 }
 
-pub proof fn phase_of(period: Int, period_start: Int, time: Int) {
+proof fn phase_of(period: Int, period_start: Int, time: Int) {
   require period > 0 and period_start % period == 0
   require period_start <= time <= period_start + period
   claim time.floor_mod(period)
@@ -63,4 +63,20 @@ proof fn line_keeps_direction(left: Corner, right: Corner, early: Int, late: Int
   } else {
     on_line(left, right, early) >= on_line(left, right, late)
   }
+}
+
+// Wherever a period starts, it passes through each phase, and ends as it began.
+pub proof fn comes_round(signal: Signal, start: Int, phase: Phase) {
+  require Int.min_value() <= start <= Int.max_value() - signal.period
+  claim signal.voltage_at(start + (phase - start).floor_mod(signal.period))
+    == signal.voltage_at(phase)
+  claim signal.voltage_at(start + signal.period) == signal.voltage_at(start)
+
+  whole_periods_keep_phase(signal.period, phase, -(phase - start).floor_div(signal.period))
+  whole_periods_keep_phase(signal.period, start, 1)
+}
+
+proof fn whole_periods_keep_phase(period: Int, time: Int, count: Int) {
+  require period > 0
+  claim (time + count * period).floor_mod(period) == time.floor_mod(period)
 }

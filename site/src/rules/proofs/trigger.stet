@@ -45,25 +45,23 @@ spec fn is_past(signal: Signal, level: Int, slope: Slope, time: Int) -> Bool {
 
 // Without a crossing, the signal couldn't get from one extreme round to the other.
 proof fn crosses_in_every_period(signal: Signal, level: Int, slope: Slope, start: Int) {
-  require is_inside_swing(signal, level) and start % signal.period == 0
-  require Int.min_value() <= start <= Int.max_value() - signal.period
-  claim not never_crosses(signal, level, slope, start, start + signal.period)
+  require is_inside_swing(signal, level)
+  claim if Int.min_value() <= start <= Int.max_value() - signal.period {
+    not never_crosses(signal, level, slope, start, start + signal.period)
+  }
 
   end = start + signal.period
-  if never_crosses(signal, level, slope, start, end)
+  if Int.min_value() <= start
+      and end <= Int.max_value()
+      and never_crosses(signal, level, slope, start, end)
       and signal.corners.first_where(it => it.voltage < level) is some(low)
       and signal.corners.first_where(it => it.voltage > level) is some(high) {
     (short, past) = if slope == :rising { (low, high) } else { (high, low) }
     passes_through_its_corners(signal)
-    phase_of(signal.period, start, start)
-    phase_of(signal.period, start, end)
-    phase_of(signal.period, start, start + short.time)
-    phase_of(signal.period, start, start + past.time)
-    prove signal.voltage_at(start + short.time) == short.voltage
-    prove signal.voltage_at(start + past.time) == past.voltage
-    prove signal.voltage_at(start) == signal.voltage_at(end)
-    stays_short(signal, level, slope, start + short.time, end)
-    stays_short(signal, level, slope, start, start + past.time)
+    comes_round(signal, start, short.time)
+    comes_round(signal, start, past.time)
+    stays_short(signal, level, slope, start + (short.time - start).floor_mod(signal.period), end)
+    stays_short(signal, level, slope, start, start + (past.time - start).floor_mod(signal.period))
   }
 }
 
