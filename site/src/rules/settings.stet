@@ -62,13 +62,25 @@ const one_two_five: List<Rung> =
   List.filled_by(last_time_step + 1, step => [1, 2, 5][step % 3] * 10.pow(step / 3))
 
 // The voltage at the socket that moves the trace by one division, from 1 mV to 5 V.
-pub fn Settings.sensitivity(self) -> Int { one_two_five[@volts_step] * millivolt }
+pub fn Settings.sensitivity(self) -> Int {
+  claim result == 1000 * [1, 2, 5, 10, 20, 50, 100, 200, 500, 1000, 2000, 5000][@volts_step]
+
+  one_two_five[@volts_step] * millivolt
+}
 
 // What the screen says that a division is worth, which is only true if the multiplier is right.
 pub fn Settings.volts_per_division(self) -> Int { @sensitivity() * @multiplier.factor }
 
 // This runs from 100 ns to 50 ms.
-pub fn Settings.time_per_division(self) -> Int { one_two_five[@time_step] * 100 }
+pub fn Settings.time_per_division(self) -> Int {
+  claim result
+    == [
+      100, 200, 500, 1000, 2000, 5000, 10_000, 20_000, 50_000, 100_000, 200_000, 500_000, 1_000_000,
+      2_000_000, 5_000_000, 10_000_000, 20_000_000, 50_000_000,
+    ][@time_step]
+
+  one_two_five[@time_step] * 100
+}
 
 pub fn Settings.sample_interval(self) -> Int { @time_per_division() / samples_per_division }
 

@@ -1,6 +1,8 @@
 // Judges an answer, both by its number and by the trace that it was taken from.
 import ./flaws { Flaw, flaws_of }
 import ./measure { Cursors, Quantity }
+import ./settings { Settings }
+import ./signal { Signal }
 import ./trace { Trace, runs_off_screen }
 
 pub const tolerance_percent = 5
@@ -12,6 +14,7 @@ pub table Grade | label: Str | summary: Str {
   misread       | "Misread"  | "The trace was sound, but the cursors were off."
 }
 
+// Only `judge` can make a verdict, so these claims hold of any that's shown or logged.
 pub type Verdict {
   pub readonly trace: Trace,
   pub readonly quantity: Quantity,
@@ -21,32 +24,60 @@ pub type Verdict {
   pub readonly flaws: List<Flaw>,
   pub readonly grade: Grade,
 }
+  // The answer is what the cursors read on that trace, and the truth is its signal's.
+  claim is_reading(@answer, @quantity, @trace.settings, @cursors)
+  claim @truth == true_value(@quantity, @trace.source.signal)
+  // The grade says two things: whether the number was right, and whether the trace was sound.
+  claim (@grade is :trusted | :flagged) == is_right(@answer, @truth)
+  claim (@grade is :trusted | :misread) == @flaws.is_empty()
+  // A right number from a clipped or undersampled trace is flagged.
+  claim if is_right(@answer, @truth) {
+    if runs_off_screen(@trace) or is_undersampled(@trace) { @grade == :flagged }
+  }
+  // Nobody is told that a clipped, undersampled or rolling trace was sound, whatever their number.
+  claim if runs_off_screen(@trace) or is_undersampled(@trace) or not @trace.is_triggered {
+    @grade is :flagged | :misled
+  }
+
+// A division is 100 points. A frequency is in millihertz, and its cursors span one cycle.
+spec fn is_reading(answer: Int, quantity: Quantity, settings: Settings, cursors: Cursors) -> Bool {
+  points = max(cursors.a, cursors.b) - min(cursors.a, cursors.b)
+  time = points * settings.time_per_division() / 100
+  match quantity {
+    :frequency => time > 0 and answer == 1_000_000_000_000 / time
+    :peak_to_peak => answer == points * (settings.sensitivity() * settings.multiplier.factor) / 100
+    :width => answer == time
+  }
+}
+
+spec fn true_value(quantity: Quantity, signal: Signal) -> Int {
+  match quantity {
+    :frequency => 1_000_000_000_000 / signal.period
+    :peak_to_peak => signal.extremes.highest - signal.extremes.lowest
+    :width => signal.detail
+  }
+}
 
 // At 25 samples to a division, the signal's finest detail gets fewer than ten.
 spec fn is_undersampled(trace: Trace) -> Bool {
   25 * trace.source.signal.detail < 10 * trace.settings.time_per_division()
 }
 
-spec fn is_right(verdict: Verdict) -> Bool {
-  95 * verdict.truth <= 100 * verdict.answer <= 105 * verdict.truth
-}
+spec fn is_right(answer: Int, truth: Int) -> Bool { 95 * truth <= 100 * answer <= 105 * truth }
 
 // There's no verdict while the cursors lie together, since they read nothing.
 pub fn judge(trace: Trace, quantity: Quantity, cursors: Cursors) -> Verdict? {
   claim (result is none) == (cursors.a == cursors.b)
   claim if result is some(verdict) {
-    verdict.trace == trace
-      and verdict.flaws.has(:clipped) == runs_off_screen(trace)
-      and verdict.flaws.has(:undersampled) == is_undersampled(trace)
-  }
-
-  // A right number from a clipped or undersampled trace is flagged.
-  claim if result is some(verdict) and is_right(verdict) {
-    if runs_off_screen(trace) or is_undersampled(trace) { verdict.grade == :flagged }
+    verdict.trace == trace and verdict.quantity == quantity and verdict.cursors == cursors
   }
 
   claim if result is some(verdict) {
-    (verdict.grade == :trusted) == (is_right(verdict) and verdict.flaws.is_empty())
+    verdict.flaws.has(:clipped) == runs_off_screen(trace)
+      and verdict.flaws.has(:undersampled) == is_undersampled(trace)
+      and verdict.flaws.has(:untriggered) != trace.is_triggered
+      and verdict.flaws.has(:wrong_multiplier)
+        == (quantity == :peak_to_peak and trace.settings.multiplier != trace.source.probe)
   }
 
   // Nobody is told to trust a trace that rolls, a false slow wave, or a mislabeled voltage.

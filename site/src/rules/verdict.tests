@@ -31,3 +31,9 @@ test "a false slow wave has the right height and the wrong frequency, and neithe
   expect (frequency.answer, frequency.truth) == (500_000, 25_499_796)
   expect frequency.grade == :misled
 }
+
+test "a wrong number from a clipped trace is blamed on the trace, and not on the cursors" {
+  verdict = measured(millisecond, scales(200 * millivolt, 200 * microsecond), :peak_to_peak, 400)
+  expect (verdict.answer, verdict.truth) == (800 * millivolt, 4 * volt)
+  expect verdict.grade == :misled and verdict.flaws == [:clipped]
+}
