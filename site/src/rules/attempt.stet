@@ -2,7 +2,7 @@
 import ./jobs { Job }
 import ./measure { Cursor, Cursors }
 import ./settings { Adjustment, Settings }
-import ./trace { Source, sweep }
+import ./trace { Source, can_trigger, sweep }
 import ./verdict { Verdict, judge }
 
 pub type Attempt {
@@ -13,8 +13,15 @@ pub type Attempt {
   pub readonly verdict: Verdict? = none,
   pub wants_hints: Bool,
 }
+  claim @source.probe == @job.probe
+  // Whatever is done afterward, a verdict is about this signal and what this job asks for.
+  claim if @verdict is some(given) {
+    given.trace.source == @source and given.quantity == @job.quantity
+  }
 
 pub fn Attempt.new(job: Job, seed: Int) -> Attempt {
+  claim result.job == job and result.verdict is none
+
   cursors = if job.quantity.is_voltage {
     Cursors { a: 350, b: -350 }
   } else {
@@ -30,9 +37,15 @@ pub fn Attempt.new(job: Job, seed: Int) -> Attempt {
   }
 }
 
-pub fn Attempt.adjust(edit self, adjustment: Adjustment) { @settings.apply(adjustment) }
+pub fn Attempt.adjust(edit self, adjustment: Adjustment) {
+  claim identical(self, Attempt { ..old self, settings: @settings })
+
+  @settings.apply(adjustment)
+}
 
 pub fn Attempt.move_cursor(edit self, cursor: Cursor, to: Int) {
+  claim identical(self, Attempt { ..old self, cursors: @cursors })
+
   (first, last) = @job.quantity.reach()
   match cursor {
     :a => @cursors.a = to.clamp(first, last)
@@ -44,9 +57,22 @@ pub fn Attempt.move_cursor(edit self, cursor: Cursor, to: Int) {
 pub fn Attempt.hand_in(edit self, armed_at: Int) -> Bool {
   // The debrief gives the signal away, so the first answer is the only one.
   claim if old @verdict is not none { not result }
+
+  // Until then, an answer is accepted whenever there's a trace and the cursors are apart.
+  claim if old @verdict is none {
+    result
+      == ((@settings.mode == :auto or can_trigger(@source, @settings)) and @cursors.a != @cursors.b)
+  }
+
+  claim identical(self, Attempt { ..old self, verdict: @verdict })
   claim if not result { identical(self, old self) }
   claim if result {
-    @verdict is some(given) and given.trace.source == @source and given.trace.settings == @settings
+    @verdict is some(given)
+      and given.trace.source == @source
+      and given.trace.settings == @settings
+      and given.trace.armed_at == armed_at
+      and given.cursors == @cursors
+      and given.quantity == @job.quantity
   }
 
   if @verdict is not none { return false }
@@ -62,6 +88,11 @@ pub fn Attempt.has_strayed(self) -> Bool {
 }
 
 pub fn Attempt.put_back(edit self) {
+  claim identical(self, Attempt { ..old self, settings: @settings, cursors: @cursors })
+  claim if @verdict is some(judged) {
+    @settings == judged.trace.settings and @cursors == judged.cursors
+  }
+
   given = @verdict else return
   @settings = given.trace.settings
   @cursors = given.cursors
