@@ -1,10 +1,10 @@
 // Puts a verdict into words.
-import ./rules/flaws { Flaw, fewest_samples, full_height }
-import ./rules/measure { frequency_of }
+import ./rules/flaws { Flaw, drawn_height, fewest_samples, full_height }
+import ./rules/measure { frequency_of, is_close, tolerance_percent }
 import ./rules/remedies { Control, Remedy, remedy_for }
 import ./rules/settings { Settings, points_per_division, screen_top, screen_width }
 import ./rules/trace { Trace, auto_timeout }
-import ./rules/verdict { Verdict, is_close, tolerance_percent }
+import ./rules/verdict { Verdict }
 import ./units { divisions, hertz, marking, seconds, volts }
 
 pub data Finding { key flaw: Flaw, remedy: Remedy, setting: Text, explanation: Text }
@@ -46,6 +46,7 @@ fn explain(flaw: Flaw, remedy: Remedy, trace: Trace) -> Text {
     }
     :out_of_view if remedy == :sweep_slower => "The sweep lasted only {marking(seconds(trace.settings.time_across(screen_width)))}, and ended too soon to show it all."
     :out_of_view => "The sweep started too late to show all that you had to measure."
+    :missed_peak => "A peak fell between two samples, so the trace stood {divisions(drawn_height(trace))} tall, and not {divisions(full_height(trace))}."
   }
 }
 

@@ -1,7 +1,7 @@
 import ./rules/measure { Cursors, Quantity }
 import ./rules/settings { scales }
 import ./rules/shapes
-import ./rules/signal { Signal, microsecond, millisecond, second, volt }
+import ./rules/signal { Signal, microsecond, millisecond, millivolt, second, volt }
 import ./rules/trace { Source, swept }
 import ./rules/verdict { judge }
 
@@ -42,6 +42,20 @@ test "a kick whose first peak comes before the sweep is blamed on Level" {
   kick = shapes.ringing_kick(second, 10 * microsecond, 3 * volt)
   expect told(kick, normal(volt, 2 * microsecond), :peak_to_peak)
     == "Level at 0 V. The sweep started too late to show all that you had to measure."
+}
+
+test "a peak that fell between two samples is blamed on Time/div" {
+  supply = shapes.rippling_supply(10 * millisecond, 12 * volt, 119 * millivolt)
+  var chosen = Settings {
+    ..scales(100 * millivolt, 10 * millisecond),
+    coupling: :ac,
+    level: 40 * millivolt,
+  }
+
+  expect told(supply, chosen, :peak_to_peak)
+    == "Time/div at 10 ms. A peak fell between two samples, so the trace stood 1.13 div tall, and not 1.19 div."
+  chosen.turn_time(chosen.time_step - 1)
+  expect told(supply, chosen, :peak_to_peak) == ""
 }
 
 test "an error is never rounded into the wrong verdict" {

@@ -1,7 +1,7 @@
 // What each control does, and what it takes to be trusted.
 import ./rules/flaws { fewest_samples }
+import ./rules/measure { tolerance_percent }
 import ./rules/remedies { Control }
-import ./rules/verdict { tolerance_percent }
 
 pub table purpose_of(control: Control) -> Str {
   :volts      => "How many volts one square of the screen stands for. Whatever doesn't fit is cut off flat."
@@ -39,7 +39,9 @@ pub view Manual() {
         <li>
           "what you measure is all in view, at least a square tall, and a square wide if it's timed;"
         </li>
-        <li>"and for a voltage, Probe matches the tag on the lead."</li>
+        <li>
+          "and for a voltage, the samples catch its peaks, and Probe matches the tag on the lead."
+        </li>
       </ul>
     </section>
     <section>

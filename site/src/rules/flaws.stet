@@ -1,6 +1,6 @@
 // The ways in which a trace can mislead someone who takes a measurement from it.
-import ./measure { Quantity }
-import ./settings { points_per_division }
+import ./measure { Quantity, is_close }
+import ./settings { Settings, points_per_division }
 import ./signal { Extremes }
 import ./trace { Trace, sample_count }
 
@@ -16,6 +16,7 @@ pub table Flaw     | label: Str {
   undersampled     | "Undersampled"
   too_narrow       | "Too narrow"
   out_of_view      | "Out of view"
+  missed_peak      | "Missed a peak"
 }
 
 pub fn flaws_of(trace: Trace, quantity: Quantity) -> List<Flaw> {
@@ -26,13 +27,14 @@ fn has_flaw(trace: Trace, quantity: Quantity, flaw: Flaw) -> Bool {
   match flaw {
     :wrong_multiplier => quantity.is_voltage and trace.settings.multiplier != trace.source.probe
     :clipped => trace.is_clipped()
-    :too_flat => full_height(trace) < points_per_division
+    :too_flat => is_flat(trace)
     :untriggered => not trace.is_triggered
     :undersampled => is_undersampled(trace)
     :too_narrow => not quantity.is_voltage and is_narrow(trace) and not is_undersampled(trace)
 
     // What a rolling trace has in view is a matter of luck, and it's flagged already.
     :out_of_view => trace.is_triggered and not is_in_view(trace, quantity)
+    :missed_peak => quantity.is_voltage and misses_a_peak(trace)
   }
 }
 
@@ -41,6 +43,26 @@ pub fn full_height(trace: Trace) -> Int {
   Extremes { lowest, highest } = trace.source.signal.extremes
   trace.source.height_of(trace.settings, highest) - trace.source.height_of(trace.settings, lowest)
 }
+
+pub fn drawn_height(trace: Trace) -> Int {
+  (some(low), some(high)) =
+    (trace.heights.min(), trace.heights.max()) else panic("a trace has samples")
+  high - low
+}
+
+// Ten samples a cycle can still step over a sharp peak, by more than an answer may be out.
+fn misses_a_peak(trace: Trace) -> Bool {
+  as_probed = Settings { ..trace.settings, multiplier: trace.source.probe }
+  drawn = as_probed.volts_across(drawn_height(trace))
+  if is_close(drawn, trace.source.signal.extremes.swing()) { return false }
+
+  // Any other flaw would explain the wrong height better.
+  trace.is_triggered
+    and is_in_view(trace, :peak_to_peak)
+    and not (trace.is_clipped() or is_flat(trace) or is_undersampled(trace))
+}
+
+fn is_flat(trace: Trace) -> Bool { full_height(trace) < points_per_division }
 
 fn is_undersampled(trace: Trace) -> Bool {
   trace.source.signal.detail < fewest_samples * trace.settings.sample_interval()

@@ -3,6 +3,8 @@ import ./settings { Settings, points_per_division, samples_per_division, screen_
 import ./signal { Signal, second }
 import ./trace { lead_in_samples }
 
+pub const tolerance_percent = 5
+
 pub const points_per_sample = points_per_division / samples_per_division
 pub const lead_in_width = lead_in_samples * points_per_sample
 
@@ -54,4 +56,8 @@ pub fn Quantity.truth(self, signal: Signal) -> Int {
     :peak_to_peak => signal.extremes.swing()
     :width => signal.detail
   }
+}
+
+pub fn is_close(answer: Int, truth: Int) -> Bool {
+  100 * (answer - truth).abs() <= tolerance_percent * truth
 }

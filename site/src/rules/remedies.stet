@@ -37,7 +37,7 @@ pub fn remedy_for(flaw: Flaw, trace: Trace, quantity: Quantity) -> Remedy {
     :clipped => remedy_for_clipping(trace)
     :too_flat => if is_swamped_by_dc(trace) { :block_dc } else { :fewer_volts }
     :untriggered => remedy_for_rolling(trace)
-    :undersampled | :too_narrow => :sweep_faster
+    :undersampled | :too_narrow | :missed_peak => :sweep_faster
     :out_of_view => remedy_for_view(trace, quantity)
   }
 }

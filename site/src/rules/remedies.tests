@@ -1,9 +1,8 @@
 import ./jobs { Job }
-import ./measure { Cursors }
+import ./reading { read_carefully }
 import ./settings { scales }
 import ./signal { microsecond, millisecond, millivolt, volt }
 import ./trace { swept }
-import ./verdict { judge }
 
 fn follow(remedy: Remedy, source: Source, edit settings: Settings) {
   match remedy {
@@ -39,30 +38,11 @@ fn put_right(muddle: Muddle) -> Trace {
   panic("the advice goes round in circles")
 }
 
-// Where a careful person would put the cursors for a height or a width, going by what's drawn.
-fn careful_cursors(heights: [Int], quantity: Quantity) -> Cursors {
-  (low, high) = (heights.min() else 0, heights.max() else 0)
-  if quantity == :peak_to_peak { return Cursors { a: low, b: high } }
-
-  half_height = F64(low + high) / 2.0
-  var edges = List<Int>()
-  for i in 1..heights.size {
-    (from, to) = (F64(heights[i - 1]) - half_height, F64(heights[i]) - half_height)
-    if (from < 0.0) != (to < 0.0) {
-      edges.push((4.0 * (F64(i - 11) + from / (from - to))).round().to_int_clamped())
-    }
-  }
-
-  Cursors { a: edges[0], b: edges[1] }
-}
-
 test "from any settings, the advice leads to a trace that gives the right answer" (muddle: Muddle) {
   set_time_limit(120s)
   (trace, quantity) = (put_right(muddle), muddle.job.quantity)
   expect flaws_of(trace, quantity) == []
-  if quantity != :frequency {
-    expect judge(trace, quantity, careful_cursors(trace.heights, quantity))?.grade == :trusted
-  }
+  expect read_carefully(trace, quantity).grade == :trusted
 }
 
 test "the advice for a job's first screen names the setting that was left wrong" (seed: u32) {

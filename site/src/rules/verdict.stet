@@ -1,11 +1,9 @@
 // Judges an answer, both by its number and by the trace that it was taken from.
 import ./flaws { Flaw, flaws_of }
-import ./measure { Cursors, Quantity }
+import ./measure { Cursors, Quantity, is_close }
 import ./settings { Settings }
 import ./signal { Signal }
 import ./trace { Trace, runs_off_screen }
-
-pub const tolerance_percent = 5
 
 pub table Grade | label: Str | summary: Str {
   trusted       | "Trusted"  | "The right number, from a trace that you can believe."
@@ -38,6 +36,8 @@ pub type Verdict {
   claim if runs_off_screen(@trace) or is_undersampled(@trace) or not @trace.is_triggered {
     @grade is :flagged | :misled
   }
+  // Nobody is told that their cursors were off when they were well placed.
+  claim if is_well_placed(@cursors, @quantity, @trace) { @grade != :misread }
 
 // A division is 100 points. A frequency is in millihertz, and its cursors span one cycle.
 spec fn is_reading(answer: Int, quantity: Quantity, settings: Settings, cursors: Cursors) -> Bool {
@@ -47,6 +47,18 @@ spec fn is_reading(answer: Int, quantity: Quantity, settings: Settings, cursors:
     :frequency => time > 0 and answer == 1_000_000_000_000 / time
     :peak_to_peak => answer == points * (settings.sensitivity() * settings.multiplier.factor) / 100
     :width => answer == time
+  }
+}
+
+// The cursors are on the top and bottom of what's drawn, or they span the real cycle or pulse, give
+// or take a sample.
+spec fn is_well_placed(cursors: Cursors, quantity: Quantity, trace: Trace) -> Bool {
+  (low, high) = (min(cursors.a, cursors.b), max(cursors.a, cursors.b))
+  (signal, division) = (trace.source.signal, trace.settings.time_per_division())
+  match quantity {
+    :peak_to_peak => trace.heights.min() == low and trace.heights.max() == high
+    :frequency => ((high - low) * division - 100 * signal.period).abs() <= 4 * division
+    :width => ((high - low) * division - 100 * signal.detail).abs() <= 4 * division
   }
 }
 
@@ -91,11 +103,44 @@ pub fn judge(trace: Trace, quantity: Quantity, cursors: Cursors) -> Verdict? {
   truth = quantity.truth(trace.source.signal)
   found = flaws_of(trace, quantity)
   grade = grade_for(is_close(answer, truth), found.is_empty())
+  spec time = cursors.gap() * trace.settings.time_per_division() / 100
+  prove trace.settings.time_per_division() % 100 == 0
+  prove 100 * time == cursors.gap() * trace.settings.time_per_division()
+  proof near_times_give_near_frequencies(time, trace.source.signal.period)
+  prove if quantity == :width and found.is_empty() and is_well_placed(cursors, quantity, trace) {
+    is_right(answer, truth)
+  }
+
+  prove if quantity == :frequency
+      and found.is_empty()
+      and is_well_placed(cursors, quantity, trace) {
+    is_right(answer, truth)
+  }
+
+  prove if quantity == :peak_to_peak
+      and found.is_empty()
+      and is_well_placed(cursors, quantity, trace) {
+    is_right(answer, truth)
+  }
+
   Verdict { trace, quantity, cursors, answer, truth, flaws: found, grade }
 }
 
-pub fn is_close(answer: Int, truth: Int) -> Bool {
-  100 * (answer - truth).abs() <= tolerance_percent * truth
+// A time that's 4% out gives a frequency that's under 5% out, even after both are rounded.
+proof fn near_times_give_near_frequencies(time: Int, period: Int) {
+  require 0 < period <= 1_000_000_000
+  claim if 24 * period <= 25 * time <= 26 * period {
+    is_right(1_000_000_000_000 / time, 1_000_000_000_000 / period)
+  }
+
+  if 24 * period <= 25 * time <= 26 * period {
+    (answer, truth) = (1_000_000_000_000 / time, 1_000_000_000_000 / period)
+    prove truth >= 1000
+    prove 24 * answer * period <= 25 * answer * time < 25 * (truth + 1) * period
+    prove 24 * answer < 25 * (truth + 1)
+    prove 25 * truth * period < 25 * (answer + 1) * time <= 26 * (answer + 1) * period
+    prove 25 * truth < 26 * (answer + 1)
+  }
 }
 
 table grade_for(is_number_right: Bool, is_trace_sound: Bool) -> Grade {

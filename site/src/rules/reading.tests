@@ -1,0 +1,109 @@
+// A student who reads a sound trace carefully must never be told that her cursors were off.
+import ./flaws { flaws_of }
+import ./jobs { Job }
+import ./measure { Cursors, Quantity }
+import ./settings { Settings, Slope, last_time_step, last_volts_step, scales }
+import ./shapes
+import ./signal { millisecond, millivolt, volt }
+import ./trace { Source, Trace, sweep, swept }
+import ./verdict { Verdict, judge }
+
+// Hands in what a careful person would, going only by what's drawn.
+pub fn read_carefully(trace: Trace, quantity: Quantity) -> Verdict {
+  judge(trace, quantity, careful_cursors(trace.heights, quantity)) else panic("the trace is flat")
+}
+
+pub fn careful_cursors(heights: [Int], quantity: Quantity) -> Cursors {
+  (low, high) = (heights.min() else 0, heights.max() else 0)
+  match quantity {
+    :peak_to_peak => Cursors { a: low, b: high }
+    :width => {
+      var edges = places_at(heights, F64(low + high) / 2.0)
+
+      // An edge that's just halfway as the sweep ends can still be seen.
+      if (2 * heights[heights.size - 1] - low - high).abs() <= 2 { edges.push(1000) }
+      Cursors { a: edges[0], b: edges[1] }
+    }
+    :frequency => {
+      // The wave is steepest near its middle, but a lone cycle only repeats some of its heights.
+      levels = List.filled_by(high - low, i => low + i).sorted_by(it => (2 * it - low - high).abs())
+      for level in levels {
+        if places_at(heights, F64(level) + 0.5) is [a, _, b, ..] { return Cursors { a, b } }
+      }
+
+      // No height is repeated, so the cycle just fills the screen.
+      expect heights.first() == heights.last()
+      Cursors { a: -40, b: 1000 }
+    }
+  }
+}
+
+// The places across the screen where the line passes through this height.
+fn places_at(heights: [Int], height: F64) -> List<Int> {
+  var places = List<Int>()
+  for i in 1..heights.size {
+    (from, to) = (F64(heights[i - 1]) - height, F64(heights[i]) - height)
+    if (from < 0.0) != (to < 0.0) {
+      places.push((4.0 * (F64(i - 11) + from / (from - to))).round().to_int_clamped())
+    }
+  }
+
+  places
+}
+
+// The signal in the middle of the screen, triggered `part` 257ths of the way up it.
+fn centered(source: Source, scaled: Settings, part: u8, slope: Slope) -> Trace? {
+  var chosen = Settings { ..scaled, coupling: :ac, multiplier: source.probe, slope, mode: :normal }
+  extremes = source.signal.extremes
+  chosen.turn_position(-source.height_of(chosen, extremes.lowest + extremes.swing() / 2) / 10)
+  at_tip = extremes.lowest + extremes.swing() * (Int(part) + 1) / 257
+  chosen.level = (at_tip - source.signal.mean) / source.probe.factor
+  sweep(source, chosen, source.signal.period / 2)
+}
+
+test "at any scales, a sound trace gives the right answer" (job: Job, seed: u32, part: u8) {
+  set_time_limit(120s)
+  source = job.source(seed)
+  var sound_count = 0
+  for volts_step in 0..=last_volts_step {
+    for time_step in 0..=last_time_step {
+      for slope in Slope.all {
+        trace = centered(source, Settings { volts_step, time_step }, part, slope)
+          else panic("the level is inside the swing")
+        if not flaws_of(trace, job.quantity).is_empty() { continue }
+        expect read_carefully(trace, job.quantity).grade == :trusted
+        sound_count += 1
+      }
+    }
+  }
+
+  // A kick that's triggered low down has always lost its first peak.
+  expect sound_count > 0 or (job == :relay and part < 128)
+}
+
+test "a ripple whose trough falls between two samples isn't blamed on the cursors" {
+  // Each cycle gets 25 samples, but the trough is sharp.
+  signal = shapes.rippling_supply(10 * millisecond, 12 * volt, 119 * millivolt)
+  chosen = Settings {
+    ..scales(100 * millivolt, 10 * millisecond),
+    coupling: :ac,
+    level: 40 * millivolt,
+  }
+
+  verdict = read_carefully(swept(Source { signal, probe: :x1 }, chosen), :peak_to_peak)
+  expect (verdict.answer, verdict.truth) == (113 * millivolt, 119 * millivolt)
+  expect verdict.grade == :misled and verdict.flaws == [:missed_peak]
+}
+
+test "a glitch that ends just as the sweep does can be read" {
+  glitch = Job.reset.source(121)
+  chosen = Settings {
+    ..scales(100 * millivolt, 500),
+    level: 250 * millivolt,
+    slope: :falling,
+    mode: :normal,
+  }
+
+  verdict = read_carefully(swept(glitch, chosen), :width)
+  expect verdict.cursors.b == 1000 and verdict.grade == :trusted
+}
