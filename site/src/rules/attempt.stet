@@ -2,6 +2,7 @@
 import ./jobs { Job }
 import ./measure { Cursor, Cursors }
 import ./settings { Adjustment, Settings }
+import ./shapes { is_one_pulse }
 import ./trace { Source, can_trigger, sweep }
 import ./verdict { Verdict, judge }
 
@@ -14,6 +15,8 @@ pub type Attempt {
   pub wants_hints: Bool,
 }
   claim @source.probe == @job.probe
+  // A width is judged against the signal's detail, which has to be the width of a real pulse.
+  claim if @job.quantity == :width { is_one_pulse(@source.signal) }
   // Whatever is done afterward, a verdict is about this signal and what this job asks for.
   claim if @verdict is some(given) {
     given.trace.source == @source and given.quantity == @job.quantity

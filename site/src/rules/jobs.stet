@@ -21,6 +21,9 @@ pub fn Job.number(self) -> Int { Int(self) + 1 }
 
 // Each seed gives a different signal of the job's kind, so an answer can't be learned by heart.
 pub fn Job.source(self, seed: Int) -> Source {
+  claim result.probe == @probe
+  claim if @quantity == :width { shapes.is_one_pulse(result.signal) }
+
   var rng = random.new(seed)
   Source { signal: @signal(edit rng), probe: @probe }
 }

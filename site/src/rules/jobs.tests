@@ -29,3 +29,33 @@ test "a new seed gives a new answer" {
   job = each(Job.all)
   expect job.quantity.truth(job.source(1).signal) != job.quantity.truth(job.source(2).signal)
 }
+
+// The shortest time from one rise through the middle of the signal's swing to the next.
+fn briefest_cycle(signal: Signal) -> Int {
+  (corners, middle) = (signal.corners, (signal.extremes.lowest + signal.extremes.highest) / 2)
+  var rises = List<Int>()
+  for i in 1..corners.size {
+    if corners[i - 1].voltage < middle <= corners[i].voltage { rises.push(corners[i].time) }
+  }
+
+  rises.push(rises[0] + signal.period)
+  List.filled_by(rises.size - 1, i => rises[i + 1] - rises[i]).min() else panic("it never rises")
+}
+
+// A pulse's width is proved, but the curves come from `sin` and `exp`, which the prover can't
+// follow.
+test "a wave's period and finest detail can be measured from its shape" (seed: u32) {
+  for job in Job.all {
+    signal = job.source(seed).signal
+    cycle = briefest_cycle(signal)
+    if job.quantity == :frequency { expect signal.period == cycle }
+    if job.quantity == :width { continue }
+    match job {
+      // The note's harmonic goes round twice in a cycle.
+      :pedal => expect signal.detail == cycle / 2
+      // Each ring is weaker than the last, and so reaches the middle a little later.
+      :relay => expect 100 * signal.detail <= 100 * cycle <= 105 * signal.detail
+      else => expect signal.detail == cycle
+    }
+  }
+}

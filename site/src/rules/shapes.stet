@@ -1,6 +1,8 @@
 // The kinds of signal that turn up on the bench.
 import math { tau }
-import ./signal { Corner, Signal }
+import ./signal { Corner, Signal, lies_on_line, never_turns_back, passes_through_its_corners }
+
+part proofs/shapes
 
 // With this many corners in a cycle, a curve that fills the screen is off by less than a pixel.
 const corners_per_cycle = 96
@@ -48,9 +50,29 @@ pub fn rippling_supply(period: Int, level: Int, ripple: Int) -> Signal {
   Signal(corners, period, period)
 }
 
+// The signal is halfway between its extremes at time 0, and again one `detail` later. In between it
+// stays on one side of halfway, and for the rest of the period on the other.
+pub spec fn is_one_pulse(signal: Signal) -> Bool {
+  signal.extremes.lowest < signal.extremes.highest
+    and (is_pulse_toward(signal, 1) or is_pulse_toward(signal, -1))
+}
+
+// A swing may be an odd number of microvolts, so halfway is only exact to a half of one.
+spec fn is_pulse_toward(signal: Signal, direction: Int) -> Bool {
+  every time in 0..signal.period {
+    past_half =
+      direction * (2 * signal.voltage_at(time) - signal.extremes.lowest - signal.extremes.highest)
+    (time > signal.detail or past_half >= -1) and (0 < time < signal.detail or past_half <= 1)
+  }
+}
+
 // One pulse at the start of each period. It's halfway from `rest` to `peak` at time 0, and again at
 // `width`, which is the signal's detail.
 pub fn pulse(period: Int, width: Int, rest: Int, peak: Int) -> Signal {
+  claim result.period == period and result.detail == width
+  claim result.extremes.lowest == min(rest, peak) and result.extremes.highest == max(rest, peak)
+  claim if rest != peak { is_one_pulse(result) }
+
   half_edge = width / 40
   corners: List<Corner> = [
     Corner { time: 0, voltage: (rest + peak) / 2 },
@@ -59,7 +81,9 @@ pub fn pulse(period: Int, width: Int, rest: Int, peak: Int) -> Signal {
     Corner { time: width + half_edge, voltage: rest },
     Corner { time: period - half_edge, voltage: rest },
   ]
-  Signal(corners, period, width)
+  pulsing = Signal(corners, period, width)
+  proof has_its_width(pulsing, half_edge, rest, peak)
+  pulsing
 }
 
 // A kick at the start of each period, which rings and dies away. Each ring lasts for `cycle`.

@@ -38,7 +38,7 @@ pub proof fn never_turns_back(signal: Signal, period_start: Int, next: Int, earl
   )
 }
 
-proof fn lies_on_line(signal: Signal, period_start: Int, next: Int, time: Int) {
+pub proof fn lies_on_line(signal: Signal, period_start: Int, next: Int, time: Int) {
   require period_start % signal.period == 0 and 1 <= next < signal.corners.size
   require Int.min_value() <= time <= Int.max_value()
   require signal.corners[next - 1].time <= time - period_start <= signal.corners[next].time
