@@ -28,10 +28,15 @@ pub fn turn(tab: BrowserTab, knob: Str, clicks: Int) {
   for _ in 0..clicks.abs() % 10 { tab.press_in(dial(knob), key) }
 }
 
+pub fn turn_to(tab: BrowserTab, knob: Str, place: Int) {
+  now = tab.attribute(dial(knob), "aria-valuenow")?.to_int() else panic("it isn't a knob")
+  turn(tab, knob, place - now)
+}
+
 pub fn open_job(tab: BrowserTab, title: Str) { tab.click(css("[role=tab]", showing: title)) }
 
-pub fn start_job(title: Str) -> BrowserTab {
-  tab = open_tab("/?seed=7")
+pub fn start_job(title: Str, seed: Int = 7) -> BrowserTab {
+  tab = open_tab("/?seed={seed}")
   tab.set_frame_rate(10)
   open_job(tab, title)
   tab
@@ -39,10 +44,7 @@ pub fn start_job(title: Str) -> BrowserTab {
 
 // Turns the cursors to these places on the screen, and hands in what they read.
 pub fn hand_in(tab: BrowserTab, a: Int, b: Int) {
-  for (knob, place) in [("Cursor A", a), ("Cursor B", b)] {
-    now = tab.attribute(dial(knob), "aria-valuenow")?.to_int() else panic("it isn't a knob")
-    turn(tab, knob, place - now)
-  }
-
+  turn_to(tab, "Cursor A", a)
+  turn_to(tab, "Cursor B", b)
   tab.click("Hand in")
 }

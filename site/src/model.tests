@@ -1,0 +1,269 @@
+// Works the page beside a plain model of the bench, and reads all of the screen after each step.
+// `sweep` and `judge` are proved, so this is what carries their rules to what the student sees.
+import random
+import test_tabs { BrowserTab, css, wait }
+import ./helpers { open_job, points_of, shown_on, start_job, text_of, turn }
+import ./rules/attempt { Attempt }
+import ./rules/jobs { Job }
+import ./rules/measure { Cursors }
+import ./rules/settings { Coupling, Mode, Probe, Settings, Slope }
+import ./rules/trace { Source, Trace, arming_time, sweep }
+import ./rules/verdict { Verdict, judge }
+import ./units { amount, divisions, hertz, marking, seconds, volts }
+
+with test_tabs
+
+data Model {
+  job: Job,
+  source: Source,
+  settings: Settings,
+  cursors: Cursors,
+  verdict: Verdict? = none,
+}
+
+fn Model.new(job: Job, seed: Int) -> Model {
+  cursors = Attempt(job, seed).cursors
+  Model { job, source: job.source(seed), settings: job.first_settings(), cursors }
+}
+
+// The scope's clock is run to this time, and then the test waits no more.
+const now_ms = 300
+
+fn Model.trace(self, at_ms: Int = now_ms) -> Trace? {
+  sweep(@source, @settings, arming_time(@source.signal, at_ms))
+}
+
+type Step =
+  | volts
+  | position
+  | coupling
+  | multiplier
+  | time
+  | level
+  | slope
+  | mode
+  | cursor_a
+  | cursor_b
+  | hand_in
+  | put_back
+
+fn Model.take_step(edit self, tab: BrowserTab, step: Step, clicks: Int) {
+  edit chosen = @settings
+  (first, last) = if @job.quantity == :peak_to_peak { (-400, 400) } else { (-40, 1000) }
+  match step {
+    :volts => {
+      turn(tab, "Volts/div", clicks)
+      chosen.volts_step = (chosen.volts_step + clicks).clamp(0, 11)
+    }
+    :time => {
+      turn(tab, "Time/div", clicks)
+      chosen.time_step = (chosen.time_step + clicks).clamp(0, 17)
+    }
+    :position => {
+      turn(tab, "Position", 11 * clicks)
+      chosen.position = (chosen.position + 11 * clicks).clamp(-40, 40)
+    }
+    :level => {
+      turn(tab, "Level", 11 * clicks)
+      click = chosen.sensitivity() / 10
+      chosen.level = ((chosen.level / click).clamp(-80, 80) + 11 * clicks).clamp(-80, 80) * click
+    }
+    :coupling => {
+      chosen.coupling = Coupling.all[1 - Int(chosen.coupling)]
+      tab.click(chosen.coupling.label)
+    }
+    :multiplier => {
+      chosen.multiplier = Probe.all[(Int(chosen.multiplier) + clicks).floor_mod(3)]
+      tab.click(chosen.multiplier.label)
+    }
+    :slope => {
+      chosen.slope = Slope.all[1 - Int(chosen.slope)]
+      tab.click(chosen.slope.label)
+    }
+    :mode => {
+      chosen.mode = Mode.all[1 - Int(chosen.mode)]
+      tab.click(chosen.mode.label)
+    }
+    :cursor_a => {
+      turn(tab, "Cursor A", 21 * clicks)
+      @cursors.a = (@cursors.a + 21 * clicks).clamp(first, last)
+    }
+    :cursor_b => {
+      turn(tab, "Cursor B", 21 * clicks)
+      @cursors.b = (@cursors.b + 21 * clicks).clamp(first, last)
+    }
+    :hand_in => if @verdict is none and @judged() is some(given) {
+      tab.click("Hand in")
+      @verdict = given
+    }
+    :put_back => if @has_strayed() and @verdict is some(given) {
+      tab.click("Put back my settings")
+      (@settings, @cursors) = (given.trace.settings, given.cursors)
+    }
+  }
+}
+
+fn Model.judged(self) -> Verdict? { judge(try @trace(), @job.quantity, @cursors) }
+
+fn Model.has_strayed(self) -> Bool {
+  @verdict is some(given) and (given.trace.settings, given.cursors) != (@settings, @cursors)
+}
+
+// Samples are four points apart, and the sweep starts at the eleventh.
+fn line_of(trace: Trace) -> Text {
+  List.filled_by(261, i => "{4 * i - 40},{-trace.heights[i]}").join(" ")
+}
+
+fn Model.check_lines(self, tab: BrowserTab) {
+  var sweeps = List<Trace>()
+  if @verdict is none and @trace()?.is_triggered != true {
+    sweeps = [90, 180, 270].filter_map(age => @trace(at_ms: now_ms - age))
+  }
+
+  // After the afterglow come the beam's halo and the beam.
+  if @trace() is some(beam) { sweeps.extend([beam, beam]) }
+  expect tab.count(css("#display polyline")) == sweeps.size
+  for i, drawn in sweeps {
+    expect tab.attribute(css("#display polyline:nth-of-type({i + 1})"), "points") == line_of(drawn)
+  }
+}
+
+fn Model.check_overlay(self, tab: BrowserTab) {
+  (some(_), some(drawn)) = (@verdict, @trace()) else {
+    expect tab.count(css(".truth")) == 0
+    return
+  }
+
+  // The outline runs along its top and back along its bottom. At each sample it takes in the real
+  // voltage, on the scale that's marked, and nothing from over a point away.
+  outline = points_of(tab, ".truth")
+  marked = Source { ..@source, probe: @settings.multiplier }
+  point = @settings.time_per_division() / 100
+  for i in 0..261 {
+    ((x, top), (_, bottom)) = (outline[4 * i], outline[outline.size - 1 - 4 * i])
+    time = drawn.start + x * point
+    near = marked.signal.extremes_between(time - point, time + point)
+    heights = [near.lowest, marked.signal.voltage_at(time), near.highest].map(
+      it => marked.height_of(@settings, it).clamp(-848, 848)
+    )
+    expect x == 4 * i - 40 and heights[0] <= bottom <= heights[1] <= top <= heights[2]
+  }
+}
+
+fn Model.check_markers(self, tab: BrowserTab) {
+  ground = 10 * @settings.position
+  level = ground + 100 * @settings.level / @settings.sensitivity()
+  expect tab.attribute(css(".marker.ground"), "transform") == "translate(-40 {-ground})"
+  expect tab.attribute(css(".marker.level"), "transform")
+    == "translate(1000 {-level.clamp(-400, 400)})"
+  expect (tab.count(css(".beyond")) == 1) == (level.abs() > 400)
+  for sign in [".marker.level circle[cx='-1000']", "#trigger-state.locked"] {
+    expect (tab.count(css(sign)) == 1) == (@trace()?.is_triggered == true)
+  }
+
+  for end in if @job.quantity == :peak_to_peak { ["y1", "y2"] } else { ["x1", "x2"] } {
+    way = if end.starts_with("y") { -1 } else { 1 }
+    expect tab.attribute(css(".cursor-a line"), end) == "{way * @cursors.a}"
+    expect tab.attribute(css(".cursor-b line"), end) == "{way * @cursors.b}"
+  }
+}
+
+fn Model.check_readouts(self, tab: BrowserTab) {
+  Settings { position, coupling, multiplier, slope, mode, .. } = @settings
+  (tall, long) = (@settings.sensitivity() * multiplier.factor, @settings.time_per_division())
+  (per_volts, per_time) = (marking(volts(tall)), marking(seconds(long)))
+  level = volts(@settings.level * multiplier.factor)
+  gap = (@cursors.a - @cursors.b).abs()
+  delta = if @job.quantity == :peak_to_peak {
+    volts(gap * tall / 100)
+  } else {
+    seconds(gap * long / 100)
+  }
+
+  state = match @trace() {
+    none => "Waiting"
+    some(drawn) => if drawn.is_triggered {
+      "Triggered"
+    } else if @verdict is none {
+      "Rolling"
+    } else {
+      "Stopped, not triggered"
+    }
+  }
+
+  expect tab.texts(css(".readouts span")) == [
+    state,
+    "Δ {delta}",
+    "{slope.label} at {level}",
+    "{per_volts}/div {coupling.label}",
+    "{per_time}/div",
+    "Sampling {marking(hertz(25_000_000_000_000 / long))}",
+  ]
+  expect tab.texts(css(".panel .shown")) == [per_volts, divisions(10 * position), per_time, level]
+  sweeping = if @verdict is none { "Run" } else { "Stop" }
+  expect text_of(tab, ".panel [aria-pressed=true]")
+    == [coupling.label, multiplier.label, sweeping, slope.label, mode.label].join(" | ")
+  expect text_of(tab, "#probe-tag") == @source.probe.label
+}
+
+fn Model.check_card(self, tab: BrowserTab) {
+  given = @verdict else {
+    expect tab.is_enabled("Hand in") == (@judged() is not none)
+    if @judged() is some(next) {
+      expect text_of(tab, "#reading") == amount(@job.quantity, next.answer)
+    }
+
+    return
+  }
+
+  expect text_of(tab, ".stamp.grade-{given.grade.name}, #summary")
+    == "{given.grade.label} | {given.grade.summary}"
+  expect tab.texts(css(".said, .real"))
+    == [given.answer, given.truth].map(it => amount(@job.quantity, it))
+  expect tab.count(css(".finding")) == given.flaws.size
+  for flaw in given.flaws {
+    expect tab.count(css(".finding h3"), showing: "{flaw.label}:") == 1
+  }
+
+  // A remark either praises the answer or blames the cursors, so it needs a sound trace.
+  expect (tab.count(css(".remark")) > 0) == given.flaws.is_empty()
+  expect tab.is_visible("Put back my settings") == @has_strayed()
+}
+
+fn Model.check(self, tab: BrowserTab) {
+  @check_lines(tab)
+  @check_overlay(tab)
+  @check_markers(tab)
+  @check_readouts(tab)
+  @check_card(tab)
+}
+
+// Takes every kind of step once, in any order.
+fn Model.wander(edit self, tab: BrowserTab, edit rng: random.Rng) {
+  var steps: List<Step> = copy Step.all
+  rng.shuffle(edit steps)
+  for step in steps {
+    @take_step(tab, step, [-2, -1, 1, 2][rng.below(4)])
+    @check(tab)
+  }
+}
+
+// A run takes seconds, so each job has one fixed seed, and not many generated ones.
+test "the page shows each job's own signal, settings and verdict, whatever is done" {
+  set_time_limit(120s)
+  job = each(Job.all)
+  seed = job.number()
+  var rng = random.new(seed), model = Model(job, seed)
+  tab = start_job(job.title, seed: seed)
+  wait(Duration.from_ms(now_ms))
+  for _ in 0..2 {
+    model.wander(tab, edit rng)
+
+    // None of that touches another job, or is lost by looking at one.
+    other = Job.all[(Int(job) + rng.between(1, 7)) % 8]
+    open_job(tab, other.title)
+    Model(other, seed).check(tab)
+    open_job(tab, job.title)
+    model.check(tab)
+  }
+}
