@@ -38,6 +38,12 @@ fn put_right(muddle: Muddle) -> Trace {
   panic("the advice goes round in circles")
 }
 
+// Where the advice leads from a job's first screen.
+pub fn sound_trace(job: Job, seed: u32) -> Trace {
+  first = job.first_settings()
+  put_right(Muddle { job, seed, settings: first, level_clicks: i8(first.level_clicks()) })
+}
+
 test "from any settings, the advice leads to a trace that gives the right answer" (muddle: Muddle) {
   set_time_limit(120s)
   (trace, quantity) = (put_right(muddle), muddle.job.quantity)
