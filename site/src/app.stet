@@ -6,9 +6,13 @@ import ./bench
 import ./job_card { JobCard }
 import ./masthead { Masthead }
 import ./progress
+import ./rules/attempt { Attempt }
 import ./rules/jobs { Job }
 import ./rules/log
 import ./scope { Scope }
+
+// Whatever handler is added later, only an answer that was just accepted goes in the logbook.
+claim before progress.record(_, _) { Attempt.hand_in returned true }
 
 view Page() {
   <div class="page dark">

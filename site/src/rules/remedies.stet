@@ -2,7 +2,7 @@
 import ./flaws { Flaw, flaws_of, is_in_view }
 import ./measure { Quantity }
 import ./settings { Settings, position_reach, screen_top }
-import ./trace { Source, Trace, auto_timeout, sweep }
+import ./trace { Source, Trace, auto_timeout, can_trigger, sweep }
 
 pub table Control | label: Str {
   volts           | "Volts/div"
@@ -32,6 +32,14 @@ pub table Remedy | control: Control | advice: Str {
 }
 
 pub fn remedy_for(flaw: Flaw, trace: Trace, quantity: Quantity) -> Remedy {
+  claim if flaw == :undersampled { result.control == :time }
+  claim if flaw == :clipped { result.control is :volts | :position | :coupling }
+
+  // The debrief only says that the level was never crossed if that's so.
+  claim if flaw == :untriggered {
+    result.control == if can_trigger(trace.source, trace.settings) { :mode } else { :level }
+  }
+
   match flaw {
     :wrong_multiplier => :match_probe
     :clipped => remedy_for_clipping(trace)

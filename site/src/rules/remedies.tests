@@ -2,7 +2,7 @@ import ./jobs { Job }
 import ./reading { read_carefully }
 import ./settings { scales }
 import ./signal { microsecond, millisecond, millivolt, volt }
-import ./trace { swept }
+import ./trace { arming_time, swept }
 
 fn follow(remedy: Remedy, source: Source, edit settings: Settings) {
   match remedy {
@@ -21,6 +21,19 @@ fn follow(remedy: Remedy, source: Source, edit settings: Settings) {
   }
 }
 
+fn moved_controls(from: Settings, to: Settings) -> List<Control> {
+  Control.all.filter(control => match control {
+    :volts => from.volts_step != to.volts_step
+    :position => from.position != to.position
+    :coupling => from.coupling != to.coupling
+    :multiplier => from.multiplier != to.multiplier
+    :time => from.time_step != to.time_step
+    :level => from.level != to.level
+    :slope => from.slope != to.slope
+    :mode => from.mode != to.mode
+  })
+}
+
 // The level is set through its knob, since that's the only way in which a person can set it.
 data Muddle { job: Job, seed: u32, settings: Settings, level_clicks: i8 }
 
@@ -32,7 +45,9 @@ fn put_right(muddle: Muddle) -> Trace {
   for _ in 0..400 {
     remedy = next_remedy(source, settings, muddle.job.quantity)
       else return swept(source, settings, source.signal.period / 3)
+    before = copy settings
     follow(remedy, source, edit settings)
+    expect moved_controls(before, settings) == [remedy.control]
   }
 
   panic("the advice goes round in circles")
@@ -49,6 +64,12 @@ test "from any settings, the advice leads to a trace that gives the right answer
   (trace, quantity) = (put_right(muddle), muddle.job.quantity)
   expect flaws_of(trace, quantity) == []
   expect read_carefully(trace, quantity).grade == :trusted
+
+  // The hint looks at one moment, but the answer can be handed in at any other.
+  for elapsed_ms in [0, 1, muddle.seed] {
+    later = swept(trace.source, trace.settings, arming_time(trace.source.signal, elapsed_ms))
+    expect flaws_of(later, quantity) == []
+  }
 }
 
 test "the advice for a job's first screen names the setting that was left wrong" (seed: u32) {
