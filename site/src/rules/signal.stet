@@ -72,8 +72,6 @@ pub fn Signal.new(take corners: List<Corner>, period: Int, detail: Int) -> Signa
 
   var extremes = Extremes { lowest: first, highest: first }, twice_the_area = 0
   for i in 1..corners.size {
-    invariant twice_the_area == twice_the_area_under(corners, i)
-
     (from, to) = (corners[i - 1], corners[i])
     extremes.include(to.voltage)
     twice_the_area += (from.voltage + to.voltage) * (to.time - from.time)

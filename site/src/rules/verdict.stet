@@ -103,6 +103,8 @@ pub fn judge(trace: Trace, quantity: Quantity, cursors: Cursors) -> Verdict? {
   truth = quantity.truth(trace.source.signal)
   found = flaws_of(trace, quantity)
   grade = grade_for(is_close(answer, truth), found.is_empty())
+
+  // On a sound trace, what's timed is a division wide or more, so a sample is 4% of it at most.
   spec time = cursors.gap() * trace.settings.time_per_division() / 100
   prove trace.settings.time_per_division() % 100 == 0
   prove 100 * time == cursors.gap() * trace.settings.time_per_division()
@@ -131,15 +133,6 @@ proof fn near_times_give_near_frequencies(time: Int, period: Int) {
   require 0 < period <= 1_000_000_000
   claim if 24 * period <= 25 * time <= 26 * period {
     is_right(1_000_000_000_000 / time, 1_000_000_000_000 / period)
-  }
-
-  if 24 * period <= 25 * time <= 26 * period {
-    (answer, truth) = (1_000_000_000_000 / time, 1_000_000_000_000 / period)
-    prove truth >= 1000
-    prove 24 * answer * period <= 25 * answer * time < 25 * (truth + 1) * period
-    prove 24 * answer < 25 * (truth + 1)
-    prove 25 * truth * period < 25 * (answer + 1) * time <= 26 * (answer + 1) * period
-    prove 25 * truth < 26 * (answer + 1)
   }
 }
 

@@ -12,7 +12,6 @@ proof fn has_its_width(signal: Signal, half_edge: Int, rest: Int, peak: Int) {
 
   (corners, width) = (signal.corners, signal.detail)
   passes_through_its_corners(signal)
-  prove signal.extremes.lowest == min(rest, peak) and signal.extremes.highest == max(rest, peak)
   lies_on_line(signal, 0, 3, width)
   prove half_edge * (rest - peak) / (2 * half_edge) == (rest - peak) / 2
   prove signal.voltage_at(width) == peak + (rest - peak) / 2
@@ -22,8 +21,6 @@ proof fn has_its_width(signal: Signal, half_edge: Int, rest: Int, peak: Int) {
   stays_between(signal, 3, width, corners[3].time)
   stays_between(signal, 4, corners[3].time, corners[4].time)
   stays_between(signal, 5, corners[4].time, corners[5].time)
-  prove if rest < peak { is_pulse_toward(signal, 1) }
-  prove if rest > peak { is_pulse_toward(signal, -1) }
 }
 
 proof fn stays_between(signal: Signal, next: Int, from: Int, to: Int) {

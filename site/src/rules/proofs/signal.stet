@@ -8,12 +8,7 @@ proof fn area_is_bounded(corners: [Corner], count: Int, low: Int, high: Int) {
   claim 2 * low * corners[count - 1].time <= twice_the_area_under(corners, count)
   claim twice_the_area_under(corners, count) <= 2 * high * corners[count - 1].time
 
-  if count > 1 {
-    area_is_bounded(corners, count - 1, low, high)
-    (left, right) = (corners[count - 2], corners[count - 1])
-    lasts = right.time - left.time
-    prove lasts * (2 * low) <= lasts * (left.voltage + right.voltage) <= lasts * (2 * high)
-  }
+  if count > 1 { area_is_bounded(corners, count - 1, low, high) }
 }
 
 // From one corner to the next, in any period, the signal only rises or only falls.
@@ -30,12 +25,6 @@ pub proof fn never_turns_back(signal: Signal, period_start: Int, next: Int, earl
 
   lies_on_line(signal, period_start, next, early)
   lies_on_line(signal, period_start, next, late)
-  line_keeps_direction(
-    signal.corners[next - 1],
-    signal.corners[next],
-    early - period_start,
-    late - period_start,
-  )
 }
 
 pub proof fn lies_on_line(signal: Signal, period_start: Int, next: Int, time: Int) {
@@ -46,7 +35,6 @@ pub proof fn lies_on_line(signal: Signal, period_start: Int, next: Int, time: In
     == on_line(signal.corners[next - 1], signal.corners[next], time - period_start)
 
   phase_of(signal.period, period_start, time)
-  passes_through_its_corners(signal)
 }
 
 proof fn phase_of(period: Int, period_start: Int, time: Int) {
@@ -54,15 +42,6 @@ proof fn phase_of(period: Int, period_start: Int, time: Int) {
   require period_start <= time <= period_start + period
   claim time.floor_mod(period)
     == if time == period_start + period { 0 } else { time - period_start }
-}
-
-proof fn line_keeps_direction(left: Corner, right: Corner, early: Int, late: Int) {
-  require left.time < right.time and left.time <= early <= late
-  claim if left.voltage <= right.voltage {
-    on_line(left, right, early) <= on_line(left, right, late)
-  } else {
-    on_line(left, right, early) >= on_line(left, right, late)
-  }
 }
 
 // Wherever a period starts, it passes through each phase, and ends as it began.

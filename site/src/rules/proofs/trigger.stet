@@ -72,8 +72,5 @@ proof fn stays_short(signal: Signal, level: Int, slope: Slope, from: Int, to: In
   claim not is_past(signal, level, slope, to)
   decreases to - from
 
-  if from < to {
-    stays_short(signal, level, slope, from, to - 1)
-    prove not crosses(signal, level, slope, to)
-  }
+  if from < to { stays_short(signal, level, slope, from, to - 1) }
 }
