@@ -1,7 +1,7 @@
 // With seed 7, the tone's period is 1.161 ms, the motor's drive is 10.672 V, the sonar's period is
 // 39.33 µs, the servo's pulse is 1.681 ms, the ripple is 112 mV and the glitch is 3.817 µs.
 import test_tabs { BrowserTab, css, wait }
-import ./helpers { drawn_heights, hand_in, shown_on, start_job, text_of, turn }
+import ./helpers { drawn_heights, hand_in, open_job, shown_on, start_job, text_of, turn }
 
 with test_tabs
 
@@ -61,6 +61,12 @@ test "every misleading setting is named" {
   tab = start_job("Ripple")
   tab.click("Hand in")
   expect text_of(tab, ".finding h3") == "Too flat: Coupling at DC | Not triggered: Level at 0 V"
+  expect tab.texts(css(".finding p")) == [
+    "The signal stood only 0.02 div tall, which is too little to read. "
+      + "Set Coupling to AC, which takes away the steady voltage.",
+    "The signal never crossed that level, so each sweep started somewhere different. "
+      + "Turn Level up until it's well inside the signal's swing.",
+  ]
 }
 
 test "the glitch is caught in Normal, on a falling slope" {
@@ -93,6 +99,16 @@ test "a new signal starts the job afresh" {
   tab.click("Try a new signal")
   expect shown_on(tab, "Volts/div") == "200 mV" and drawn_heights(tab) != first
   expect tab.is_enabled("Hand in") and tab.is_focused(css("#job-card"))
+}
+
+test "a new signal for one job leaves another's verdict alone" {
+  tab = start_job("Sonar")
+  hand_in(tab, 250, 254)
+  open_job(tab, "Servo")
+  tab.click("Hand in")
+  tab.click("Try a new signal")
+  open_job(tab, "Sonar")
+  expect outcome(tab) == "Flagged | 25.0 kHz | 25.4 kHz"
 }
 
 test "nothing can be handed in from a blank screen, or from cursors that lie together" {

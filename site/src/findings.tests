@@ -38,6 +38,27 @@ test "each bad setting is explained with its own figures" {
     == "Slope at Falling. The sweep started too late to show all that you had to measure."
 }
 
+test "a level that's too high or too low is blamed, even if the signal is a rare one" {
+  (level, shown) = each((2 * volt, "2.00 V"), (-2 * volt, "−2.00 V"))
+  expect told_of_glitch(Settings { ..scales(volt, microsecond), level })
+    == "Level at {shown}. The signal never crossed that level, so each sweep started somewhere different."
+}
+
+test "a multiplier that's too large is said to read too large" {
+  chosen = Settings { ..scales(volt, millisecond), multiplier: :x100 }
+  expect told(shapes.sine(millisecond, volt), chosen, :peak_to_peak)
+    == "Probe at ×100. The probe is really a ×1, so every voltage read 100 times too large."
+}
+
+test "a wave is only called false if it had under two samples a cycle" {
+  are_false = [79_999, 80_001].map(period => {
+    told(shapes.sine(period, volt), scales(volt, millisecond), :frequency)
+      .contains("a false, slower one")
+  })
+
+  expect are_false == [true, false]
+}
+
 test "a kick whose first peak comes before the sweep is blamed on Level" {
   kick = shapes.ringing_kick(second, 10 * microsecond, 3 * volt)
   expect told(kick, normal(volt, 2 * microsecond), :peak_to_peak)

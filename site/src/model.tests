@@ -161,10 +161,14 @@ fn Model.check_markers(self, tab: BrowserTab) {
     expect (tab.count(css(sign)) == 1) == (@trace()?.is_triggered == true)
   }
 
-  for end in if @job.quantity == :peak_to_peak { ["y1", "y2"] } else { ["x1", "x2"] } {
-    way = if end.starts_with("y") { -1 } else { 1 }
-    expect tab.attribute(css(".cursor-a line"), end) == "{way * @cursors.a}"
-    expect tab.attribute(css(".cursor-b line"), end) == "{way * @cursors.b}"
+  for (cursor, place) in [(".cursor-a", @cursors.a), (".cursor-b", @cursors.b)] {
+    (line, letter) = if @job.quantity == :peak_to_peak {
+      ("line[y1='{-place}'][y2='{-place}']", "text[y='{9 - place}']")
+    } else {
+      ("line[x1='{place}'][x2='{place}']", "text[x='{place}']")
+    }
+
+    expect tab.count(css("{cursor} {line}, {cursor} {letter}")) == 2
   }
 }
 

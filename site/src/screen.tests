@@ -60,3 +60,15 @@ test "the markers move with Position, and one that's off the screen waits at its
   expect tab.attribute(css(".marker.ground"), "transform") == "translate(-40 -100)"
   expect tab.attribute(css(".marker.level.beyond"), "transform") == "translate(1000 -400)"
 }
+
+test "the grid is ten divisions by eight, so that the marked scales are true of it" {
+  tab = open_tab("/")
+  expect tab.count(css(".graticule line")) == 11 + 9
+  for x in 0..=1000 by 100 {
+    expect tab.count(css(".graticule [x1='{x}'][x2='{x}'][y1='-400'][y2='400']")) == 1
+  }
+
+  for y in -400..=400 by 100 {
+    expect tab.count(css(".graticule [x1='0'][x2='1000'][y1='{y}'][y2='{y}']")) == 1
+  }
+}
