@@ -97,3 +97,15 @@ test "a glitch that Auto gives up on is blamed on Mode" {
   settings = Settings { ..Job.reset.first_settings(), level: 200 * millivolt }
   expect next_remedy(Job.reset.source(1), settings, :width) == :wait_longer
 }
+
+test "a ripple that no click of Level can reach isn't blamed on Level" {
+  // At 5 V a division the clicks step over it, and at 20 mV they stop far short of it.
+  settings = scales(each(5 * volt, 20 * millivolt), 5 * millisecond)
+  trace = swept(Job.supply.source(7), settings)
+  expect remedy_for(:untriggered, trace, :peak_to_peak) == :block_dc
+}
+
+test "a supply that AC coupling would leave clipped is blamed on Position" {
+  trace = swept(Job.supply.source(7), Settings { ..Job.supply.first_settings(), position: 40 })
+  expect remedy_for(:clipped, trace, :peak_to_peak) == :move_down
+}
