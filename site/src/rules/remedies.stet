@@ -1,7 +1,7 @@
 // Which setting is to blame for a flaw, and which way to turn it.
 import ./flaws { Flaw, flaws_of, is_in_view }
 import ./measure { Quantity }
-import ./settings { Settings, position_reach, screen_top }
+import ./settings { Position, Settings, position_reach, screen_top }
 import ./trace { Source, Trace, auto_timeout, can_trigger, sweep }
 
 pub table Control | label: Str {
@@ -31,6 +31,27 @@ pub table Remedy | control: Control | advice: Str {
   sweep_slower   | :time            | "Turn Time/div up to fit more in."
 }
 
+// A click of Level is a tenth of a division.
+spec fn level_at(trace: Trace, clicks: Int) -> Int { clicks * trace.settings.sensitivity() / 10 }
+
+spec fn is_crossed_at(trace: Trace, clicks: Int) -> Bool {
+  can_trigger(trace.source, Settings { ..trace.settings, level: level_at(trace, clicks) })
+}
+
+spec fn fits_at(trace: Trace, position: Position) -> Bool {
+  fits(trace.source, Settings { ..trace.settings, position })
+}
+
+spec fn brings_on_screen(remedy: Remedy, trace: Trace) -> Bool {
+  now = trace.settings.position
+  match remedy {
+    :move_up => any position in -40..=40 { position > now and fits_at(trace, position) }
+    :move_down => any position in -40..=40 { position <= now and fits_at(trace, position) }
+    :block_dc => fits(trace.source, Settings { ..trace.settings, coupling: :ac })
+    else => false
+  }
+}
+
 pub fn remedy_for(flaw: Flaw, trace: Trace, quantity: Quantity) -> Remedy {
   claim if flaw == :undersampled { result.control == :time }
   claim if flaw == :clipped { result.control is :volts | :position | :coupling }
@@ -38,6 +59,19 @@ pub fn remedy_for(flaw: Flaw, trace: Trace, quantity: Quantity) -> Remedy {
   // The debrief only says that the level was never crossed if that's so.
   claim if flaw == :untriggered {
     result.control == if can_trigger(trace.source, trace.settings) { :mode } else { :level }
+  }
+
+  // Nobody is sent to turn Level unless a click of it, that way, would be crossed.
+  claim if result is :raise_level | :lower_level {
+    any clicks in -80..=80 {
+      is_crossed_at(trace, clicks)
+        and (level_at(trace, clicks) > trace.settings.level) == (result == :raise_level)
+    }
+  }
+
+  // If Position alone could bring the whole signal onto the screen, then so does the advice.
+  claim if flaw == :clipped and (any position in -40..=40 { fits_at(trace, position) }) {
+    brings_on_screen(result, trace)
   }
 
   match flaw {

@@ -72,6 +72,30 @@ test "from any settings, the advice leads to a trace that gives the right answer
   }
 }
 
+// Follows only what's advised for this flaw, a click at a time, and says whether it goes away.
+fn is_cured(flaw: Flaw, first: Trace, quantity: Quantity) -> Bool {
+  var settings = copy first.settings
+  for _ in 0..200 {
+    trace = swept(first.source, settings, first.armed_at)
+    if not flaws_of(trace, quantity).has(flaw) { return true }
+    follow(remedy_for(flaw, trace, quantity), first.source, edit settings)
+  }
+
+  false
+}
+
+// A hint is only about the first flaw, but the debrief gives advice on them all.
+test "the advice for any flaw cures it, whatever else is wrong" (muddle: Muddle) {
+  set_time_limit(120s)
+  (source, quantity) = (muddle.job.source(muddle.seed), muddle.job.quantity)
+  var settings = copy muddle.settings
+  settings.turn_level(muddle.level_clicks)
+
+  // Nothing can be handed in from a blank screen.
+  trace = sweep(source, settings, source.signal.period / 2) else return
+  expect flaws_of(trace, quantity).filter(flaw => not is_cured(flaw, trace, quantity)) == []
+}
+
 test "the advice for a job's first screen names the setting that was left wrong" (seed: u32) {
   advice =
     Job.all.filter_map(job => next_remedy(job.source(seed), job.first_settings(), job.quantity))
