@@ -60,13 +60,20 @@ test "cursors that are off are told how far apart they belonged" {
 test "every misleading setting is named" {
   tab = start_job("Ripple")
   tab.click("Hand in")
-  expect text_of(tab, ".finding h3") == "Too flat: Coupling at DC | Not triggered: Level at 0 V"
+  expect text_of(tab, ".finding h3") == "Too flat: Coupling at DC | Not triggered: Coupling at DC"
   expect tab.texts(css(".finding p")) == [
     "The signal stood only 0.02 div tall, which is too little to read. "
       + "Set Coupling to AC, which takes away the steady voltage.",
-    "The signal never crossed that level, so each sweep started somewhere different. "
-      + "Turn Level up until it's well inside the signal's swing.",
+    "No click of Level lay inside the signal's swing, so each sweep started somewhere different. "
+      + "Set Coupling to AC, which takes away the steady voltage.",
   ]
+
+  open_job(tab, "Motor drive")
+  tab.click("Hand in")
+  expect tab.has_text(css("#job-card"), "Turn Level up until it's well inside the signal's swing.")
+  tab.click("Logbook")
+  expect tab.texts(css("tbody td:last-child"))
+    == ["Probe at ×1, Level at −500 mV", "Coupling at DC"]
 }
 
 test "the glitch is caught in Normal, on a falling slope" {

@@ -37,8 +37,10 @@ fn explain(flaw: Flaw, remedy: Remedy, trace: Trace) -> Text {
     :too_flat =>
       "The signal stood only {divisions(full_height(trace))} tall, which is too little to read."
     :untriggered if remedy == :wait_longer => "Auto waits {marking(seconds(auto_timeout))} for a crossing, but they come {seconds(trace.source.signal.period)} apart."
-    :untriggered =>
+    :untriggered if remedy.control == :level =>
       "The signal never crossed that level, so each sweep started somewhere different."
+    :untriggered =>
+      "No click of Level lay inside the signal's swing, so each sweep started somewhere different."
     :undersampled => explain_sampling(trace)
     :too_narrow => {
       width = trace.source.signal.detail * points_per_division / trace.settings.time_per_division()

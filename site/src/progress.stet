@@ -12,7 +12,12 @@ pub live jobs_done = log.count_done(@entries)
 pub live is_complete = @jobs_done == Job.all.size
 
 pub fn record(job: Job, given: Verdict) {
-  misled_by = findings_of(given).map(finding => finding.setting)
+  // One setting can be behind several flaws.
+  var misled_by = List<Text>()
+  for finding in findings_of(given) {
+    if not misled_by.has(finding.setting) { misled_by.push(finding.setting) }
+  }
+
   entry = Entry { job, answer: given.answer, truth: given.truth, grade: given.grade, misled_by }
   @saved.change(it => it.push(copy entry))
 }

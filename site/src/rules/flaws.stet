@@ -62,7 +62,7 @@ fn misses_a_peak(trace: Trace) -> Bool {
     and not (trace.is_clipped() or is_flat(trace) or is_undersampled(trace))
 }
 
-fn is_flat(trace: Trace) -> Bool { full_height(trace) < points_per_division }
+pub fn is_flat(trace: Trace) -> Bool { full_height(trace) < points_per_division }
 
 fn is_undersampled(trace: Trace) -> Bool {
   trace.source.signal.detail < fewest_samples * trace.settings.sample_interval()

@@ -1,7 +1,7 @@
 // Which setting is to blame for a flaw, and which way to turn it.
-import ./flaws { Flaw, flaws_of, is_in_view }
+import ./flaws { Flaw, flaws_of, is_flat, is_in_view }
 import ./measure { Quantity }
-import ./settings { Position, Settings, position_reach, screen_top }
+import ./settings { Position, Settings, level_reach, position_reach, screen_top }
 import ./trace { Source, Trace, auto_timeout, can_trigger, sweep }
 
 pub table Control | label: Str {
@@ -56,9 +56,15 @@ pub fn remedy_for(flaw: Flaw, trace: Trace, quantity: Quantity) -> Remedy {
   claim if flaw == :undersampled { result.control == :time }
   claim if flaw == :clipped { result.control is :volts | :position | :coupling }
 
-  // The debrief only says that the level was never crossed if that's so.
+  // The debrief only says that the level was never crossed, or couldn't be, if that's so.
   claim if flaw == :untriggered {
-    result.control == if can_trigger(trace.source, trace.settings) { :mode } else { :level }
+    if can_trigger(trace.source, trace.settings) {
+      result.control == :mode
+    } else if (any clicks in -80..=80 { is_crossed_at(trace, clicks) }) {
+      result.control == :level
+    } else {
+      result.control is :volts | :coupling
+    }
   }
 
   // Nobody is sent to turn Level unless a click of it, that way, would be crossed.
@@ -103,14 +109,18 @@ fn is_swamped_by_dc(trace: Trace) -> Bool {
 }
 
 fn remedy_for_clipping(trace: Trace) -> Remedy {
-  if is_swamped_by_dc(trace) { return :block_dc }
+  is_swamped = is_swamped_by_dc(trace)
+  if is_swamped and fits(trace.source, Settings { ..trace.settings, coupling: :ac }) {
+    return :block_dc
+  }
+
   for position in -position_reach..=position_reach {
     if fits(trace.source, Settings { ..trace.settings, position }) {
       return if position > trace.settings.position { :move_up } else { :move_down }
     }
   }
 
-  :more_volts
+  if is_swamped { :block_dc } else { :more_volts }
 }
 
 fn fits(source: Source, settings: Settings) -> Bool {
@@ -119,10 +129,25 @@ fn fits(source: Source, settings: Settings) -> Bool {
 }
 
 fn remedy_for_rolling(trace: Trace) -> Remedy {
-  level = trace.source.threshold(trace.settings)
-  if level >= trace.source.signal.extremes.highest { return :lower_level }
-  if level <= trace.source.signal.extremes.lowest { return :raise_level }
-  :wait_longer
+  if is_crossed(trace.source, trace.settings) { return :wait_longer }
+  for clicks in -level_reach..=level_reach {
+    invariant every tried in -80..clicks { not is_crossed_at(trace, tried) }
+
+    var turned = copy trace.settings
+    turned.turn_level(clicks)
+    if is_crossed(trace.source, turned) {
+      prove turned.level == level_at(trace, clicks) and is_crossed_at(trace, clicks)
+      return if turned.level > trace.settings.level { :raise_level } else { :lower_level }
+    }
+  }
+
+  // Level's clicks either step over the signal, or stop short of it.
+  if is_swamped_by_dc(trace) { return :block_dc }
+  if is_flat(trace) { :fewer_volts } else { :more_volts }
+}
+
+fn is_crossed(source: Source, settings: Settings) -> Bool {
+  source.signal.extremes.lowest < source.threshold(settings) < source.signal.extremes.highest
 }
 
 // A sweep misses something either because it starts too late, or because it ends too soon.
