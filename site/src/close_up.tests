@@ -51,3 +51,12 @@ test "sound samples lie on the real signal, and stay there when the knobs move o
   expect samples.size == 101 and samples[100].0 == 520
   for (x, height) in samples { expect (outline[x].1 - height).abs() <= 5 }
 }
+
+test "a pulse that's late in the sweep is shown with its samples" {
+  tab = start_job("Servo")
+  turn(tab, "Level", 30)
+  turn(tab, "Time/div", 2)
+  wait(400ms)
+  tab.click("Hand in")
+  expect range_of(tab, "polyline") == (-170, 0)
+}
