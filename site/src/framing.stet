@@ -35,9 +35,11 @@ pub fn frame(trace: Trace) -> Framed {
 fn time_window(trace: Trace) -> (Int, Int) {
   signal = trace.source.signal
 
-  // A line that's mostly quiet is framed round the event that's nearest to the sweep's start.
+  // A line that's mostly quiet is framed round the event that's nearest to the sweep's middle,
+  // since that's the one that the sweep saw most of.
   if signal.period > 5 * signal.detail {
-    event = (trace.start + signal.period / 2).round_down(signal.period)
+    middle = trace.time_of(sample_count / 2)
+    event = (middle + (signal.period - signal.detail) / 2).round_down(signal.period)
     return (event - signal.detail, 5 * signal.detail)
   }
 
