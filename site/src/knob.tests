@@ -41,3 +41,10 @@ test "small turns of the wheel add up to a click" {
   tab.scroll_by(dial("Time/div"), 0.0, -25.0)
   expect shown_on(tab, "Time/div") == "1 ms"
 }
+
+test "turning up a Level that's already beyond the knob's reach doesn't lower it" {
+  tab = open_tab("/")
+  turn(tab, "Volts/div", -2)
+  turn(tab, "Level", 1)
+  expect shown_on(tab, "Level") == "3.20 V"
+}
