@@ -1,5 +1,5 @@
-import test_tabs { open_tab }
-import ./helpers { dial, shown_on, turn }
+import test_tabs { BrowserTab, open_tab }
+import ./helpers { dial, shown_on, start_job, turn, turn_to }
 
 with test_tabs
 
@@ -47,4 +47,40 @@ test "turning up a Level that's already beyond the knob's reach doesn't lower it
   turn(tab, "Volts/div", -2)
   turn(tab, "Level", 1)
   expect shown_on(tab, "Level") == "3.20 V"
+}
+
+// The trigger's level in microvolts, as its knob shows it.
+fn level_on(tab: BrowserTab) -> F64 {
+  shown = shown_on(tab, "Level").replace("−", "-")
+  (number, unit) = shown.cut(' ')
+  scale = if unit == "V" { 1e6 } else if unit == "mV" { 1e3 } else { 1.0 }
+  scale * (number.to_float() else panic("it isn't a number"))
+}
+
+type Gesture = key | wheel | drag
+
+// Level is the one setting that can lie between its knob's clicks, or beyond its ends.
+test "Level goes the way that it's turned, or stays at its end, at every scale" {
+  set_time_limit(120s)
+  (gesture, way, side) = (each(Gesture.all), each(-1, 1), each(-1, 1))
+  tab = start_job("Test tone")
+  for rescale in -9..=2 {
+    turn_to(tab, "Level", 13 * side)
+    turn(tab, "Volts/div", rescale)
+    (before, is_at_end) = (level_on(tab), rescale <= -3 and way == side)
+    match gesture {
+      :key => turn(tab, "Level", way)
+      :wheel => tab.scroll_by(dial("Level"), 0.0, F64(-50 * way))
+      :drag => {
+        tab.point_at(dial("Level"), 25.0, 25.0)
+        tab.pointer_down()
+        tab.point_at(dial("Level"), 25.0, F64(25 - 4 * way))
+        tab.pointer_up()
+      }
+    }
+
+    moved = F64(way) * (level_on(tab) - before)
+    expect if is_at_end { moved == 0.0 } else { moved > 0.0 }
+    turn(tab, "Volts/div", -rescale)
+  }
 }
