@@ -21,14 +21,17 @@ pub view Knob(
   var wheeled = 0.0
   live angle = 280 * (value - low) / (high - low) - 140
 
-  fn turn_to(wanted: Int) { on.turn(wanted.clamp(low, high)) }
+  // A setting may lie beyond the knob's end, and pushing against that end mustn't pull it back.
+  fn turn_to(wanted: Int) {
+    reached = wanted.clamp(low, high)
+    if reached != value { on.turn(reached) }
+  }
 
   fn drag(event: PointerEvent) {
     held = @grip else return
     if event.id != held.pointer { return }
     distance = (event.client_x - held.x) + (held.y - event.client_y)
-    wanted = held.value + (distance / travel).round().to_int_clamped(low - high, high - low)
-    if wanted != value { turn_to(wanted) }
+    turn_to(held.value + (distance / travel).round().to_int_clamped(low - high, high - low))
   }
 
   fn wheel(event: PointerEvent) {

@@ -66,7 +66,9 @@ fn Model.take_step(edit self, tab: BrowserTab, step: Step, clicks: Int) {
     :level => {
       turn(tab, "Level", 11 * clicks)
       click = chosen.sensitivity() / 10
-      chosen.level = ((chosen.level / click).clamp(-80, 80) + 11 * clicks).clamp(-80, 80) * click
+      from = (chosen.level / click).clamp(-80, 80)
+      to = (from + 11 * clicks).clamp(-80, 80)
+      if to != from { chosen.level = to * click }
     }
     :coupling => {
       chosen.coupling = Coupling.all[1 - Int(chosen.coupling)]
