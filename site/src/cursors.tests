@@ -56,3 +56,10 @@ test "a voltage cursor is dragged up and down, and its line stays level" {
   expect shown_on(tab, "Cursor A") == "240 mV" and text_of(tab, "#reading") == "940 mV"
   for end in ["y1", "y2"] { expect tab.attribute(css(".cursor-a line"), end) == "-120" }
 }
+
+test "a cursor at the edge is picked up by its tag, and Level is left alone" {
+  tab = open_tab("/")
+  drag(tab, (750.0, 0.0), (1200.0, 0.0))
+  drag(tab, (1010.0, -404.0), (810.0, -404.0))
+  expect (shown_on(tab, "Cursor B"), shown_on(tab, "Level")) == ("4.00 ms", "3.20 V")
+}
