@@ -1,5 +1,5 @@
 import test_tabs { BrowserTab, css, open_tab }
-import ./helpers { shown_on, start_job, text_of, turn }
+import ./helpers { place_of, shown_on, start_job, text_of, turn, turn_to }
 
 with test_tabs
 
@@ -62,4 +62,41 @@ test "a cursor at the edge is picked up by its tag, and Level is left alone" {
   drag(tab, (750.0, 0.0), (1200.0, 0.0))
   drag(tab, (1010.0, -404.0), (810.0, -404.0))
   expect (shown_on(tab, "Cursor B"), shown_on(tab, "Level")) == ("4.00 ms", "3.20 V")
+}
+
+// The x and y of a tag's top left and bottom right corners, just inside what's drawn.
+fn tag_corners(tab: BrowserTab, cursor: Str) -> ((F64, F64), (F64, F64)) {
+  [x, y, width, height] = ["x", "y", "width", "height"].filter_map(
+    name => tab.attribute(css(".cursor-{cursor} rect"), name)?.to_float()
+  ) else panic("a tag is a rectangle")
+  ((x + 2.0, y + 2.0), (x + width - 2.0, y + height - 2.0))
+}
+
+test "a press on any corner of a tag picks up that cursor, and nothing else" {
+  set_time_limit(120s)
+
+  // Tags overhang the margins at the ends, and lie side by side when level cursors are close.
+  (title, a, b) = each(
+    ("Test tone", -40, 1000),
+    ("Test tone", 990, -30),
+    ("Test tone", 480, 520),
+    ("Guitar pedal", 400, -400),
+    ("Guitar pedal", 110, 100),
+    ("Guitar pedal", -100, -100),
+  )
+  tab = start_job(title)
+  settings = text_of(tab, ".panel .shown")
+  for (cursor, place) in [("a", a), ("b", b)] {
+    for corner in 0..4 {
+      turn_to(tab, "Cursor A", a)
+      turn_to(tab, "Cursor B", b)
+      ((left, top), (right, bottom)) = tag_corners(tab, cursor)
+      (x, y) = ([left, right][corner % 2], [top, bottom][corner / 2])
+      step = if place > 0 { -30 } else { 30 }
+      drag(tab, (x, y), (x + F64(step), y - F64(step)))
+      expect (place_of(tab, "Cursor A"), place_of(tab, "Cursor B"))
+        == if cursor == "a" { (a + step, b) } else { (a, b + step) }
+      expect text_of(tab, ".panel .shown") == settings
+    }
+  }
 }

@@ -28,9 +28,12 @@ pub fn turn(tab: BrowserTab, knob: Str, clicks: Int) {
   for _ in 0..clicks.abs() % 10 { tab.press_in(dial(knob), key) }
 }
 
+pub fn place_of(tab: BrowserTab, knob: Str) -> Int {
+  tab.attribute(dial(knob), "aria-valuenow")?.to_int() else panic("it isn't a knob")
+}
+
 pub fn turn_to(tab: BrowserTab, knob: Str, place: Int) {
-  now = tab.attribute(dial(knob), "aria-valuenow")?.to_int() else panic("it isn't a knob")
-  turn(tab, knob, place - now)
+  turn(tab, knob, place - place_of(tab, knob))
 }
 
 pub fn open_job(tab: BrowserTab, title: Str) { tab.click(css("[role=tab]", showing: title)) }
