@@ -1,6 +1,7 @@
 // The two measuring cursors: their lines on the screen, and their knobs below it.
 import ./bench
 import ./knob { Knob }
+import ./plot { Point, tag_height, tag_width }
 import ./rules/measure { Cursor, lead_in_width }
 import ./rules/settings { screen_top, screen_width }
 import ./units
@@ -11,18 +12,23 @@ pub view CursorLines() {
     <g class="cursor cursor-{cursor.name}">
       if bench.job.quantity.is_voltage {
         <line x1={-lead_in_width} x2={screen_width} y1={-place} y2={-place}/>
-        <Tag cursor={cursor} x={screen_width - 84 + 48 * Int(cursor)} y={-place}/>
       } else {
         <line x1={place} x2={place} y1={-screen_top} y2={screen_top}/>
-        <Tag cursor={cursor} x={place} y={-screen_top - 4}/>
       }
+      <Tag cursor={cursor} at={plot.tag_of(bench.job.quantity, bench.cursors, cursor)}/>
     </g>
   }
 }
 
-view Tag(cursor: Cursor, x: Int, y: Int) {
-  <rect x={x - 19} y={y - 17} width="38" height="34" rx="7"/>
-  <text x={x} y={y + 9}>{cursor.label}</text>
+view Tag(cursor: Cursor, at: Point) {
+  <rect
+    x={at.x - tag_width / 2}
+    y={-at.height - tag_height / 2}
+    width={tag_width}
+    height={tag_height}
+    rx="7"
+  />
+  <text x={at.x} y={9 - at.height}>{cursor.label}</text>
 }
 
 pub view CursorKnobs() {

@@ -37,12 +37,21 @@ pub fn release(event: PointerEvent) {
 }
 
 fn handle_at(point: Point) -> Handle {
+  // Tags are drawn over all else, and B's over A's.
+  for cursor in reverse Cursor.all {
+    if point.is_on_tag(plot.tag_of(bench.job.quantity, bench.cursors, cursor)) {
+      return pick_up(cursor, point)
+    }
+  }
+
   if point.x > screen_width { return :level }
   if point.x < -lead_in_width { return :ground }
+  pick_up(bench.cursors.nearest_to(along_cursors(point)), point)
+}
 
-  nearest = bench.cursors.nearest_to(along_cursors(point))
-  offset = bench.cursors.place_of(nearest) - along_cursors(point)
-  :cursor(nearest, if offset.abs() <= grab_distance { offset } else { 0 })
+fn pick_up(cursor: Cursor, point: Point) -> Handle {
+  offset = bench.cursors.place_of(cursor) - along_cursors(point)
+  :cursor(cursor, if offset.abs() <= grab_distance { offset } else { 0 })
 }
 
 fn along_cursors(point: Point) -> Int {

@@ -1,5 +1,5 @@
 // Turns traces into SVG. Its units are the screen's points, but its y axis points down.
-import ./rules/measure { lead_in_width, points_per_sample }
+import ./rules/measure { Cursor, Cursors, Quantity, lead_in_width, points_per_sample }
 import ./rules/settings { screen_top, screen_width }
 import ./rules/trace { Source, Trace, lead_in_samples }
 
@@ -17,6 +17,23 @@ pub fn point_at(across: F64, down: F64) -> Point {
     x: (F64(left) + across * F64(width)).round().to_int_clamped(-width, 2 * width),
     height: -(F64(top) + down * F64(height)).round().to_int_clamped(-height, height),
   }
+}
+
+pub const tag_width = 38
+pub const tag_height = 34
+
+// The middle of the tag that has a cursor's letter.
+pub fn tag_of(quantity: Quantity, cursors: Cursors, cursor: Cursor) -> Point {
+  place = cursors.place_of(cursor)
+  if quantity.is_voltage {
+    Point { x: screen_width - 84 + 48 * Int(cursor), height: place }
+  } else {
+    Point { x: place, height: screen_top + 4 }
+  }
+}
+
+pub fn Point.is_on_tag(self, tag: Point) -> Bool {
+  (@x - tag.x).abs() <= tag_width / 2 and (@height - tag.height).abs() <= tag_height / 2
 }
 
 pub fn x_of(sample: Int) -> Int { (sample - lead_in_samples) * points_per_sample }
