@@ -85,6 +85,15 @@ test "a press on any corner of a tag picks up that cursor, and nothing else" {
     ("Guitar pedal", -100, -100),
   )
   tab = start_job(title)
+  for (knob, place) in [("Cursor A", a), ("Cursor B", b)] {
+    (from, to) = (F64(place_of(tab, knob)), F64(place))
+    if title == "Test tone" {
+      drag(tab, (from, 0.0), (to, 0.0))
+    } else {
+      drag(tab, (500.0, -from), (500.0, -to))
+    }
+  }
+
   settings = text_of(tab, ".panel .shown")
   for (cursor, place) in [("a", a), ("b", b)] {
     for corner in 0..4 {

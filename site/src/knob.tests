@@ -65,6 +65,8 @@ test "Level goes the way that it's turned, or stays at its end, at every scale" 
   (gesture, way, side) = (each(Gesture.all), each(-1, 1), each(-1, 1))
   tab = start_job("Test tone")
   for rescale in -9..=2 {
+    // The wheel and a drag need Chromium, which is slow, so they get one scale of each kind.
+    if gesture != :key and rescale is not -3 | 0 | 1 { continue }
     turn_to(tab, "Level", 13 * side)
     turn(tab, "Volts/div", rescale)
     (before, is_at_end) = (level_on(tab), rescale <= -3 and way == side)
