@@ -47,3 +47,11 @@ test "on a phone, handing in from beside the knobs brings the verdict into sight
   wait(1s)
   expect 0.0 <= tab.bounding_box(css("#summary")).y <= 700.0
 }
+
+test "in a narrow window, a knob that's tabbed back to isn't hidden behind the screen" {
+  tab = open_tab("/")
+  tab.resize(600, 800)
+  tab.focus("Normal")
+  while not tab.is_focused(dial("Time/div")) { tab.press("shift+tab") }
+  expect not tab.bounding_box(css(".screen")).overlaps(tab.bounding_box(dial("Time/div")))
+}
