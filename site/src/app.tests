@@ -55,3 +55,21 @@ test "in a narrow window, a knob that's tabbed back to isn't hidden behind the s
   while not tab.is_focused(dial("Time/div")) { tab.press("shift+tab") }
   expect not tab.bounding_box(css(".screen")).overlaps(tab.bounding_box(dial("Time/div")))
 }
+
+test "each of the scope's controls is in sight when it's tabbed to, from either side" {
+  set_time_limit(120s)
+  (width, height) = each((340, 600), (600, 800), (700, 720), (900, 600))
+  tab = open_tab("/")
+  tab.resize(width, height)
+  tab.focus("Hand in")
+
+  // The scope has six knobs and eleven keys.
+  for key in List.filled(17, "tab") + List.filled(16, "shift+tab") {
+    tab.press(key)
+    focused = tab.bounding_box(css(".scope :focus"))
+    expect 0.0 <= focused.y and focused.y + focused.height <= F64(height)
+    expect not tab.bounding_boxes(css(".screen, .answer")).any(cover => cover.overlaps(focused))
+  }
+
+  expect tab.is_focused(dial("Cursor A"))
+}
