@@ -50,13 +50,18 @@ p { margin-block: 0; }
 .bench { display: grid; grid-template-columns: clamp(300px, 26%, 380px) minmax(0, 1fr); gap: 22px; margin: 6px 0 0; padding: 0; }
 
 @media (width < 1080px) {
-  html { scroll-padding-bottom: 80px; }
+  html { scroll-padding: 8px 0 80px; }
   .page { padding-bottom: 88px; }
   .bench { grid-template-columns: minmax(0, 1fr); }
 }
 
 @media (width < 720px) {
   .page { gap: 4px; padding-inline: 10px; }
+}
+
+/* Here the scope's screen sticks to the top, so a focused control has to be scrolled clear of it. */
+@media (width < 720px) and (orientation: portrait) {
+  html:has(.scope :focus) { scroll-padding-top: calc(76vw + 48px); }
 }
 
 .eyebrow { color: var(--faint-ink); font-size: 0.7rem; font-weight: 600; letter-spacing: 0.08em; text-transform: uppercase; }

@@ -71,5 +71,5 @@ test "each of the scope's controls is in sight when it's tabbed to, from either 
     expect not tab.bounding_boxes(css(".screen, .answer")).any(cover => cover.overlaps(focused))
   }
 
-  expect tab.is_focused(dial("Cursor A"))
+  expect tab.is_focused(dial("Volts/div"))
 }
