@@ -73,3 +73,12 @@ test "each of the scope's controls is in sight when it's tabbed to, from either 
 
   expect tab.is_focused(dial("Volts/div"))
 }
+
+test "the manual says that Stop isn't the same as triggering" {
+  tab = open_tab("/")
+  tab.click("Manual")
+  expect tab.has_text(
+    css(".manual"),
+    "Stop freezes the picture, but that isn't the same as triggering it.",
+  )
+}
