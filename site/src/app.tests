@@ -82,3 +82,13 @@ test "the manual says that Stop isn't the same as triggering" {
     "Stop freezes the picture, but that isn't the same as triggering it.",
   )
 }
+
+// A tooltip hangs on a control's name, which the keyboard can't reach.
+test "whatever a tooltip says is in the manual too" {
+  tab = open_tab("/")
+  tips = tab.texts(css("[data-tip]"))
+    .filter_map(name => tab.attribute(css("[data-tip]", text: name), "data-tip"))
+  tab.click("Manual")
+  expect tips.size == 11
+  expect tips.filter(tip => not tab.has_text(css(".manual"), tip)) == []
+}
