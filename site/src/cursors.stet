@@ -1,6 +1,7 @@
 // The two measuring cursors: their lines on the screen, and their knobs below it.
 import ./bench
 import ./knob { Knob }
+import ./manual { cursor_purpose }
 import ./plot { Point, tag_height, tag_width }
 import ./rules/measure { Cursor, lead_in_width }
 import ./rules/settings { screen_top, screen_width }
@@ -39,7 +40,7 @@ pub view CursorKnobs() {
       place = bench.cursors.place_of(cursor)
       <Knob
         label="Cursor {cursor.label}"
-        tip="Drag the cursor on the screen, and make small changes here."
+        tip={cursor_purpose}
         value={place}
         low={@reach.0}
         high={@reach.1}

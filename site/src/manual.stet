@@ -14,6 +14,9 @@ pub table purpose_of(control: Control) -> Str {
   :mode       => "If no crossing comes within 50 ms, Auto sweeps anyway. Normal waits for as long as it takes."
 }
 
+pub const sweep_purpose = "Stop freezes the picture, but that isn't the same as triggering it."
+pub const cursor_purpose = "Drag a cursor on the screen, and make small changes with its knob."
+
 pub view Manual() {
   <div class="manual">
     <section>
@@ -51,6 +54,10 @@ pub view Manual() {
           <dt>{control.label}</dt>
           <dd>{purpose_of(control)}</dd>
         }
+        <dt>"Sweep"</dt>
+        <dd>{sweep_purpose}</dd>
+        <dt>"Cursors"</dt>
+        <dd>{cursor_purpose}</dd>
       </dl>
     </section>
   </div>

@@ -2,7 +2,7 @@
 import ./bench
 import ./findings { setting_of }
 import ./knob { Knob }
-import ./manual { purpose_of }
+import ./manual { purpose_of, sweep_purpose }
 import ./rules/remedies { Control }
 import ./rules/settings { Coupling, Mode, Probe, Slope }
 
@@ -70,7 +70,7 @@ view Horizontal() {
       on.turn={bench.adjust(:time(value))}
     />
     <div class="slot">
-      <Keys label="Sweep" tip="Stop freezes the picture, but that isn't the same as triggering it.">
+      <Keys label="Sweep" tip={sweep_purpose}>
         <button
           disabled={@is_debrief}
           aria-pressed={bench.is_running}
