@@ -58,3 +58,15 @@ test "all eight jobs can be finished in turn" {
   finish_job(tab, ["Normal", "×100"], [("Volts/div", 2), ("Time/div", -5)], 360, -260)
   expect text_of(tab, ".finished") == "The bench is clear: 8 of 8 jobs trusted, 8 at the first try."
 }
+
+test "the largest voltage that a saved log can hold is shown" {
+  tab = open_blank_tab()
+  tab.store(
+    :local,
+    "logbook",
+    `[{"job":"pedal","answer":1000000000000,"truth":5,"grade":"misled","misled_by":[]}]`,
+  )
+  tab.visit("/")
+  tab.click("Logbook")
+  expect text_of(tab, "tbody tr") == "1 Guitar pedal 1.00 MV 5.00 µV Misled"
+}
