@@ -2,9 +2,11 @@
 import ./rules/measure { Quantity }
 import ./rules/settings { points_per_division }
 
-pub fn volts(microvolts: Int) -> Text { three_figures(microvolts, ["µV", "mV", "V", "kV"]) }
+pub fn volts(microvolts: Int) -> Text { three_figures(microvolts, ["µV", "mV", "V", "kV", "MV"]) }
 
-pub fn seconds(nanoseconds: Int) -> Text { three_figures(nanoseconds, ["ns", "µs", "ms", "s"]) }
+pub fn seconds(nanoseconds: Int) -> Text {
+  three_figures(nanoseconds, ["ns", "µs", "ms", "s", "ks"])
+}
 
 pub fn hertz(millihertz: Int) -> Text {
   three_figures(millihertz, ["mHz", "Hz", "kHz", "MHz", "GHz"])
