@@ -93,3 +93,9 @@ test "an error is never rounded into the wrong verdict" {
     "That's 16.7% low, and 5% is allowed.",
   ]
 }
+
+test "samples that are barely too far apart aren't said to be just what's needed" {
+  note = shapes.plucked_note(3995 * microsecond, 2 * volt)
+  expect told(note, scales(volt, 5 * millisecond), :peak_to_peak)
+    == "Time/div at 5 ms. Samples came 200 µs apart, but detail that lasts 2.00 ms needs them a little closer."
+}
