@@ -99,3 +99,11 @@ test "samples that are barely too far apart aren't said to be just what's needed
   expect told(note, scales(volt, 5 * millisecond), :peak_to_peak)
     == "Time/div at 5 ms. Samples came 200 µs apart, but detail that lasts 2.00 ms needs them a little closer."
 }
+
+test "however nearly a trace has enough samples, it isn't told to take the ones that it did" {
+  chosen = Settings { ..scales(volt, millisecond), time_step: each(3..=17) }
+  enough = 10 * chosen.sample_interval()
+  said = told(shapes.sine(enough - each(1, enough / 400, enough / 20), volt), chosen, :peak_to_peak)
+  taken = seconds(chosen.sample_interval())
+  expect said.contains("Samples came {marking(taken)} apart") and not said.ends_with(" {taken}.")
+}
