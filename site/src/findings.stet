@@ -74,8 +74,11 @@ fn explain_sampling(trace: Trace) -> Text {
       + "{hertz(frequency_of(signal.period))}, so the samples joined up into a false, slower one."
   }
 
+  // A near miss mustn't be rounded up into the interval that was used.
+  longest = seconds(signal.detail / fewest_samples)
+  needed = if longest == seconds(interval) { "them a little closer" } else { "one every {longest}" }
   "Samples came {marking(seconds(interval))} apart, but detail that lasts "
-    + "{seconds(signal.detail)} needs one every {seconds(signal.detail / fewest_samples)}."
+    + "{seconds(signal.detail)} needs {needed}."
 }
 
 pub fn error_of(verdict: Verdict) -> Text {
