@@ -6,7 +6,7 @@ pub table story(job: Job) -> Str {
   :tone   => "The lab's signal generator has lost its dial, and its tone won't stay still on the screen."
   :pedal  => "A guitarist says that this pedal distorts, and the trace seems to agree. Its maker swears that it's clean."
   :motor  => "This motor's transistor needs at least 8 V at its gate. The last person to look saw about one, and ordered a new driver."
-  :sonar  => "A robot's sonar should be far too high to hear. Yet here's a steady hum of a few hundred hertz, in a silent room."
+  :sonar  => "A robot's sonar should be far too high to hear. Yet here's a steady tone that anyone could hear, in a silent room."
   :servo  => "A model plane's rudder is steered by one short pulse, fifty times a second. The scope triggers, but where's the pulse?"
   :supply => "An amplifier hums, though its 12 V supply looks perfectly flat. Something small is riding on top of it."
   :reset  => "A board restarts itself once or twice a second. Its 3.3 V reset line may be dipping, for a few millionths of a second."
