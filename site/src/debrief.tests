@@ -136,3 +136,48 @@ test "a double click on Hand in doesn't skip the debrief" {
   tab.double_click("Next job")
   expect text_of(tab, "#job-card h2") == "Ripple" and tab.is_enabled("Hand in")
 }
+
+// The ripple through AC, after these clicks from 5 V and 5 ms a division.
+fn ripple_at(volts_clicks: Int, time_clicks: Int) -> BrowserTab {
+  tab = start_job("Ripple")
+  tab.click("AC")
+  turn(tab, "Volts/div", volts_clicks)
+  turn(tab, "Time/div", time_clicks)
+  tab
+}
+
+fn top_and_bottom(tab: BrowserTab) -> (Int?, Int?) {
+  (drawn_heights(tab).max(), drawn_heights(tab).min())
+}
+
+test "a ripple that's drawn 4.5% short is blamed on Time/div, whatever the cursors read" {
+  (a, expected) = each((51, "Misled | 106 mV | 112 mV"), (52, "Flagged | 107 mV | 112 mV"))
+  tab = ripple_at(-5, 1)
+  expect top_and_bottom(tab) == (52, -55)
+  hand_in(tab, a, -55)
+  expect outcome(tab) == expected
+  expect text_of(tab, ".finding h3") == "Missed a peak: Time/div at 10 ms"
+}
+
+test "the hint for a ripple that's drawn 4.5% short lights Time/div" {
+  tab = ripple_at(-5, 1)
+  tab.click("Show hints")
+  expect text_of(tab, ".lit .name") == "Time/div"
+  turn(tab, "Time/div", -1)
+  expect text_of(tab, "#hint") == "This trace is sound. Now place the cursors."
+}
+
+test "on a faster sweep, cursors just inside the ripple are trusted" {
+  tab = ripple_at(-5, 0)
+  expect top_and_bottom(tab) == (52, -58)
+  hand_in(tab, 51, -57)
+  expect outcome(tab) == "Trusted | 108 mV | 112 mV"
+}
+
+test "cursors just inside a ripple that's drawn 2.7% short are trusted" {
+  tab = ripple_at(-6, 1)
+  turn(tab, "Level", 2)
+  expect shown_on(tab, "Level") == "10.0 mV" and top_and_bottom(tab) == (102, -116)
+  hand_in(tab, 101, -115)
+  expect outcome(tab) == "Trusted | 108 mV | 112 mV"
+}
