@@ -61,6 +61,14 @@ fn centered(source: Source, scaled: Settings, part: u8, slope: Slope) -> Trace? 
   sweep(source, chosen, source.signal.period / 2)
 }
 
+// Both voltage cursors may be a hundredth of a division inside the trace, or outside it.
+fn expect_slack(trace: Trace) {
+  Cursors { a: low, b: high } = careful_cursors(trace.heights, :peak_to_peak)
+  for slip in [-1, 1] {
+    expect judge(trace, :peak_to_peak, Cursors { a: low + slip, b: high - slip })?.grade == :trusted
+  }
+}
+
 test "at any scales, a sound trace gives the right answer" (job: Job, seed: u32, part: u8) {
   set_time_limit(120s)
   source = job.source(seed)
@@ -72,6 +80,7 @@ test "at any scales, a sound trace gives the right answer" (job: Job, seed: u32,
           else panic("the level is inside the swing")
         if not flaws_of(trace, job.quantity).is_empty() { continue }
         expect read_carefully(trace, job.quantity).grade == :trusted
+        if job.quantity.is_voltage { expect_slack(trace) }
         sound_count += 1
       }
     }

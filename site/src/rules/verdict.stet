@@ -50,13 +50,16 @@ spec fn is_reading(answer: Int, quantity: Quantity, settings: Settings, cursors:
   }
 }
 
-// The cursors are on the top and bottom of what's drawn, or they span the real cycle or pulse, give
-// or take a sample.
+// The cursors are each within 0.01 div of the top and bottom of what's drawn, or they span the real
+// cycle or pulse, give or take a sample.
 spec fn is_well_placed(cursors: Cursors, quantity: Quantity, trace: Trace) -> Bool {
   (low, high) = (min(cursors.a, cursors.b), max(cursors.a, cursors.b))
   (signal, division) = (trace.source.signal, trace.settings.time_per_division())
   match quantity {
-    :peak_to_peak => trace.heights.min() == low and trace.heights.max() == high
+    :peak_to_peak => trace.heights.min() is some(bottom)
+      and trace.heights.max() is some(top)
+      and (low - bottom).abs() <= 1
+      and (high - top).abs() <= 1
     :frequency => ((high - low) * division - 100 * signal.period).abs() <= 4 * division
     :width => ((high - low) * division - 100 * signal.detail).abs() <= 4 * division
   }
