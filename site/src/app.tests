@@ -83,6 +83,13 @@ test "the manual says that Stop isn't the same as triggering" {
   )
 }
 
+test "the manual gives the limits for an answer and for a trace's height" {
+  tab = open_tab("/")
+  tab.click("Manual")
+  expect tab.has_text(css(".manual"), "it's within 5% of the truth")
+  expect tab.has_text(css(".manual"), "the trace's height is within 3% of the truth")
+}
+
 // A tooltip hangs on a control's name, which the keyboard can't reach.
 test "whatever a tooltip says is in the manual too" {
   tab = open_tab("/")

@@ -1,5 +1,5 @@
 // What each control does, and what it takes to be trusted.
-import ./rules/flaws { fewest_samples }
+import ./rules/flaws { fewest_samples, height_tolerance_percent }
 import ./rules/measure { tolerance_percent }
 import ./rules/remedies { Control }
 
@@ -43,7 +43,8 @@ pub view Manual() {
           "what you measure is all in view, at least a square tall, and a square wide if it's timed;"
         </li>
         <li>
-          "and for a voltage, the samples catch its peaks, and Probe matches the tag on the lead."
+          "and for a voltage, the samples catch its peaks, so that the trace's height is within "
+          "{height_tolerance_percent}% of the truth, and Probe matches the tag on the lead."
         </li>
       </ul>
     </section>

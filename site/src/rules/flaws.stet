@@ -1,11 +1,15 @@
 // The ways in which a trace can mislead someone who takes a measurement from it.
-import ./measure { Quantity, is_close }
+import ./measure { Quantity, is_within }
 import ./settings { Settings, points_per_division }
 import ./signal { Extremes }
-import ./trace { Trace, sample_count }
+import ./trace { Trace, is_between_peaks, sample_count, stays_between_peaks }
 
 // Two samples a cycle avoid a false wave, but it takes about ten to show a shape's edges and peaks.
 pub const fewest_samples = 10
+
+// A trace may use this much of an answer's 5%. On one that's only a division tall, the rest lets
+// each cursor be a point out.
+pub const height_tolerance_percent = 3
 
 // These are in the order in which they're best put right.
 pub table Flaw     | label: Str {
@@ -45,16 +49,24 @@ pub fn full_height(trace: Trace) -> Int {
 }
 
 pub fn drawn_height(trace: Trace) -> Int {
+  claim result <= full_height(trace)
+
+  prove every i in 0..trace.heights.size { is_between_peaks(trace, trace.heights[i]) } by {
+    stays_between_peaks(trace, i)
+  }
+
   (some(low), some(high)) =
     (trace.heights.min(), trace.heights.max()) else panic("a trace has samples")
   high - low
 }
 
-// Ten samples a cycle can still step over a sharp peak, by more than an answer may be out.
+// Ten samples a cycle can still step over a sharp peak.
 fn misses_a_peak(trace: Trace) -> Bool {
   as_probed = Settings { ..trace.settings, multiplier: trace.source.probe }
   drawn = as_probed.volts_across(drawn_height(trace))
-  if is_close(drawn, trace.source.signal.extremes.swing()) { return false }
+  if is_within(height_tolerance_percent, drawn, trace.source.signal.extremes.swing()) {
+    return false
+  }
 
   // Any other flaw would explain the wrong height better.
   trace.is_triggered

@@ -1,6 +1,6 @@
 import ./settings { Settings, scales }
 import ./shapes
-import ./signal { Signal, microsecond, millisecond, millivolt, volt }
+import ./signal { Corner, Signal, microsecond, millisecond, millivolt, volt }
 import ./trace { Source, swept }
 
 fn flaws_in(signal: Signal, settings: Settings, quantity: Quantity) -> List<Flaw> {
@@ -19,9 +19,13 @@ test "a trace may touch the edge of the screen, but not go past it" {
 test "a cycle needs ten samples, and a division if it's to be timed" {
   expect flaws_in(shapes.sine(79_999, volt), usual, :frequency) == [:undersampled]
   expect flaws_in(shapes.sine(79_999, volt), usual, :peak_to_peak) == [:undersampled]
-  expect flaws_in(shapes.sine(80_000, volt), usual, :peak_to_peak) == []
   expect flaws_in(shapes.sine(199_999, volt), usual, :frequency) == [:too_narrow]
   expect flaws_in(shapes.sine(200_000, volt), usual, :frequency) == []
+
+  // Ten samples fall 4.9% short if they start at 0°, and land on both peaks if they start at 18°.
+  barely = shapes.sine(80_000, volt)
+  expect flaws_in(barely, usual, :peak_to_peak) == [:missed_peak]
+  expect flaws_in(barely, Settings { ..usual, level: 309 * millivolt }, :peak_to_peak) == []
 }
 
 test "a signal has to be a division tall" {
@@ -50,4 +54,39 @@ test "a sweep that starts at the end of a pulse doesn't show its width" {
   servo = shapes.pulse(20 * millisecond, millisecond, -volt, volt)
   expect flaws_in(servo, usual, :width) == []
   expect flaws_in(servo, Settings { ..usual, slope: :falling }, :width) == [:out_of_view]
+}
+
+// A wave from −1 V to 0.94 V, whose spike up to `peak` falls between two samples.
+fn spiked(peak: Int) -> Signal {
+  top = 940 * millivolt
+  corners = [(0, 0), (80, top), (82, top), (84, peak), (86, top), (400, -volt), (800, -volt)].map(
+    ((time, voltage)) => Corner { time: time * microsecond, voltage }
+  )
+  Signal(corners, millisecond, millisecond)
+}
+
+test "a trace may be exactly 3% short, and no more" {
+  expect flaws_in(spiked(volt), usual, :peak_to_peak) == []
+  expect flaws_in(spiked(volt + 1), usual, :peak_to_peak) == [:missed_peak]
+  expect flaws_in(spiked(volt + 1), usual, :frequency) == []
+}
+
+test "a missed peak gives way to any flaw that would explain the trace's height" {
+  found = [
+    Settings { ..usual, position: 35 },
+    scales(5 * volt, 200 * microsecond),
+    Settings { ..usual, level: 3 * volt },
+    scales(volt, 5 * millisecond),
+    scales(volt, 20 * microsecond),
+    Settings { ..usual, multiplier: :x10 },
+  ].map(chosen => flaws_in(spiked(2 * volt), chosen, :peak_to_peak))
+
+  expect found == [
+    [:clipped],
+    [:too_flat],
+    [:untriggered],
+    [:undersampled],
+    [:out_of_view],
+    [:wrong_multiplier, :missed_peak],
+  ]
 }

@@ -58,6 +58,8 @@ pub fn Quantity.truth(self, signal: Signal) -> Int {
   }
 }
 
-pub fn is_close(answer: Int, truth: Int) -> Bool {
-  100 * (answer - truth).abs() <= tolerance_percent * truth
+pub fn is_close(answer: Int, truth: Int) -> Bool { is_within(tolerance_percent, answer, truth) }
+
+pub fn is_within(percent: Int, value: Int, truth: Int) -> Bool {
+  100 * (value - truth).abs() <= percent * truth
 }

@@ -1,6 +1,6 @@
 import ./jobs { Job }
 import ./reading { read_carefully }
-import ./settings { scales }
+import ./settings { Slope, scales }
 import ./signal { microsecond, millisecond, millivolt, volt }
 import ./trace { arming_time, swept }
 
@@ -69,6 +69,28 @@ test "from any settings, the advice leads to a trace that gives the right answer
   for elapsed_ms in [0, 1, muddle.seed] {
     later = swept(trace.source, trace.settings, arming_time(trace.source.signal, elapsed_ms))
     expect flaws_of(later, quantity) == []
+  }
+}
+
+// Random settings seldom miss a peak, and a faster sweep mustn't then be sent back as too short.
+test "from a ripple that misses a peak, the advice leads to a sound trace" (seed: u32) {
+  set_time_limit(120s)
+  source = Job.supply.source(seed)
+  for (tall, long) in [(20, 10), (20, 20), (50, 5), (50, 10), (50, 20), (100, 5), (100, 10)] {
+    for slope in Slope.all {
+      var settings = Settings {
+        ..scales(tall * millivolt, long * millisecond),
+        coupling: :ac,
+        slope,
+      }
+
+      for clicks in -6..=6 {
+        settings.turn_level(clicks)
+        if not flaws_of(swept(source, settings), :peak_to_peak).has(:missed_peak) { continue }
+        mended = put_right(Muddle { job: :supply, seed, settings, level_clicks: i8(clicks) })
+        expect read_carefully(mended, :peak_to_peak).grade == :trusted
+      }
+    }
   }
 }
 

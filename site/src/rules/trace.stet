@@ -132,6 +132,28 @@ fn Trace.unclipped_height(self, index: Int) -> Int {
   @source.sample(@settings, @start, index)
 }
 
+pub spec fn is_between_peaks(trace: Trace, height: Int) -> Bool {
+  extremes = trace.source.signal.extremes
+  trace.source.height_of(trace.settings, extremes.lowest).clamp(-400, 400) <= height
+    and height <= trace.source.height_of(trace.settings, extremes.highest).clamp(-400, 400)
+}
+
+// No sample is drawn beyond the place where the signal's own top or bottom would be.
+pub proof fn stays_between_peaks(trace: Trace, index: Int) {
+  require 0 <= index < trace.heights.size
+  claim is_between_peaks(trace, trace.heights[index])
+
+  signal = trace.source.signal
+  voltage = signal.voltage_at(trace.time_of(index).floor_mod(signal.period))
+  more_is_higher(trace.source, trace.settings, signal.extremes.lowest, voltage)
+  more_is_higher(trace.source, trace.settings, voltage, signal.extremes.highest)
+}
+
+proof fn more_is_higher(source: Source, settings: Settings, less: Int, more: Int) {
+  require -1_000_000_000 <= less <= more <= 1_000_000_000
+  claim source.height_of(settings, less) <= source.height_of(settings, more)
+}
+
 // Some sample belongs more than four divisions from the middle of the screen.
 pub spec fn runs_off_screen(trace: Trace) -> Bool {
   any i in 0..trace.heights.size {

@@ -1,5 +1,5 @@
 // Judges an answer, both by its number and by the trace that it was taken from.
-import ./flaws { Flaw, flaws_of }
+import ./flaws { Flaw, drawn_height, flaws_of, full_height }
 import ./measure { Cursors, Quantity, is_close }
 import ./settings { Settings }
 import ./signal { Signal }
@@ -78,6 +78,15 @@ spec fn is_undersampled(trace: Trace) -> Bool {
   25 * trace.source.signal.detail < 10 * trace.settings.time_per_division()
 }
 
+// Through the probe that's really there, the trace's own height is within 3% of the signal's.
+spec fn has_true_height(trace: Trace) -> Bool {
+  truth = true_value(:peak_to_peak, trace.source.signal)
+  division = trace.settings.sensitivity() * trace.source.probe.factor
+  trace.heights.min() is some(bottom)
+    and trace.heights.max() is some(top)
+    and 97 * truth <= (top - bottom) * division <= 103 * truth
+}
+
 spec fn is_right(answer: Int, truth: Int) -> Bool { 95 * truth <= 100 * answer <= 105 * truth }
 
 // There's no verdict while the cursors lie together, since they read nothing.
@@ -93,6 +102,15 @@ pub fn judge(trace: Trace, quantity: Quantity, cursors: Cursors) -> Verdict? {
       and verdict.flaws.has(:untriggered) != trace.is_triggered
       and verdict.flaws.has(:wrong_multiplier)
         == (quantity == :peak_to_peak and trace.settings.multiplier != trace.source.probe)
+  }
+
+  // A voltage's trace is never sound if it's over 3% out, and no other is said to miss a peak.
+  claim if result is some(verdict) {
+    if quantity == :peak_to_peak and not has_true_height(trace) {
+      not verdict.flaws.is_empty()
+    } else {
+      not verdict.flaws.has(:missed_peak)
+    }
   }
 
   // Nobody is told to trust a trace that rolls, a false slow wave, or a mislabeled voltage.
@@ -122,6 +140,20 @@ pub fn judge(trace: Trace, quantity: Quantity, cursors: Cursors) -> Verdict? {
     is_right(answer, truth)
   }
 
+  spec point = trace.settings.sensitivity() * trace.source.probe.factor / 100
+  prove 100 * point == trace.settings.sensitivity() * trace.source.probe.factor
+  prove has_true_height(trace)
+    == (97 * true_value(:peak_to_peak, trace.source.signal)
+      <= 100 * drawn_height(trace) * point
+      <= 103 * true_value(:peak_to_peak, trace.source.signal))
+  prove Settings { ..trace.settings, multiplier: trace.source.probe }.volts_across(
+    drawn_height(trace)
+  ) == drawn_height(trace) * point
+  prove if quantity == :peak_to_peak and found.is_empty() {
+    full_height(trace) >= 100 and has_true_height(trace) and answer == cursors.gap() * point
+  }
+
+  proof a_true_height_leaves_slack(trace, cursors.gap())
   prove if quantity == :peak_to_peak
       and found.is_empty()
       and is_well_placed(cursors, quantity, trace) {
@@ -137,6 +169,18 @@ proof fn near_times_give_near_frequencies(time: Int, period: Int) {
   claim if 24 * period <= 25 * time <= 26 * period {
     is_right(1_000_000_000_000 / time, 1_000_000_000_000 / period)
   }
+}
+
+// On a trace that's a division tall and within 3%, a gap that's two points out is within 5%.
+proof fn a_true_height_leaves_slack(trace: Trace, gap: Int) {
+  spec point = trace.settings.sensitivity() * trace.source.probe.factor / 100
+  spec truth = true_value(:peak_to_peak, trace.source.signal)
+  claim if full_height(trace) >= 100 and has_true_height(trace) {
+    if (gap - drawn_height(trace)).abs() <= 2 { is_right(gap * point, truth) }
+  }
+
+  prove 100 * point == trace.settings.sensitivity() * trace.source.probe.factor
+  prove (full_height(trace) - 1) * point < truth
 }
 
 table grade_for(is_number_right: Bool, is_trace_sound: Bool) -> Grade {
