@@ -140,15 +140,13 @@ pub fn judge(trace: Trace, quantity: Quantity, cursors: Cursors) -> Verdict? {
     is_right(answer, truth)
   }
 
+  // A point is worth a whole number of microvolts, so a height is read without rounding.
+  spec as_probed = Settings { ..trace.settings, multiplier: trace.source.probe }
   spec point = trace.settings.sensitivity() * trace.source.probe.factor / 100
+  spec swing = true_value(:peak_to_peak, trace.source.signal)
   prove 100 * point == trace.settings.sensitivity() * trace.source.probe.factor
-  prove has_true_height(trace)
-    == (97 * true_value(:peak_to_peak, trace.source.signal)
-      <= 100 * drawn_height(trace) * point
-      <= 103 * true_value(:peak_to_peak, trace.source.signal))
-  prove Settings { ..trace.settings, multiplier: trace.source.probe }.volts_across(
-    drawn_height(trace)
-  ) == drawn_height(trace) * point
+  prove has_true_height(trace) == (97 * swing <= 100 * drawn_height(trace) * point <= 103 * swing)
+  prove as_probed.volts_across(drawn_height(trace)) == drawn_height(trace) * point
   prove if quantity == :peak_to_peak and found.is_empty() {
     full_height(trace) >= 100 and has_true_height(trace) and answer == cursors.gap() * point
   }
