@@ -1,6 +1,10 @@
 // With seed 7, the ripple is 112 mV and the servo's pulse is 1.68 ms.
-import test_tabs { BrowserTab, css }
+import json
+import random
+import test_tabs { BrowserTab, open_blank_tab }
 import ./helpers { open_job, start_job, text_of }
+import ./rules/log { Entry }
+import ./rules/verdict { Grade }
 
 with test_tabs
 
@@ -46,4 +50,44 @@ test "next week's seed still gives the class a common start" {
   tab.click("Hand in")
   tab.visit("/?seed=19")
   expect reveal_truth(tab, "Ripple") == "119 mV"
+}
+
+fn truth_of(job: Job, seed: Int) -> Int { job.quantity.truth(job.source(seed).signal) }
+
+// Answers of any grade, in any order. Only those for the `told` jobs are to this seed's signals.
+fn draw_log(told: [Job], seed: Int, edit rng: random.Rng) -> List<Entry> {
+  var entries = List<Entry>()
+  for own in Job.all {
+    (answer, other) = (truth_of(own, seed), Job.all[(Int(own) + rng.between(1, 7)) % 8])
+    var logged: List<(Job, Int)> = [(own, answer - 1), (own, answer + 1), (other, answer)]
+    if told.has(own) { logged.push((own, answer)) }
+    for (job, truth) in logged {
+      entries.push(Entry { job, answer, truth, grade: Grade.all[rng.below(4)], misled_by: [] })
+    }
+  }
+
+  rng.shuffle(edit entries)
+  entries
+}
+
+// A run takes a second or two, so the seeds are fixed.
+test "whatever is logged, a job has the seed's signal exactly when its answer hasn't been shown" {
+  set_time_limit(120s)
+  seed = each(0..8)
+  var rng = random.new(seed), told: List<Job> = copy Job.all
+  rng.shuffle(edit told)
+  told.truncate(seed + 1)
+
+  tab = open_blank_tab()
+  tab.store(:local, "logbook", json.encode(draw_log(told, seed, edit rng)))
+  tab.visit("/?seed={seed}")
+  for job in Job.all {
+    open_job(tab, job.title)
+    is_explained = tab.is_visible(why_not)
+    tab.click("Hand in")
+    saved = json.decode<List<Entry>>(tab.stored(:local, "logbook") else panic("it was saved"))
+    latest = saved.last() else panic("an answer was handed in")
+    expect latest.job == job and (latest.truth != truth_of(job, seed)) == told.has(job)
+    expect is_explained == told.has(job)
+  }
 }
