@@ -11,10 +11,10 @@ import ./rules/settings { Adjustment }
 import ./rules/trace { arming_time, sweep }
 
 // An address such as "?seed=7" gives everyone who opens it the same signals.
-var first_seed = router.query("seed")?.to_int() else new_seed()
+var class_seed = router.query("seed")?.to_int()
 
 // Each job keeps its own signal and settings while another is on the bench.
-var attempts = Job.all.map(it => Attempt(it, @first_seed))
+var attempts = Job.all.map(it => Attempt.first(it, @class_seed, new_seed(), progress.entries))
 
 pub var job = log.first_undone(progress.entries) else Job.tone
 pub live source = @attempts[Int(@job)].source
@@ -22,6 +22,7 @@ pub live settings = @attempts[Int(@job)].settings
 pub live cursors = @attempts[Int(@job)].cursors
 pub live verdict = @attempts[Int(@job)].verdict
 pub live has_strayed = @attempts[Int(@job)].has_strayed()
+pub live replaces_class_signal = @attempts[Int(@job)].replaces_class_signal
 pub live wants_hints = @attempts[Int(@job)].wants_hints
 pub live hint = if @wants_hints { next_remedy(@source, @settings, @job.quantity) } else { none }
 

@@ -52,6 +52,26 @@ test "next week's seed still gives the class a common start" {
   expect reveal_truth(tab, "Ripple") == "119 mV"
 }
 
+test "an answer that an earlier page saved counts, but only if the address has a seed" {
+  (address, is_explained) = each(("/?seed=7", true), ("/", false), ("/?seed=seven", false))
+  tab = open_blank_tab()
+  tab.store(
+    :local,
+    "logbook",
+    `[{"job":"supply","answer":35000000,"truth":112000,"grade":"misled","misled_by":[]}]`,
+  )
+  tab.visit(address)
+  open_job(tab, "Ripple")
+  expect tab.is_visible(why_not) == is_explained
+}
+
+test "a tab that's already open keeps its signal" {
+  (first, second) = (start_job("Ripple"), start_job("Servo"))
+  first.click("Hand in")
+  open_job(second, "Ripple")
+  expect not second.is_visible(why_not) and reveal_truth(second, "Ripple") == "112 mV"
+}
+
 fn truth_of(job: Job, seed: Int) -> Int { job.quantity.truth(job.source(seed).signal) }
 
 // Answers of any grade, in any order. Only those for the `told` jobs are to this seed's signals.

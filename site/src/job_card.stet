@@ -19,6 +19,11 @@ pub view JobCard() {
 }
 
 view Brief() {
+  if bench.replaces_class_signal {
+    <p class="alert">
+      "This isn't the class's signal, because your logbook already has the answer to that one."
+    </p>
+  }
   <p>{stories.story(bench.job)}</p>
   <p class="question">{stories.question(bench.job)}</p>
   <p class="aside">{stories.method(bench.job.quantity)}</p>

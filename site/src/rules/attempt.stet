@@ -1,10 +1,11 @@
 // One go at a job, with one hidden signal.
 import ./jobs { Job }
+import ./log { Entry }
 import ./measure { Cursor, Cursors }
 import ./settings { Adjustment, Settings }
 import ./shapes { is_one_pulse }
 import ./trace { Source, can_trigger, sweep }
-import ./verdict { Verdict, judge }
+import ./verdict { Verdict, judge, true_value }
 
 pub type Attempt {
   pub readonly job: Job,
@@ -12,6 +13,7 @@ pub type Attempt {
   pub readonly settings: Settings,
   pub readonly cursors: Cursors,
   pub readonly verdict: Verdict? = none,
+  pub readonly replaces_class_signal: Bool = false,
   pub wants_hints: Bool,
 }
   claim @source.probe == @job.probe
@@ -39,6 +41,40 @@ pub fn Attempt.new(job: Job, seed: Int) -> Attempt {
     wants_hints: job.number() == 1,
   }
 }
+
+// The attempt that a job has when the page opens. A class shares the seed in its address.
+pub fn Attempt.first(job: Job, class_seed: Int?, random_seed: Int, entries: [Entry]) -> Attempt {
+  claim result.job == job and result.verdict is none
+  claim result.replaces_class_signal == (class_seed is some(seed) and was_told(entries, job, seed))
+  claim if not result.replaces_class_signal {
+    result.source == job.source(class_seed else random_seed)
+  }
+
+  // Nobody is asked again for the class's answer once they've been told it, even by chance.
+  claim if class_seed is some(seed) and was_told(entries, job, seed) {
+    true_value(job.quantity, result.source.signal)
+      != true_value(job.quantity, job.source(seed).signal)
+  }
+
+  shared = Attempt(job, class_seed else return Attempt(job, random_seed))
+  if not entries.any(entry => entry.job == job and entry.truth == shared.truth()) { return shared }
+
+  // Some jobs have under a hundred answers, so a random signal can have the class's.
+  var own_seed = random_seed
+  loop {
+    own = Attempt(job, own_seed)
+    if own.truth() != shared.truth() { return Attempt { ..own, replaces_class_signal: true } }
+    own_seed += 1
+  }
+}
+
+spec fn was_told(entries: [Entry], job: Job, seed: Int) -> Bool {
+  any entry in entries {
+    entry.job == job and entry.truth == true_value(job.quantity, job.source(seed).signal)
+  }
+}
+
+fn Attempt.truth(self) -> Int { @job.quantity.truth(@source.signal) }
 
 pub fn Attempt.adjust(edit self, adjustment: Adjustment) {
   claim identical(self, Attempt { ..old self, settings: @settings })

@@ -65,7 +65,7 @@ spec fn is_well_placed(cursors: Cursors, quantity: Quantity, trace: Trace) -> Bo
   }
 }
 
-spec fn true_value(quantity: Quantity, signal: Signal) -> Int {
+pub spec fn true_value(quantity: Quantity, signal: Signal) -> Int {
   match quantity {
     :frequency => 1_000_000_000_000 / signal.period
     :peak_to_peak => signal.extremes.highest - signal.extremes.lowest
