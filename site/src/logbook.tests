@@ -1,5 +1,5 @@
 import test_tabs { BrowserTab, css, open_blank_tab, open_tab }
-import ./helpers { hand_in, start_job, text_of, turn }
+import ./helpers { hand_in, open_job, start_job, text_of, turn }
 
 with test_tabs
 
@@ -34,6 +34,43 @@ test "a log that can't be read is started again" {
   tab.click("Hand in")
   tab.click("Logbook")
   expect tab.count(css("tbody tr"), showing: "Test tone") == 1
+}
+
+fn answer_jobs(tab: BrowserTab, titles: [Str]) {
+  for title in titles {
+    open_job(tab, title)
+    tab.click("Hand in")
+  }
+}
+
+// Any notice, and then each row's number and job, with the newest first.
+fn logbook_after_reload(tab: BrowserTab) -> Text {
+  tab.reload()
+  tab.click("Logbook")
+  shown = text_of(tab, "#unread, tbody tr:has(strong) > :nth-child(-n+2)")
+  tab.click("Close")
+  shown
+}
+
+test "a damaged entry is counted, and the others are kept" {
+  tab = start_job("Ripple")
+  answer_jobs(tab, ["Ripple", "Servo", "Sonar"])
+  saved = tab.stored(:local, "logbook") else panic("it was saved")
+  tab.store(:local, "logbook", saved.replace("servo", "nonsense"))
+  expect logbook_after_reload(tab) == "1 saved entry couldn't be read. | 2 | Sonar | 1 | Ripple"
+
+  answer_jobs(tab, ["Test tone"])
+  expect logbook_after_reload(tab) == "3 | Test tone | 2 | Sonar | 1 | Ripple"
+}
+
+test "a saved logbook that isn't a list is reported, and started again" {
+  tab = start_job("Ripple")
+  tab.store(:local, "logbook", each("oops", "", "null", "7", `"[]"`, `{}`, `[{"job":"tone"`))
+  expect logbook_after_reload(tab)
+    == "The saved logbook couldn't be read, so this one starts empty."
+
+  answer_jobs(tab, ["Sonar"])
+  expect logbook_after_reload(tab) == "1 | Sonar"
 }
 
 fn finish_job(tab: BrowserTab, keys: [Str], turns: [(Str, Int)], a: Int, b: Int) {
