@@ -1,3 +1,4 @@
+import json
 import test_tabs { BrowserTab, css, open_blank_tab, open_tab }
 import ./helpers { hand_in, open_job, start_job, text_of, turn }
 
@@ -71,6 +72,53 @@ test "a saved logbook that isn't a list is reported, and started again" {
 
   answer_jobs(tab, ["Sonar"])
   expect logbook_after_reload(tab) == "1 | Sonar"
+}
+
+table Damage       | text: Str {
+  null             | "null"
+  number           | "1e999"
+  half_a_character | `"],[\ud800"`
+  list             | `[{"job":"tone","answer":1,"truth":1,"grade":"trusted","misled_by":[]}]`
+  missing_field    | `{"job":"tone","answer":1,"grade":"trusted","misled_by":[]}`
+  repeated_field   | `{"job":"tone","job":"pedal"}`
+  unknown_job      | `{"job":"drum","answer":1,"truth":1,"grade":"trusted","misled_by":[]}`
+  unknown_grade    | `{"job":"tone","answer":1,"truth":1,"grade":"good","misled_by":[]}`
+  out_of_range     | `{"job":"tone","answer":-1,"truth":1,"grade":"trusted","misled_by":[]}`
+  wrong_type       | `{"job":"tone","answer":1,"truth":1,"grade":"trusted","misled_by":[7]}`
+}
+
+type Saved = whole(Entry) | damaged(Damage)
+
+test "whatever else is in the list, each readable answer is kept and counted" (items: List<Saved>) {
+  set_time_limit(120s)
+  var kept = List<Entry>(), texts = List<Text>()
+  for item in items {
+    match item {
+      :whole(entry) => {
+        kept.push(entry)
+        texts.push(json.encode(entry))
+      }
+      :damaged(damage) => texts.push(damage.text)
+    }
+  }
+
+  tab = open_blank_tab()
+  tab.store(:local, "logbook", "[{texts.join(",")}]")
+  tab.visit("/")
+  (done, at_first) = (log.count_done(kept), log.count_done_first_time(kept))
+  expect tab.count(css(".job-number.done")) == done
+  tab.click("Logbook")
+  expect text_of(tab, "#tally") == "{done} of 8 jobs trusted, {at_first} at the first try."
+  expect text_of(tab, "#unread") == match items.size - kept.size {
+    0 => ""
+    1 => "1 saved entry couldn't be read."
+    else => "{items.size - kept.size} saved entries couldn't be read."
+  }
+
+  tab.click("Close")
+  answer_jobs(tab, ["Sonar"])
+  after = json.decode<List<Entry>>(tab.stored(:local, "logbook") else panic("it was saved"))
+  expect after[..after.size - 1] == kept and after.last()?.job == :sonar
 }
 
 fn finish_job(tab: BrowserTab, keys: [Str], turns: [(Str, Int)], a: Int, b: Int) {
