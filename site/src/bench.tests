@@ -65,6 +65,15 @@ test "an answer that an earlier page saved counts, but only if the address has a
   expect tab.is_visible(why_not) == is_explained
 }
 
+test "an answer that was shown still counts beside a damaged entry" {
+  tab = start_job("Ripple")
+  for title in ["Ripple", "Servo"] { _ = reveal_truth(tab, title) }
+  saved = tab.stored(:local, "logbook") else panic("it was saved")
+  tab.store(:local, "logbook", saved.replace("servo", "nonsense"))
+  tab.reload()
+  expect reveal_truth(tab, "Ripple") != "112 mV"
+}
+
 test "a tab that's already open keeps its signal" {
   (first, second) = (start_job("Ripple"), start_job("Servo"))
   first.click("Hand in")

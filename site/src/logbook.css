@@ -1,1 +1,1 @@
-#tally { margin-bottom: 12px; }
+#unread, #tally { margin-bottom: 12px; }

@@ -33,6 +33,15 @@ pub view Logbook() {
   ]
   live table = data_table.table(@rows, row => "{row.number}", @columns, default_sort: "-number")
 
+  if progress.is_unreadable {
+    <p id="unread" class="alert warning">
+      "The saved logbook couldn't be read, so this one starts empty."
+    </p>
+  } else if progress.unreadable_count > 0 {
+    <p id="unread" class="alert warning">
+      "{progress.unreadable_count.with_noun("saved entry", "saved entries")} couldn't be read."
+    </p>
+  }
   <p id="tally"><Tally/></p>
   <data_table.Table
     table={@table}

@@ -74,6 +74,17 @@ test "a saved logbook that isn't a list is reported, and started again" {
   expect logbook_after_reload(tab) == "1 | Sonar"
 }
 
+test "two tabs that open on a damaged logbook both add to what was kept" {
+  first = start_job("Ripple")
+  answer_jobs(first, ["Ripple"])
+  saved = first.stored(:local, "logbook") else panic("it was saved")
+  first.store(:local, "logbook", saved.replace(`[{`, `[7,{`))
+  second = start_job("Servo")
+  answer_jobs(second, ["Servo"])
+  answer_jobs(first, ["Sonar"])
+  expect logbook_after_reload(second) == "3 | Sonar | 2 | Servo | 1 | Ripple"
+}
+
 table Damage       | text: Str {
   null             | "null"
   number           | "1e999"
@@ -85,6 +96,12 @@ table Damage       | text: Str {
   unknown_grade    | `{"job":"tone","answer":1,"truth":1,"grade":"good","misled_by":[]}`
   out_of_range     | `{"job":"tone","answer":-1,"truth":1,"grade":"trusted","misled_by":[]}`
   wrong_type       | `{"job":"tone","answer":1,"truth":1,"grade":"trusted","misled_by":[7]}`
+}
+
+test "a list whose only entry is damaged is still a list" {
+  tab = open_tab("/")
+  tab.store(:local, "logbook", "[{each(Damage.all).text}]")
+  expect logbook_after_reload(tab) == "1 saved entry couldn't be read."
 }
 
 type Saved = whole(Entry) | damaged(Damage)

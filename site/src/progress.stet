@@ -2,12 +2,14 @@
 import storage
 import ./findings { findings_of }
 import ./rules/jobs { Job }
-import ./rules/log { Entry }
+import ./rules/log { Entry, Log }
 import ./rules/verdict { Verdict }
 
-live saved = storage.slot("logbook", List<Entry>())
+live saved = storage.slot("logbook", Log {}, from_text: log.from_text, to_text: log.to_text)
 
-pub live entries = @saved.value
+pub live entries = @saved.value.entries
+pub live unreadable_count = @saved.value.unreadable_count
+pub live is_unreadable = @saved.is_unreadable
 pub live jobs_done = log.count_done(@entries)
 pub live is_complete = @jobs_done == Job.all.size
 
@@ -19,5 +21,5 @@ pub fn record(job: Job, given: Verdict) {
   }
 
   entry = Entry { job, answer: given.answer, truth: given.truth, grade: given.grade, misled_by }
-  @saved.change(it => it.push(copy entry))
+  @saved.change(it => it.entries.push(copy entry))
 }
