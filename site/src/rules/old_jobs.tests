@@ -1,0 +1,68 @@
+// The figures here were recorded before Delay, Holdoff and the bursts were added. A teacher's seeds
+// and worked answers depend on them.
+import random
+import ./flaws { flaws_of }
+import ./jobs { Job }
+import ./remedies { next_remedy, remedy_for }
+import ./settings { Coupling, Mode, Probe, Settings, Slope }
+import ./trace { arming_time, sweep }
+
+fn mix(edit digest: Int, number: Int) { digest = (31 * digest + number).floor_mod(1_000_000_007) }
+
+fn mix_text(edit digest: Int, text: Str) {
+  for byte in text.bytes { mix(edit digest, byte) }
+}
+
+fn signals_digest(job: Job) -> Int {
+  var digest = 0
+  for seed in 0..50 {
+    signal = job.source(seed).signal
+    mix(edit digest, signal.detail)
+    for corner in signal.corners {
+      mix(edit digest, corner.time)
+      mix(edit digest, corner.voltage)
+    }
+  }
+
+  digest
+}
+
+test "a seed gives the first eight jobs the signals that it always did" {
+  expect Job.all[..8].map(signals_digest)
+    == [501283961, 652087129, 208560260, 494527910, 861074801, 883264683, 959945023, 999807103]
+}
+
+// Settings near the job's first ones, at any Time/div.
+fn draw_settings(job: Job, edit rng: random.Rng) -> Settings {
+  var chosen = job.first_settings()
+  chosen.turn_volts(chosen.volts_step + rng.between(-8, 3) * rng.below(2))
+  chosen.turn_time(rng.between(0, 17))
+  chosen.turn_position(rng.between(-20, 20))
+  chosen.turn_level(rng.between(-10, 25))
+  chosen.coupling = Coupling.all[rng.below(2)]
+  chosen.multiplier = Probe.all[rng.below(3)]
+  chosen.slope = Slope.all[rng.below(2)]
+  chosen.mode = Mode.all[rng.below(2)]
+  chosen
+}
+
+fn traces_digest(job: Job) -> Int {
+  var digest = 0, rng = random.new(job.number())
+  for seed in 0..400 {
+    (source, chosen) = (job.source(seed), draw_settings(job, edit rng))
+    mix_text(edit digest, next_remedy(source, chosen, job.quantity)?.name else "sound")
+    drawn = sweep(source, chosen, arming_time(source.signal, 37 * seed)) else continue
+    for height in drawn.heights { mix(edit digest, height) }
+    for flaw in flaws_of(drawn, job.quantity) {
+      mix_text(edit digest, "{flaw.name} {remedy_for(flaw, drawn, job.quantity).name}")
+    }
+  }
+
+  digest
+}
+
+test "the first seven jobs have the traces, flaws, blame and hints that they always did" {
+  set_time_limit(120s)
+  expect Job.all[..7].map(traces_digest)
+    == [394242165, 831884795, 195293230, 7307649, 636884496, 241862195, 161320215]
+}
