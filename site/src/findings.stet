@@ -5,7 +5,7 @@ import ./rules/remedies { Control, Remedy, remedy_for }
 import ./rules/settings { Settings, points_per_division, screen_top, screen_width }
 import ./rules/trace { Trace, auto_timeout }
 import ./rules/verdict { Verdict }
-import ./units { divisions, hertz, marking, seconds, volts }
+import ./units { divisions, exact_seconds, hertz, marking, seconds, volts }
 
 pub data Finding { key flaw: Flaw, remedy: Remedy, setting: Text, explanation: Text }
 
@@ -24,6 +24,7 @@ pub fn setting_of(control: Control, settings: Settings) -> Text {
     :coupling => settings.coupling.label
     :multiplier => settings.multiplier.label
     :time => marking(seconds(settings.time_per_division()))
+    :delay => exact_seconds(settings.delay_time())
     :level => volts(settings.shown_level())
     :slope => settings.slope.label
     :mode => settings.mode.label
@@ -46,9 +47,19 @@ fn explain(flaw: Flaw, remedy: Remedy, trace: Trace) -> Text {
       width = trace.source.signal.detail * points_per_division / trace.settings.time_per_division()
       "What you had to time was only {divisions(width)} wide, which is too little to read."
     }
-    :out_of_view if remedy == :sweep_slower => "The sweep lasted only {marking(seconds(trace.settings.time_across(screen_width)))}, and ended too soon to show it all."
-    :out_of_view => "The sweep started too late to show all that you had to measure."
+    :out_of_view => explain_view(remedy, trace.settings)
     :missed_peak => "A peak fell between two samples, so the trace stood {divisions(drawn_height(trace))} tall, and not {divisions(full_height(trace))}."
+  }
+}
+
+fn explain_view(remedy: Remedy, settings: Settings) -> Text {
+  length = marking(seconds(settings.time_across(screen_width)))
+  match remedy {
+    :more_delay => "The sweep ended too soon to show all that you had to measure."
+    :sweep_slower if settings.delay_time() != 0 =>
+      "The sweep lasted only {length}, and no click of Delay would show it all."
+    :sweep_slower => "The sweep lasted only {length}, and ended too soon to show it all."
+    else => "The sweep started too late to show all that you had to measure."
   }
 }
 

@@ -1,7 +1,7 @@
 // Frames the real signal for the debrief's small picture, whatever the scope was set to.
 import ./plot
 import ./rules/signal { Extremes }
-import ./rules/trace { Trace, sample_count }
+import ./rules/trace { Trace, lead_in_samples, sample_count }
 
 pub const width = 520
 pub const height = 170
@@ -45,7 +45,7 @@ fn time_window(trace: Trace) -> (Int, Int) {
 
   // A false wave takes a good many samples to show itself.
   wanted = most_cycles * trace.settings.sample_interval()
-  (trace.start, wanted.clamp(2 * signal.period, most_cycles * signal.period))
+  (trace.time_of(lead_in_samples), wanted.clamp(2 * signal.period, most_cycles * signal.period))
 }
 
 // The voltage that the screen gave for a sample, with what AC coupling took away put back.

@@ -9,6 +9,7 @@ pub table purpose_of(control: Control) -> Str {
   :coupling   => "DC shows the whole voltage. AC takes away its steady part, and leaves what changes."
   :multiplier => "A ×10 probe passes on a tenth of the voltage. Tell the scope which probe it has, or its numbers will be wrong."
   :time       => "How long one square lasts. Each square gets 25 samples, so a slow sweep misses quick things."
+  :delay      => "The time from the trigger to the grid's left edge. Turn it down to see what came before the trigger, or up to see what came long after."
   :level      => "The voltage at which each sweep starts. The T marker shows it, and can be dragged."
   :slope      => "Whether a sweep starts as the signal rises through the level, or as it falls through it."
   :mode       => "If no crossing comes within 50 ms, Auto sweeps anyway. Normal waits for as long as it takes."
@@ -30,7 +31,7 @@ pub view Manual() {
         "To turn a knob, drag it up or down, scroll over it, or use the arrow keys. With Shift, a key makes ten clicks."
       </p>
       <p>
-        "A sweep starts at the left edge of the grid. The dim strip beside it shows the moment just before."
+        "The trigger is at the grid's left edge until you turn Delay, and the cursors' times count from it. The dim strip shows the moment just before the grid."
       </p>
       <h3>"An answer is trusted when"</h3>
       <ul>

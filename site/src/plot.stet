@@ -61,7 +61,7 @@ pub fn real_signal(trace: Trace) -> Text {
   (signal, chosen) = (trace.source.signal, trace.settings)
   as_labeled = Source { signal, probe: chosen.multiplier }
   envelope(-lead_in_width, screen_width, x => {
-    from = trace.start + chosen.time_across(2 * x - 1) / 2
+    from = trace.start + chosen.delay_time() + chosen.time_across(2 * x - 1) / 2
     found = signal.extremes_between(from, from + chosen.time_across(1))
     (
       y_of(as_labeled.height_of(chosen, found.highest)),

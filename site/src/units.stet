@@ -4,8 +4,17 @@ import ./rules/settings { points_per_division }
 
 pub fn volts(microvolts: Int) -> Text { three_figures(microvolts, ["µV", "mV", "V", "kV", "MV"]) }
 
-pub fn seconds(nanoseconds: Int) -> Text {
-  three_figures(nanoseconds, ["ns", "µs", "ms", "s", "ks"])
+const time_units: [Str] = ["ns", "µs", "ms", "s", "ks"]
+
+pub fn seconds(nanoseconds: Int) -> Text { three_figures(nanoseconds, time_units) }
+
+// A time with every figure that it needs, since Delay can need four.
+pub fn exact_seconds(nanoseconds: Int) -> Text {
+  if nanoseconds == 0 { return seconds(0) }
+
+  prefix = nanoseconds.abs().ilog10() / 3
+  number = F64(nanoseconds) / F64(1000.pow(prefix))
+  "{number} {time_units[prefix]}".replace("-", "−").replace(".0 ", " ")
 }
 
 pub fn hertz(millihertz: Int) -> Text {
@@ -51,6 +60,10 @@ expect [0, 7, 45_600, -1_234_999, 999_600].map(volts)
   == ["0 V", "7.00 µV", "45.6 mV", "−1.23 V", "1.00 V"]
 
 expect [500, 1_505_000, 9_995].map(seconds) == ["500 ns", "1.51 ms", "10.0 µs"]
+
+expect [0, 50, 800_000, -1_000_000, -2_500_000, 49_750_000, 4_975_000_000].map(exact_seconds)
+  == ["0 s", "50 ns", "800 µs", "−1 ms", "−2.5 ms", "49.75 ms", "4.975 s"]
+
 expect [1_923, 25_499_796, 10.pow(12)].map(hertz) == ["1.92 Hz", "25.5 kHz", "1.00 GHz"]
 
 expect ["2.00 V", "20.0 V", "200 V", "2.50 V"].map(it => marking(it))

@@ -85,9 +85,10 @@ fn is_narrow(trace: Trace) -> Bool {
 }
 
 // Whether the sweep covers all that the measurement needs: a cycle, both peaks, or a whole pulse.
-pub fn is_in_view(trace: Trace, quantity: Quantity) -> Bool {
+// With `later_by`, it's whether it would after that much more Delay.
+pub fn is_in_view(trace: Trace, quantity: Quantity, later_by: Int = 0) -> Bool {
   signal = trace.source.signal
-  (from, to) = (trace.time_of(0), trace.time_of(sample_count - 1))
+  (from, to) = (trace.time_of(0) + later_by, trace.time_of(sample_count - 1) + later_by)
   match quantity {
     :frequency => signal.period <= to - from
     :peak_to_peak => signal.extremes_between(from, to) == signal.extremes

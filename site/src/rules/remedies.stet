@@ -1,7 +1,9 @@
 // Which setting is to blame for a flaw, and which way to turn it.
 import ./flaws { Flaw, flaws_of, is_flat, is_in_view }
 import ./measure { Quantity }
-import ./settings { Position, Settings, level_reach, position_reach, screen_top }
+import ./settings {
+  Position, Settings, first_delay_click, last_delay_click, level_reach, position_reach, screen_top,
+}
 import ./trace { Source, Trace, auto_timeout, can_trigger, sweep }
 
 pub table Control | label: Str {
@@ -10,6 +12,7 @@ pub table Control | label: Str {
   coupling        | "Coupling"
   multiplier      | "Probe"
   time            | "Time/div"
+  delay           | "Delay"
   level           | "Level"
   slope           | "Slope"
   mode            | "Mode"
@@ -29,6 +32,8 @@ pub table Remedy | control: Control | advice: Str {
   flip_slope     | :slope           | "Change Slope, so that the sweep starts on the first edge."
   sweep_faster   | :time            | "Turn Time/div down to look more closely."
   sweep_slower   | :time            | "Turn Time/div up to fit more in."
+  more_delay     | :delay           | "Turn Delay up to look later."
+  less_delay     | :delay           | "Turn Delay down to look earlier."
 }
 
 // A click of Level is a tenth of a division.
@@ -152,6 +157,12 @@ fn is_crossed(source: Source, settings: Settings) -> Bool {
 
 // A sweep misses something either because it starts too late, or because it ends too soon.
 fn remedy_for_view(trace: Trace, quantity: Quantity) -> Remedy {
+  // Until Delay is turned, the jobs that are there to teach another control blame that one.
+  delay = trace.settings.delay_time()
+  if delay != 0 and nearest(delays_with_view(trace, quantity), delay) is some(better) {
+    return if better > delay { :more_delay } else { :less_delay }
+  }
+
   var flipped = Settings { ..trace.settings, mode: :normal }
   flipped.slope = if flipped.slope == :rising { :falling } else { :rising }
   if sweep(trace.source, flipped, trace.armed_at) is some(other) and is_in_view(other, quantity) {
@@ -164,3 +175,19 @@ fn remedy_for_view(trace: Trace, quantity: Quantity) -> Remedy {
   is_late = is_kick and trace.source.threshold(trace.settings) <= signal.voltage_at(0)
   if is_late { :start_sooner } else { :sweep_slower }
 }
+
+// The time at each click of Delay that would bring what's measured into view.
+fn delays_with_view(trace: Trace, quantity: Quantity) -> List<Int> {
+  var delays = List<Int>()
+  for clicks in first_delay_click..=last_delay_click {
+    delay = clicks * trace.settings.delay_per_click()
+    if is_in_view(trace, quantity, later_by: delay - trace.settings.delay_time()) {
+      delays.push(delay)
+    }
+  }
+
+  delays
+}
+
+// Of two that are as near, this is the lower.
+fn nearest(choices: [Int], now: Int) -> Int? { choices.min_by(it => ((it - now).abs(), it)) }

@@ -18,6 +18,8 @@ fn follow(remedy: Remedy, source: Source, edit settings: Settings) {
     :flip_slope => settings.slope = if settings.slope == :rising { :falling } else { :rising }
     :sweep_faster => settings.turn_time(settings.time_step - 1)
     :sweep_slower => settings.turn_time(settings.time_step + 1)
+    :more_delay => settings.turn_delay(settings.delay_clicks() + 1)
+    :less_delay => settings.turn_delay(settings.delay_clicks() - 1)
   }
 }
 
@@ -28,6 +30,7 @@ fn moved_controls(from: Settings, to: Settings) -> List<Control> {
     :coupling => from.coupling != to.coupling
     :multiplier => from.multiplier != to.multiplier
     :time => from.time_step != to.time_step
+    :delay => from.delay != to.delay
     :level => from.level != to.level
     :slope => from.slope != to.slope
     :mode => from.mode != to.mode
@@ -42,7 +45,9 @@ fn put_right(muddle: Muddle) -> Trace {
   source = muddle.job.source(muddle.seed)
   var settings = copy muddle.settings
   settings.turn_level(muddle.level_clicks)
-  for _ in 0..400 {
+
+  // Delay alone has 220 clicks.
+  for _ in 0..800 {
     remedy = next_remedy(source, settings, muddle.job.quantity)
       else return swept(source, settings, source.signal.period / 3)
     before = copy settings
@@ -97,7 +102,7 @@ test "from a ripple that misses a peak, the advice leads to a sound trace" (seed
 // Follows only what's advised for this flaw, a click at a time, and says whether it goes away.
 fn is_cured(flaw: Flaw, first: Trace, quantity: Quantity) -> Bool {
   var settings = copy first.settings
-  for _ in 0..200 {
+  for _ in 0..400 {
     trace = swept(first.source, settings, first.armed_at)
     if not flaws_of(trace, quantity).has(flaw) { return true }
     follow(remedy_for(flaw, trace, quantity), first.source, edit settings)
@@ -154,4 +159,26 @@ test "a ripple that no click of Level can reach isn't blamed on Level" {
 test "a supply that AC coupling would leave clipped is blamed on Position" {
   trace = swept(Job.supply.source(7), Settings { ..Job.supply.first_settings(), position: 40 })
   expect remedy_for(:clipped, trace, :peak_to_peak) == :move_down
+}
+
+// The servo's pulse is 1.68 ms wide, and comes every 20 ms. This is triggered as it ends.
+fn servo_advice(time_per_division: Int, delay_clicks: Int) -> Remedy? {
+  var settings = Settings {
+    ..scales(2 * volt, time_per_division),
+    level: 2 * volt,
+    slope: :falling,
+  }
+
+  settings.turn_delay(delay_clicks)
+  next_remedy(Job.servo.source(7), settings, :width)
+}
+
+test servo_advice {
+  500 * microsecond, 0   => some(:flip_slope)
+  500 * microsecond, -1  => some(:less_delay)
+  500 * microsecond, -10 => none
+  // The nearest clicks that show a pulse are -6 and 60.
+  500 * microsecond, 27  => some(:less_delay)
+  500 * microsecond, 28  => some(:more_delay)
+  100 * microsecond, -10 => some(:sweep_slower)
 }

@@ -1,5 +1,5 @@
 // The front panel's settings, and the size of the screen that they apply to.
-import ./signal { millivolt }
+import ./signal { millivolt, second }
 
 // Places on the screen are counted in points, from the middle of its left edge.
 pub const points_per_division = 100
@@ -14,12 +14,23 @@ pub const clicks_per_division = 10
 pub const position_reach = 4 * clicks_per_division
 pub const level_reach = 8 * clicks_per_division
 
+// Delay moves by half a division for each click.
+pub const first_delay_click = -20
+pub const last_delay_click = 200
+
 pub const last_volts_step = 11
 pub const last_time_step = 17
 
 pub type VoltsStep = Int where 0 <= it <= last_volts_step
 pub type TimeStep = Int where 0 <= it <= last_time_step
 pub type Position = Int where -position_reach <= it <= position_reach
+
+pub type Lead = Int where 1 <= it <= -first_delay_click
+pub type Lag = Int where 0 <= it <= 5 * second
+
+// The grid's left edge is so many clicks before the trigger, or so long after it. So when Time/div
+// changes, a negative Delay keeps its divisions and a positive one keeps its time.
+pub type Delay = before(Lead) | after(Lag)
 
 pub table Probe | factor: Int | label: Str {
   x1            | 1           | "×1"
@@ -53,6 +64,7 @@ pub data Settings {
   level: Int = 0,
   slope: Slope = :rising,
   mode: Mode = :auto,
+  delay: Delay = :after(0),
 }
 
 // The scale knobs click through 1, 2, 5, 10, 20, 50 and so on.
@@ -105,6 +117,24 @@ pub fn Settings.level_clicks(self) -> Int {
   (@level * clicks_per_division / @sensitivity()).clamp(-level_reach, level_reach)
 }
 
+pub fn Settings.delay_per_click(self) -> Int { @time_per_division() / 2 }
+
+// The time from the trigger to the grid's left edge.
+pub fn Settings.delay_time(self) -> Int {
+  match @delay {
+    :before(clicks) => -clicks * @delay_per_click()
+    :after(time) => time
+  }
+}
+
+// Like the level, a positive delay can be left beyond the knob's reach.
+pub fn Settings.delay_clicks(self) -> Int {
+  min(@delay_time() / @delay_per_click(), last_delay_click)
+}
+
+// The time from the trigger to this place across the screen.
+pub fn Settings.time_at(self, place: Int) -> Int { @delay_time() + @time_across(place) }
+
 // A knob that's turned too far stops at its end.
 pub fn Settings.turn_volts(edit self, to: Int) { @volts_step = to.clamp(0, last_volts_step) }
 
@@ -118,6 +148,11 @@ pub fn Settings.turn_level(edit self, to: Int) {
   @level = to.clamp(-level_reach, level_reach) * @sensitivity() / clicks_per_division
 }
 
+pub fn Settings.turn_delay(edit self, to: Int) {
+  clicks = to.clamp(first_delay_click, last_delay_click)
+  @delay = if clicks < 0 { :before(-clicks) } else { :after(clicks * @delay_per_click()) }
+}
+
 // One control, and where it's moved to.
 pub type Adjustment =
   | volts(Int)
@@ -125,6 +160,7 @@ pub type Adjustment =
   | coupling(Coupling)
   | multiplier(Probe)
   | time(Int)
+  | delay(Int)
   | level(Int)
   | slope(Slope)
   | mode(Mode)
@@ -136,6 +172,7 @@ pub fn Settings.apply(edit self, adjustment: Adjustment) {
     :coupling(coupling) => @coupling = coupling
     :multiplier(probe) => @multiplier = probe
     :time(step) => @turn_time(step)
+    :delay(clicks) => @turn_delay(clicks)
     :level(clicks) => @turn_level(clicks)
     :slope(slope) => @slope = slope
     :mode(mode) => @mode = mode

@@ -34,3 +34,27 @@ test "one click brings back a level that was left far off the screen" {
   settings.turn_level(settings.level_clicks() - 1)
   expect settings.level == 7900
 }
+
+test "Delay clicks by half a division, from −10 to 100 of them" {
+  var settings = Settings { volts_step: 0, time_step: each(0..=last_time_step) }
+  for (to, halves) in [(-21, -20), (-1, -1), (0, 0), (7, 7), (201, 200)] {
+    settings.turn_delay(to)
+    expect 2 * settings.delay_time() == halves * settings.time_per_division()
+    expect settings.delay_clicks() == halves
+  }
+}
+
+test "when Time/div changes, a negative Delay keeps its divisions, and a positive one its time" {
+  (clicks, kept) = each((-10, -millisecond), (10, 2500 * microsecond))
+  var settings = scales(volt, 500 * microsecond)
+  settings.turn_delay(clicks)
+  settings.turn_time(settings.time_step - 1)
+  expect settings.delay_time() == kept
+}
+
+test "one click brings back a Delay that was left beyond its knob's end" {
+  var settings = Settings { ..scales(volt, microsecond), delay: :after(millisecond) }
+  expect (settings.delay_time(), settings.delay_clicks()) == (millisecond, 200)
+  settings.turn_delay(settings.delay_clicks() - 1)
+  expect settings.delay_time() == 99_500
+}

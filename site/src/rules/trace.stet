@@ -3,7 +3,7 @@ import ./settings { Probe, Settings, points_per_division, samples_per_division, 
 import ./signal { Signal, millisecond }
 import ./trigger
 
-// A few samples from just before the sweep are kept, so that the edge that started it can be seen.
+// A few samples from just before the grid are kept, so that a crossing at its edge can be seen.
 pub const lead_in_samples = 10
 pub const sample_count = lead_in_samples + 10 * samples_per_division + 1
 
@@ -32,7 +32,7 @@ pub fn Source.height_of(self, settings: Settings, voltage: Int) -> Int {
 }
 
 fn sample_time(settings: Settings, start: Int, index: Int) -> Int {
-  start + (index - lead_in_samples) * settings.sample_interval()
+  start + settings.delay_time() + (index - lead_in_samples) * settings.sample_interval()
 }
 
 fn Source.sample(self, settings: Settings, start: Int, index: Int) -> Int {
@@ -42,11 +42,19 @@ fn Source.sample(self, settings: Settings, start: Int, index: Int) -> Int {
 // What a sample has to be, written apart from the code above so that a slip there is caught. The
 // probe divides the voltage, AC coupling takes away its mean, and the knobs scale and shift it.
 spec fn true_height(source: Source, settings: Settings, start: Int, index: Int) -> Int {
-  time = start + (index - 10) * (settings.time_per_division() / 25)
+  time = start + true_delay(settings) + (index - 10) * (settings.time_per_division() / 25)
   at_tip = source.signal.voltage_at(time.floor_mod(source.signal.period))
   coupled = if settings.coupling == :dc { at_tip } else { at_tip - source.signal.mean }
   division = source.probe.factor * settings.sensitivity()
   10 * settings.position + (100 * coupled + division / 2).floor_div(division)
+}
+
+// A click of Delay is half a division.
+pub spec fn true_delay(settings: Settings) -> Int {
+  match settings.delay {
+    :before(clicks) => -(clicks * (settings.time_per_division() / 2))
+    :after(time) => time
+  }
 }
 
 spec fn true_level(source: Source, settings: Settings) -> Int {
@@ -70,6 +78,7 @@ pub type Trace {
   pub readonly source: Source,
   pub readonly settings: Settings,
   pub readonly armed_at: Int,
+  // Delay counts from here, which is the trigger if there was one.
   pub readonly start: Int,
   pub readonly is_triggered: Bool,
   pub readonly heights: List<Int>,

@@ -77,3 +77,11 @@ test "Auto gives up on a rare glitch after 50 ms, and Normal waits for it" {
   expect swept(line, settings, armed_at: 950 * millisecond).start == second
   expect swept(line, Settings { ..settings, mode: :normal }).start == second
 }
+
+test "Delay slides the sweep along the signal, from the trigger or else from the arming" {
+  settings = Settings { ..scales(volt, 100 * microsecond), level: each(0, 3 * volt) }
+  plain = swept(tone(), settings)
+  early = swept(tone(), Settings { ..settings, delay: :before(4) })
+  late = swept(tone(), Settings { ..settings, delay: :after(300 * microsecond) })
+  expect early.heights[50..] == plain.heights[..211] and late.heights[..186] == plain.heights[75..]
+}
