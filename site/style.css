@@ -61,7 +61,7 @@ p { margin-block: 0; }
 
 /* Here the scope's screen sticks to the top, so a focused control has to be scrolled clear of it. */
 @media (width < 720px) and (orientation: portrait) {
-  html:has(.scope :focus) { scroll-padding-top: calc(76vw + 48px); }
+  html:has(.scope :focus) { scroll-padding-top: calc(76vw + 62px); }
 }
 
 .eyebrow { color: var(--faint-ink); font-size: 0.7rem; font-weight: 600; letter-spacing: 0.08em; text-transform: uppercase; }

@@ -52,9 +52,13 @@ pub view CursorKnobs() {
   </div>
 }
 
-// A cursor's voltage above ground, or its time since the sweep started.
+// A cursor's voltage above ground, or its time from the trigger.
 fn value_at(place: Int) -> Text {
-  span(if bench.job.quantity.is_voltage { place - bench.settings.ground_height() } else { place })
+  if bench.job.quantity.is_voltage {
+    span(place - bench.settings.ground_height())
+  } else {
+    units.seconds(bench.settings.time_at(place))
+  }
 }
 
 pub fn span(points: Int) -> Text {

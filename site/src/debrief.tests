@@ -1,11 +1,9 @@
 // With seed 7, the tone's period is 1.161 ms, the motor's drive is 10.672 V, the sonar's period is
 // 39.33 µs, the servo's pulse is 1.681 ms, the ripple is 112 mV and the glitch is 3.817 µs.
 import test_tabs { BrowserTab, css, wait }
-import ./helpers { drawn_heights, hand_in, open_job, shown_on, start_job, text_of, turn }
+import ./helpers { drawn_heights, hand_in, open_job, outcome, shown_on, start_job, text_of, turn }
 
 with test_tabs
-
-fn outcome(tab: BrowserTab) -> Text { text_of(tab, ".stamp, .comparison dd") }
 
 test "a steady trace and careful cursors are trusted" {
   tab = start_job("Test tone")

@@ -27,6 +27,7 @@ table blame_for(condition: Condition) -> (Str, Str)? {
 fn dial_in(tab: BrowserTab, chosen: Settings) {
   turn_to(tab, "Volts/div", chosen.volts_step)
   turn_to(tab, "Time/div", chosen.time_step)
+  turn_to(tab, "Delay", chosen.delay_clicks())
   turn_to(tab, "Position", chosen.position)
   turn_to(tab, "Level", chosen.level_clicks())
   for key in [

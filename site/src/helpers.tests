@@ -51,3 +51,10 @@ pub fn hand_in(tab: BrowserTab, a: Int, b: Int) {
   turn_to(tab, "Cursor B", b)
   tab.click("Hand in")
 }
+
+// Each flaw in the debrief, and the setting that's blamed for it.
+pub fn findings_on(tab: BrowserTab) -> Text { text_of(tab, ".finding h3") }
+
+pub fn outcome(tab: BrowserTab) -> Text { text_of(tab, ".stamp, .comparison dd") }
+
+pub const sound_hint = "This trace is sound. Now place the cursors."

@@ -9,7 +9,7 @@ import ./rules/measure { Cursors }
 import ./rules/settings { Coupling, Mode, Probe, Settings, Slope }
 import ./rules/trace { Source, Trace, arming_time, sweep }
 import ./rules/verdict { Verdict, judge }
-import ./units { amount, divisions, hertz, marking, seconds, volts }
+import ./units { amount, divisions, exact_seconds, hertz, marking, seconds, volts }
 
 with test_tabs
 
@@ -33,12 +33,20 @@ fn Model.trace(self, at_ms: Int = now_ms) -> Trace? {
   sweep(@source, @settings, arming_time(@source.signal, at_ms))
 }
 
+fn delay_of(chosen: Settings) -> Int {
+  match chosen.delay {
+    :before(clicks) => -clicks * chosen.time_per_division() / 2
+    :after(time) => time
+  }
+}
+
 type Step =
   | volts
   | position
   | coupling
   | multiplier
   | time
+  | delay
   | level
   | slope
   | mode
@@ -58,6 +66,15 @@ fn Model.take_step(edit self, tab: BrowserTab, step: Step, clicks: Int) {
     :time => {
       turn(tab, "Time/div", clicks)
       chosen.time_step = (chosen.time_step + clicks).clamp(0, 17)
+    }
+    :delay => {
+      turn(tab, "Delay", 7 * clicks)
+      click = chosen.time_per_division() / 2
+      from = min(delay_of(chosen) / click, 200)
+      to = (from + 7 * clicks).clamp(-20, 200)
+      if to != from {
+        chosen.delay = if to < 0 { :before(-to) } else { :after(to * click) }
+      }
     }
     :position => {
       turn(tab, "Position", 11 * clicks)
@@ -111,7 +128,7 @@ fn Model.has_strayed(self) -> Bool {
   @verdict is some(given) and (given.trace.settings, given.cursors) != (@settings, @cursors)
 }
 
-// Samples are four points apart, and the sweep starts at the eleventh.
+// Samples are four points apart, and the grid starts at the eleventh.
 fn line_of(trace: Trace) -> Text {
   List.filled_by(261, i => "{4 * i - 40},{-trace.heights[i]}").join(" ")
 }
@@ -143,7 +160,7 @@ fn Model.check_overlay(self, tab: BrowserTab) {
   point = @settings.time_per_division() / 100
   for i in 0..261 {
     ((x, top), (_, bottom)) = (outline[4 * i], outline[outline.size - 1 - 4 * i])
-    time = drawn.start + x * point
+    time = drawn.start + delay_of(@settings) + x * point
     near = marked.signal.extremes_between(time - point, time + point)
     heights = [near.lowest, marked.signal.voltage_at(time), near.highest].map(
       it => marked.height_of(@settings, it).clamp(-848, 848)
@@ -159,8 +176,17 @@ fn Model.check_markers(self, tab: BrowserTab) {
   expect tab.attribute(css(".marker.level"), "transform")
     == "translate(1000 {-level.clamp(-400, 400)})"
   expect (tab.count(css(".beyond")) == 1) == (level.abs() > 400)
-  for sign in [".marker.level circle[cx='-1000']", "#trigger-state.locked"] {
-    expect (tab.count(css(sign)) == 1) == (@trace()?.is_triggered == true)
+
+  trigger = -100 * delay_of(@settings) / @settings.time_per_division()
+  is_triggered = @trace()?.is_triggered == true
+  expect tab.attribute(css(".trigger-place"), "transform") == "translate({max(trigger, -40)} 400)"
+  for (sign, is_drawn) in [
+    ("#trigger-state.locked", is_triggered),
+    (".marker.level circle[cx='{trigger - 1000}']", is_triggered and trigger >= -40),
+    (".trigger-place line", trigger >= -40),
+    (".trigger-place .pointer", trigger < -40),
+  ] {
+    expect (tab.count(css(sign)) == 1) == is_drawn
   }
 
   for (cursor, place) in [(".cursor-a", @cursors.a), (".cursor-b", @cursors.b)] {
@@ -179,6 +205,7 @@ fn Model.check_readouts(self, tab: BrowserTab) {
   (tall, long) = (@settings.sensitivity() * multiplier.factor, @settings.time_per_division())
   (per_volts, per_time) = (marking(volts(tall)), marking(seconds(long)))
   level = volts(@settings.level * multiplier.factor)
+  delay = exact_seconds(delay_of(@settings))
   gap = (@cursors.a - @cursors.b).abs()
   delta = if @job.quantity == :peak_to_peak {
     volts(gap * tall / 100)
@@ -203,9 +230,16 @@ fn Model.check_readouts(self, tab: BrowserTab) {
     "{slope.label} at {level}",
     "{per_volts}/div {coupling.label}",
     "{per_time}/div",
+    "Delay {delay}",
     "Sampling {marking(hertz(25_000_000_000_000 / long))}",
   ]
-  expect tab.texts(css(".panel .shown")) == [per_volts, divisions(10 * position), per_time, level]
+  expect tab.texts(css(".panel .shown"))
+    == [per_volts, divisions(10 * position), per_time, delay, level]
+  if @job.quantity != :peak_to_peak {
+    expect tab.texts(css(".cursor-knobs .shown"))
+      == [@cursors.a, @cursors.b].map(it => seconds(delay_of(@settings) + it * long / 100))
+  }
+
   sweeping = if @verdict is none { "Run" } else { "Stop" }
   expect text_of(tab, ".panel [aria-pressed=true]")
     == [coupling.label, multiplier.label, sweeping, slope.label, mode.label].join(" | ")

@@ -69,7 +69,15 @@ view Horizontal() {
       travel={coarse_travel}
       on.turn={bench.adjust(:time(value))}
     />
-    <div class="slot">
+    <Dial
+      control={:delay}
+      clicks={@now.delay_clicks()}
+      low={settings.first_delay_click}
+      high={settings.last_delay_click}
+      travel={fine_travel}
+      on.turn={bench.adjust(:delay(value))}
+    />
+    <div class="slot slot-sweep">
       <Keys label="Sweep" tip={sweep_purpose}>
         <button
           disabled={@is_debrief}

@@ -42,6 +42,10 @@ text { text-anchor: middle; }
 .beyond text { fill: currentColor; }
 .beyond line, .beyond circle { display: none; }
 
+.trigger-place { fill: var(--trigger); stroke: var(--trigger); stroke-linejoin: round; }
+.trigger-place line { stroke-width: 2; stroke-dasharray: 3 9; opacity: 0.8; }
+.pointer { fill: none; stroke-width: 3; }
+
 .readouts {
   display: flex;
   justify-content: space-between;
@@ -51,11 +55,13 @@ text { text-anchor: middle; }
 }
 #gap { color: var(--cursor); }
 .vertical { color: var(--phosphor); }
-.trigger { color: var(--trigger); }
+.trigger, #delay { color: var(--trigger); }
 
 #trigger-state { padding: 0 0.6em; border: 1px solid; border-radius: 4px; color: var(--trigger); }
 #trigger-state.locked { border-color: var(--phosphor); background: var(--phosphor); color: var(--glass); }
 
 @media (width < 560px) {
   .trace, .afterglow { stroke-width: 5; }
+  .scales { display: grid; grid-template-columns: auto auto; line-height: 1.25; }
+  .scales :nth-child(even) { text-align: end; }
 }

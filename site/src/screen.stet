@@ -90,6 +90,8 @@ view Markers() {
   live ground = bench.settings.ground_height()
   live level = bench.settings.level_height()
   live shown_level = @level.clamp(-screen_top, screen_top)
+  live trigger = bench.settings.trigger_place()
+  live is_trigger_shown = @trigger >= -lead_in_width
 
   <rect
     class="lead-in"
@@ -110,7 +112,15 @@ view Markers() {
     <line x1={-screen_width - lead_in_width}/>
     <path d="M 0 0 l 12 -15 h 24 v 30 h -24 z"/>
     <text x="22" y="8">"T"</text>
-    if bench.is_triggered { <circle cx={-screen_width} r="9"/> }
+    if bench.is_triggered and @is_trigger_shown { <circle cx={@trigger - screen_width} r="9"/> }
+  </g>
+  <g class="trigger-place" transform="translate({max(@trigger, -lead_in_width)} {screen_top})">
+    if @is_trigger_shown {
+      <line y1={-2 * screen_top}/>
+      <path d="M 0 -2 l 16 24 h -32 z"/>
+    } else {
+      <path class="pointer" d="M -4 8 l 30 -13 v 26 z"/>
+    }
   </g>
 }
 
@@ -135,11 +145,12 @@ view StatusLine() {
 view ScaleLine() {
   live settings = bench.settings
 
-  <div class="readouts">
+  <div class="readouts scales">
     <span class="vertical">
       "{units.marking(units.volts(@settings.volts_per_division()))}/div {@settings.coupling.label}"
     </span>
     <span>"{units.marking(units.seconds(@settings.time_per_division()))}/div"</span>
+    <span id="delay">"Delay {units.exact_seconds(@settings.delay_time())}"</span>
     <span>"Sampling {units.marking(units.hertz(frequency_of(@settings.sample_interval())))}"</span>
   </div>
 }

@@ -6,7 +6,7 @@ with test_tabs
 test "the first screen rolls, and says how it's set" {
   tab = open_tab("/")
   expect text_of(tab, ".readouts span")
-    == "Rolling | Δ 2.50 ms | Rising at 3.20 V | 1 V/div DC | 500 µs/div | Sampling 50 kHz"
+    == "Rolling | Δ 2.50 ms | Rising at 3.20 V | 1 V/div DC | 500 µs/div | Delay 0 s | Sampling 50 kHz"
   before = drawn_heights(tab)
   wait(200ms)
   expect drawn_heights(tab) != before and tab.count(css(".afterglow")) == 3

@@ -135,6 +135,11 @@ pub fn Settings.delay_clicks(self) -> Int {
 // The time from the trigger to this place across the screen.
 pub fn Settings.time_at(self, place: Int) -> Int { @delay_time() + @time_across(place) }
 
+// Where the trigger is across the screen, which may be far off to the left.
+pub fn Settings.trigger_place(self) -> Int {
+  -@delay_time() * points_per_division / @time_per_division()
+}
+
 // A knob that's turned too far stops at its end.
 pub fn Settings.turn_volts(edit self, to: Int) { @volts_step = to.clamp(0, last_volts_step) }
 
