@@ -2,6 +2,7 @@
 import ./rules/flaws { Flaw, drawn_height, fewest_samples, full_height }
 import ./rules/measure { frequency_of, is_close, tolerance_percent }
 import ./rules/remedies { Control, Remedy, remedy_for }
+import ./rules/run { triggers_of }
 import ./rules/settings { Settings, points_per_division, screen_top, screen_width }
 import ./rules/trace { Trace, auto_timeout }
 import ./rules/verdict { Verdict }
@@ -26,6 +27,7 @@ pub fn setting_of(control: Control, settings: Settings) -> Text {
     :time => marking(seconds(settings.time_per_division()))
     :delay => exact_seconds(settings.delay_time())
     :level => volts(settings.shown_level())
+    :holdoff => if settings.holdoff_ms == 0 { "Off" } else { "{settings.holdoff_ms} ms" }
     :slope => settings.slope.label
     :mode => settings.mode.label
   }
@@ -42,6 +44,7 @@ fn explain(flaw: Flaw, remedy: Remedy, trace: Trace) -> Text {
       "The signal never crossed that level, so each sweep started somewhere different."
     :untriggered =>
       "No click of Level lay inside the signal's swing, so each sweep started somewhere different."
+    :unsteady => explain_hopping(remedy, trace)
     :undersampled => explain_sampling(trace)
     :too_narrow => {
       width = trace.source.signal.detail * points_per_division / trace.settings.time_per_division()
@@ -50,6 +53,17 @@ fn explain(flaw: Flaw, remedy: Remedy, trace: Trace) -> Text {
     :out_of_view => explain_view(remedy, trace.settings)
     :missed_peak => "A peak fell between two samples, so the trace stood {divisions(drawn_height(trace))} tall, and not {divisions(full_height(trace))}."
   }
+}
+
+fn explain_hopping(remedy: Remedy, trace: Trace) -> Text {
+  count = triggers_of(trace.source, trace.settings).size
+  hopeless = if remedy.control == :holdoff {
+    ""
+  } else {
+    ", and ended too late for Holdoff to help"
+  }
+
+  "The sweeps were triggered at {count} different points of the signal{hopeless}."
 }
 
 fn explain_view(remedy: Remedy, settings: Settings) -> Text {

@@ -59,9 +59,11 @@ test "a wave is only called false if it had under two samples a cycle" {
   expect are_false == [true, false]
 }
 
-test "a kick whose first peak comes before the sweep is blamed on Level" {
+test "a kick whose first peak comes before the sweep is blamed on Level, once it's steady" {
   kick = shapes.ringing_kick(second, 10 * microsecond, 3 * volt)
   expect told(kick, normal(volt, 2 * microsecond), :peak_to_peak)
+    == "Holdoff at Off. The sweeps were triggered at 3 different points of the signal."
+  expect told(kick, Settings { ..normal(volt, 2 * microsecond), holdoff_ms: 1 }, :peak_to_peak)
     == "Level at 0 V. The sweep started too late to show all that you had to measure."
 }
 

@@ -11,6 +11,7 @@ pub table purpose_of(control: Control) -> Str {
   :time       => "How long one square lasts. Each square gets 25 samples, so a slow sweep misses quick things."
   :delay      => "The time from the trigger to the grid's left edge. Turn it down to see what came before the trigger, or up to see what came long after."
   :level      => "The voltage at which each sweep starts. The T marker shows it, and can be dragged."
+  :holdoff    => "After a trigger, the scope ignores crossings until the sweep is over and this long has passed. Make it outlast a burst, and end before the next."
   :slope      => "Whether a sweep starts as the signal rises through the level, or as it falls through it."
   :mode       => "If no crossing comes within 50 ms, Auto sweeps anyway. Normal waits for as long as it takes."
 }

@@ -1,5 +1,6 @@
 // The ways in which a trace can mislead someone who takes a measurement from it.
 import ./measure { Quantity, is_within }
+import ./run { hops }
 import ./settings { Settings, points_per_division }
 import ./signal { Extremes }
 import ./trace { Trace, is_between_peaks, sample_count, stays_between_peaks }
@@ -17,6 +18,7 @@ pub table Flaw     | label: Str {
   clipped          | "Clipped"
   too_flat         | "Too flat"
   untriggered      | "Not triggered"
+  unsteady         | "Unsteady"
   undersampled     | "Undersampled"
   too_narrow       | "Too narrow"
   out_of_view      | "Out of view"
@@ -33,13 +35,18 @@ fn has_flaw(trace: Trace, quantity: Quantity, flaw: Flaw) -> Bool {
     :clipped => trace.is_clipped()
     :too_flat => is_flat(trace)
     :untriggered => not trace.is_triggered
+    :unsteady => trace.is_triggered and not stands_still(trace)
     :undersampled => is_undersampled(trace)
     :too_narrow => not quantity.is_voltage and is_narrow(trace) and not is_undersampled(trace)
 
-    // What a rolling trace has in view is a matter of luck, and it's flagged already.
-    :out_of_view => trace.is_triggered and not is_in_view(trace, quantity)
+    // What a moving trace has in view is a matter of luck, and it's flagged already.
+    :out_of_view => stands_still(trace) and not is_in_view(trace, quantity)
     :missed_peak => quantity.is_voltage and misses_a_peak(trace)
   }
+}
+
+fn stands_still(trace: Trace) -> Bool {
+  trace.is_triggered and not hops(trace.source, trace.settings)
 }
 
 // How many points tall the whole signal would be, if the screen had no edges.
@@ -69,7 +76,7 @@ fn misses_a_peak(trace: Trace) -> Bool {
   }
 
   // Any other flaw would explain the wrong height better.
-  trace.is_triggered
+  stands_still(trace)
     and is_in_view(trace, :peak_to_peak)
     and not (trace.is_clipped() or is_flat(trace) or is_undersampled(trace))
 }

@@ -4,8 +4,8 @@ import random
 import ./flaws { flaws_of }
 import ./jobs { Job }
 import ./remedies { next_remedy, remedy_for }
+import ./run { bright_sweep }
 import ./settings { Coupling, Mode, Probe, Settings, Slope }
-import ./trace { arming_time, sweep }
 
 fn mix(edit digest: Int, number: Int) { digest = (31 * digest + number).floor_mod(1_000_000_007) }
 
@@ -49,9 +49,10 @@ fn draw_settings(job: Job, edit rng: random.Rng) -> Settings {
 fn traces_digest(job: Job) -> Int {
   var digest = 0, rng = random.new(job.number())
   for seed in 0..400 {
-    (source, chosen) = (job.source(seed), draw_settings(job, edit rng))
+    source = job.source(seed)
+    chosen = Settings { ..draw_settings(job, edit rng), holdoff_ms: seed % 101 }
     mix_text(edit digest, next_remedy(source, chosen, job.quantity)?.name else "sound")
-    drawn = sweep(source, chosen, arming_time(source.signal, 37 * seed)) else continue
+    drawn = bright_sweep(source, chosen, 37 * seed) else continue
     for height in drawn.heights { mix(edit digest, height) }
     for flaw in flaws_of(drawn, job.quantity) {
       mix_text(edit digest, "{flaw.name} {remedy_for(flaw, drawn, job.quantity).name}")
@@ -61,7 +62,7 @@ fn traces_digest(job: Job) -> Int {
   digest
 }
 
-test "the first seven jobs have the traces, flaws, blame and hints that they always did" {
+test "at any Holdoff, the first seven jobs have their old traces, flaws, blame and hints" {
   set_time_limit(120s)
   expect Job.all[..7].map(traces_digest)
     == [394242165, 831884795, 195293230, 7307649, 636884496, 241862195, 161320215]

@@ -1,8 +1,10 @@
 // Which setting is to blame for a flaw, and which way to turn it.
 import ./flaws { Flaw, flaws_of, is_flat, is_in_view }
 import ./measure { Quantity }
+import ./run { hops, quiet_time }
 import ./settings {
-  Position, Settings, first_delay_click, last_delay_click, level_reach, position_reach, screen_top,
+  Position, Settings, first_delay_click, last_delay_click, level_reach, longest_holdoff_ms,
+  position_reach, screen_top,
 }
 import ./trace { Source, Trace, auto_timeout, can_trigger, sweep }
 
@@ -14,6 +16,7 @@ pub table Control | label: Str {
   time            | "Time/div"
   delay           | "Delay"
   level           | "Level"
+  holdoff         | "Holdoff"
   slope           | "Slope"
   mode            | "Mode"
 }
@@ -34,6 +37,8 @@ pub table Remedy | control: Control | advice: Str {
   sweep_slower   | :time            | "Turn Time/div up to fit more in."
   more_delay     | :delay           | "Turn Delay up to look later."
   less_delay     | :delay           | "Turn Delay down to look earlier."
+  more_holdoff   | :holdoff         | "Turn Holdoff up until the trace stands still."
+  less_holdoff   | :holdoff         | "Turn Holdoff down until the trace stands still."
 }
 
 // A click of Level is a tenth of a division.
@@ -90,6 +95,7 @@ pub fn remedy_for(flaw: Flaw, trace: Trace, quantity: Quantity) -> Remedy {
     :clipped => remedy_for_clipping(trace)
     :too_flat => if is_swamped_by_dc(trace) { :block_dc } else { :fewer_volts }
     :untriggered => remedy_for_rolling(trace)
+    :unsteady => remedy_for_hopping(trace)
     :undersampled | :too_narrow | :missed_peak => :sweep_faster
     :out_of_view => remedy_for_view(trace, quantity)
   }
@@ -98,7 +104,7 @@ pub fn remedy_for(flaw: Flaw, trace: Trace, quantity: Quantity) -> Remedy {
 // The first thing to put right, or none if the trace is sound.
 pub fn next_remedy(source: Source, settings: Settings, quantity: Quantity) -> Remedy? {
   // Between two rare events is where the scope spends most of its time.
-  armed_at = source.signal.period / 2
+  armed_at = quiet_time(source)
 
   // When Normal leaves the screen blank, Auto shows why.
   trace = sweep(source, settings, armed_at)
@@ -155,6 +161,25 @@ fn is_crossed(source: Source, settings: Settings) -> Bool {
   source.signal.extremes.lowest < source.threshold(settings) < source.signal.extremes.highest
 }
 
+fn remedy_for_hopping(trace: Trace) -> Remedy {
+  now = trace.settings.holdoff_ms
+  if nearest(steady_holdoffs(trace.source, trace.settings), now) is some(better) {
+    return if better > now { :more_holdoff } else { :less_holdoff }
+  }
+
+  // The sweep ends so late that Holdoff can't put off the next one for long enough.
+  if trace.settings.delay_time() > 0 { :less_delay } else { :sweep_faster }
+}
+
+fn steady_holdoffs(source: Source, settings: Settings) -> List<Int> {
+  var holdoffs = List<Int>()
+  for holdoff_ms in 0..=longest_holdoff_ms {
+    if not hops(source, Settings { ..settings, holdoff_ms }) { holdoffs.push(holdoff_ms) }
+  }
+
+  holdoffs
+}
+
 // A sweep misses something either because it starts too late, or because it ends too soon.
 fn remedy_for_view(trace: Trace, quantity: Quantity) -> Remedy {
   // Until Delay is turned, the jobs that are there to teach another control blame that one.
@@ -165,7 +190,8 @@ fn remedy_for_view(trace: Trace, quantity: Quantity) -> Remedy {
 
   var flipped = Settings { ..trace.settings, mode: :normal }
   flipped.slope = if flipped.slope == :rising { :falling } else { :rising }
-  if sweep(trace.source, flipped, trace.armed_at) is some(other) and is_in_view(other, quantity) {
+  if sweep(trace.source, flipped, quiet_time(trace.source)) is some(other)
+      and is_in_view(other, quantity) {
     return :flip_slope
   }
 

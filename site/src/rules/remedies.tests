@@ -1,8 +1,9 @@
 import ./jobs { Job }
 import ./reading { read_carefully }
+import ./run { bright_sweep }
 import ./settings { Slope, scales }
 import ./signal { microsecond, millisecond, millivolt, volt }
-import ./trace { arming_time, swept }
+import ./trace { swept }
 
 fn follow(remedy: Remedy, source: Source, edit settings: Settings) {
   match remedy {
@@ -20,6 +21,8 @@ fn follow(remedy: Remedy, source: Source, edit settings: Settings) {
     :sweep_slower => settings.turn_time(settings.time_step + 1)
     :more_delay => settings.turn_delay(settings.delay_clicks() + 1)
     :less_delay => settings.turn_delay(settings.delay_clicks() - 1)
+    :more_holdoff => settings.turn_holdoff(settings.holdoff_ms + 1)
+    :less_holdoff => settings.turn_holdoff(settings.holdoff_ms - 1)
   }
 }
 
@@ -32,6 +35,7 @@ fn moved_controls(from: Settings, to: Settings) -> List<Control> {
     :time => from.time_step != to.time_step
     :delay => from.delay != to.delay
     :level => from.level != to.level
+    :holdoff => from.holdoff_ms != to.holdoff_ms
     :slope => from.slope != to.slope
     :mode => from.mode != to.mode
   })
@@ -49,7 +53,7 @@ fn put_right(muddle: Muddle) -> Trace {
   // Delay alone has 220 clicks.
   for _ in 0..800 {
     remedy = next_remedy(source, settings, muddle.job.quantity)
-      else return swept(source, settings, source.signal.period / 3)
+      else return swept(source, settings, source.signal.period / 2)
     before = copy settings
     follow(remedy, source, edit settings)
     expect moved_controls(before, settings) == [remedy.control]
@@ -72,7 +76,7 @@ test "from any settings, the advice leads to a trace that gives the right answer
 
   // The hint looks at one moment, but the answer can be handed in at any other.
   for elapsed_ms in [0, 1, muddle.seed] {
-    later = swept(trace.source, trace.settings, arming_time(trace.source.signal, elapsed_ms))
+    later = bright_sweep(trace.source, trace.settings, elapsed_ms) else panic("it's blank")
     expect flaws_of(later, quantity) == []
   }
 }

@@ -18,6 +18,8 @@ pub const level_reach = 8 * clicks_per_division
 pub const first_delay_click = -20
 pub const last_delay_click = 200
 
+pub const longest_holdoff_ms = 100
+
 pub const last_volts_step = 11
 pub const last_time_step = 17
 
@@ -25,6 +27,7 @@ pub type VoltsStep = Int where 0 <= it <= last_volts_step
 pub type TimeStep = Int where 0 <= it <= last_time_step
 pub type Position = Int where -position_reach <= it <= position_reach
 
+pub type Holdoff = Int where 0 <= it <= longest_holdoff_ms
 pub type Lead = Int where 1 <= it <= -first_delay_click
 pub type Lag = Int where 0 <= it <= 5 * second
 
@@ -65,6 +68,7 @@ pub data Settings {
   slope: Slope = :rising,
   mode: Mode = :auto,
   delay: Delay = :after(0),
+  holdoff_ms: Holdoff = 0,
 }
 
 // The scale knobs click through 1, 2, 5, 10, 20, 50 and so on.
@@ -158,6 +162,8 @@ pub fn Settings.turn_delay(edit self, to: Int) {
   @delay = if clicks < 0 { :before(-clicks) } else { :after(clicks * @delay_per_click()) }
 }
 
+pub fn Settings.turn_holdoff(edit self, to: Int) { @holdoff_ms = to.clamp(0, longest_holdoff_ms) }
+
 // One control, and where it's moved to.
 pub type Adjustment =
   | volts(Int)
@@ -167,6 +173,7 @@ pub type Adjustment =
   | time(Int)
   | delay(Int)
   | level(Int)
+  | holdoff(Int)
   | slope(Slope)
   | mode(Mode)
 
@@ -179,6 +186,7 @@ pub fn Settings.apply(edit self, adjustment: Adjustment) {
     :time(step) => @turn_time(step)
     :delay(clicks) => @turn_delay(clicks)
     :level(clicks) => @turn_level(clicks)
+    :holdoff(ms) => @turn_holdoff(ms)
     :slope(slope) => @slope = slope
     :mode(mode) => @mode = mode
   }

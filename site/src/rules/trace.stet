@@ -57,7 +57,7 @@ pub spec fn true_delay(settings: Settings) -> Int {
   }
 }
 
-spec fn true_level(source: Source, settings: Settings) -> Int {
+pub spec fn true_level(source: Source, settings: Settings) -> Int {
   at_tip = source.probe.factor * settings.level
   if settings.coupling == :dc { at_tip } else { at_tip + source.signal.mean }
 }
@@ -126,7 +126,8 @@ pub fn sweep(source: Source, settings: Settings, armed_at: Int) -> Trace? {
   Trace { source, settings, armed_at, start, is_triggered: crossing is not none, heights }
 }
 
-fn awaited_crossing(source: Source, settings: Settings, armed_at: Int) -> Int? {
+// This is none if there's no crossing, or if Auto would give up first.
+pub fn awaited_crossing(source: Source, settings: Settings, armed_at: Int) -> Int? {
   level = source.threshold(settings)
   time = try trigger.next_crossing(source.signal, level, settings.slope, armed_at)
   if settings.mode == :auto and time - armed_at > auto_timeout { none } else { time }
