@@ -63,8 +63,8 @@ test "each of the scope's controls is in sight when it's tabbed to, from either 
   tab.resize(width, height)
   tab.focus("Hand in")
 
-  // The scope has seven knobs and eleven keys.
-  for key in List.filled(18, "tab") + List.filled(17, "shift+tab") {
+  // The scope has eight knobs and eleven keys.
+  for key in List.filled(19, "tab") + List.filled(18, "shift+tab") {
     tab.press(key)
     focused = tab.bounding_box(css(".scope :focus"))
     expect 0.0 <= focused.y and focused.y + focused.height <= F64(height)
@@ -96,6 +96,6 @@ test "whatever a tooltip says is in the manual too" {
   tips = tab.texts(css("[data-tip]"))
     .filter_map(name => tab.attribute(css("[data-tip]", text: name), "data-tip"))
   tab.click("Manual")
-  expect tips.size == 12
+  expect tips.size == 13
   expect tips.filter(tip => not tab.has_text(css(".manual"), tip)) == []
 }

@@ -7,6 +7,7 @@ import ./rules/jobs { Job }
 import ./rules/log
 import ./rules/measure { Cursor }
 import ./rules/remedies { Control, next_remedy }
+import ./rules/run { bright_sweep, sweeps_of }
 import ./rules/settings { Adjustment }
 import ./rules/trace { arming_time, sweep }
 
@@ -40,11 +41,21 @@ var elapsed_ms = 0
 
 // The debrief stays at the moment when the answer was handed in.
 pub live is_running = not @is_stopped and @verdict is none
-live armed_at = @verdict?.trace.armed_at else arming_time(@source.signal, @elapsed_ms)
+live shown_ms = if @verdict is none { @elapsed_ms } else { @attempts[Int(@job)].judged_at_ms }
 
-pub live trace = sweep(@source, @settings, @armed_at)
+pub live trace = bright_sweep(@source, @settings, @shown_ms)
 pub live is_blank = @trace is none
 pub live is_triggered = @trace?.is_triggered else false
+
+// An unsteady trace has the rest of its run faint behind it.
+live run = sweeps_of(@source, @settings)
+live bright_start = @trace?.start
+
+pub live faint_sweeps = if @is_triggered {
+  @run.filter(it => it.start != @bright_start)
+} else {
+  []
+}
 
 // The last few sweeps linger on the phosphor, though they only show when the trace is moving.
 pub live afterglow = if @is_triggered or not @is_running {
@@ -60,7 +71,7 @@ fn new_seed() -> Int { Random.below(1_000_000_000) }
 pub fn open(chosen: Job) { @job = chosen }
 
 pub fn hand_in() {
-  if @attempts[Int(@job)].hand_in(@armed_at) and @verdict is some(given) {
+  if @attempts[Int(@job)].hand_in(@shown_ms) and @verdict is some(given) {
     progress.record(@job, given)
     focus_card()
   }

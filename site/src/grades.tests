@@ -30,6 +30,7 @@ fn dial_in(tab: BrowserTab, chosen: Settings) {
   turn_to(tab, "Delay", chosen.delay_clicks())
   turn_to(tab, "Position", chosen.position)
   turn_to(tab, "Level", chosen.level_clicks())
+  turn_to(tab, "Holdoff", chosen.holdoff_ms)
   for key in [
     chosen.coupling.label,
     chosen.multiplier.label,

@@ -16,7 +16,7 @@ pub table purpose_of(control: Control) -> Str {
   :mode       => "If no crossing comes within 50 ms, Auto sweeps anyway. Normal waits for as long as it takes."
 }
 
-pub const sweep_purpose = "Stop freezes the picture, but that isn't the same as triggering it."
+pub const sweep_purpose = "Stop freezes the picture, but that isn't the same as triggering it. Nor does it cure an unsteady trace."
 pub const cursor_purpose = "Drag a cursor on the screen, and make small changes with its knob."
 
 pub view Manual() {
@@ -25,7 +25,7 @@ pub view Manual() {
       <h3>"Taking a measurement"</h3>
       <ol>
         <li>"Fit the signal on the screen, with Volts/div and Time/div."</li>
-        <li>"Steady it, by putting Level inside its swing."</li>
+        <li>"Steady it, by putting Level inside its swing. If it still hops, turn Holdoff."</li>
         <li>"Drag the two cursors into place, and hand in what they read."</li>
       </ol>
       <p>
@@ -38,6 +38,9 @@ pub view Manual() {
       <ul>
         <li>"it's within {tolerance_percent}% of the truth;"</li>
         <li>"the trace is triggered, and isn't clipped;"</li>
+        <li>
+          "it isn't unsteady, with sweeps that are triggered at different points of the signal;"
+        </li>
         <li>
           "the signal's finest detail, such as a cycle or a pulse, gets {fewest_samples} samples;"
         </li>

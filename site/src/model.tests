@@ -8,6 +8,7 @@ import ./rules/jobs { Job }
 import ./rules/measure { Cursors }
 import ./rules/settings { Coupling, Mode, Probe, Settings, Slope }
 import ./rules/trace { Source, Trace, arming_time, sweep }
+import ./rules/trigger { next_crossing }
 import ./rules/verdict { Verdict, judge }
 import ./units { amount, divisions, exact_seconds, hertz, marking, seconds, volts }
 
@@ -27,10 +28,30 @@ fn Model.new(job: Job, seed: Int) -> Model {
 }
 
 // The scope's clock is run to this time, and then the test waits no more.
-const now_ms = 300
+const now_ms = 500
 
-fn Model.trace(self, at_ms: Int = now_ms) -> Trace? {
+fn Model.first_sweep(self, at_ms: Int = now_ms) -> Trace? {
   sweep(@source, @settings, arming_time(@source.signal, at_ms))
+}
+
+// Every sweep from the first of a burst until that one comes round again.
+fn Model.run(self) -> List<Trace> {
+  (signal, level) = (@source.signal, @source.threshold(@settings))
+  var run = List<Trace>(), armed_at = -signal.period / 3
+  while next_crossing(signal, level, @settings.slope, armed_at) is some(time) {
+    if run.first() is some(first) and (time - first.start) % signal.period == 0 { break }
+    run.push(sweep(@source, @settings, time - 1) else panic("that's a crossing"))
+    right_edge = time + delay_of(@settings) + 10 * @settings.time_per_division()
+    armed_at = max(right_edge, time + 1_000_000 * @settings.holdoff_ms)
+  }
+
+  run
+}
+
+// By now an unsteady trace has hopped once.
+fn Model.trace(self) -> Trace? {
+  first = try @first_sweep()
+  if first.is_triggered { @run().get(1) else first } else { first }
 }
 
 fn delay_of(chosen: Settings) -> Int {
@@ -48,6 +69,7 @@ type Step =
   | time
   | delay
   | level
+  | holdoff
   | slope
   | mode
   | cursor_a
@@ -86,6 +108,10 @@ fn Model.take_step(edit self, tab: BrowserTab, step: Step, clicks: Int) {
       from = (chosen.level / click).clamp(-80, 80)
       to = (from + 11 * clicks).clamp(-80, 80)
       if to != from { chosen.level = to * click }
+    }
+    :holdoff => {
+      turn(tab, "Holdoff", 11 * clicks)
+      chosen.holdoff_ms = (chosen.holdoff_ms + 11 * clicks).clamp(0, 100)
     }
     :coupling => {
       chosen.coupling = Coupling.all[1 - Int(chosen.coupling)]
@@ -135,11 +161,14 @@ fn line_of(trace: Trace) -> Text {
 
 fn Model.check_lines(self, tab: BrowserTab) {
   var sweeps = List<Trace>()
-  if @verdict is none and @trace()?.is_triggered != true {
-    sweeps = [90, 180, 270].filter_map(age => @trace(at_ms: now_ms - age))
+  if @trace()?.is_triggered == true {
+    sweeps = @run()
+    _ = sweeps.remove(1 % sweeps.size)
+  } else if @verdict is none {
+    sweeps = [90, 180, 270].filter_map(age => @first_sweep(at_ms: now_ms - age))
   }
 
-  // After the afterglow come the beam's halo and the beam.
+  // After the faint sweeps or the afterglow come the beam's halo and the beam.
   if @trace() is some(beam) { sweeps.extend([beam, beam]) }
   expect tab.count(css("#display polyline")) == sweeps.size
   for i, drawn in sweeps {
@@ -206,6 +235,7 @@ fn Model.check_readouts(self, tab: BrowserTab) {
   (per_volts, per_time) = (marking(volts(tall)), marking(seconds(long)))
   level = volts(@settings.level * multiplier.factor)
   delay = exact_seconds(delay_of(@settings))
+  holdoff = if @settings.holdoff_ms == 0 { "Off" } else { "{@settings.holdoff_ms} ms" }
   gap = (@cursors.a - @cursors.b).abs()
   delta = if @job.quantity == :peak_to_peak {
     volts(gap * tall / 100)
@@ -234,7 +264,7 @@ fn Model.check_readouts(self, tab: BrowserTab) {
     "Sampling {marking(hertz(25_000_000_000_000 / long))}",
   ]
   expect tab.texts(css(".panel .shown"))
-    == [per_volts, divisions(10 * position), per_time, delay, level]
+    == [per_volts, divisions(10 * position), per_time, delay, level, holdoff]
   if @job.quantity != :peak_to_peak {
     expect tab.texts(css(".cursor-knobs .shown"))
       == [@cursors.a, @cursors.b].map(it => seconds(delay_of(@settings) + it * long / 100))

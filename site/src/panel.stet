@@ -112,6 +112,14 @@ view Trigger() {
       travel={fine_travel}
       on.turn={bench.adjust(:level(value))}
     />
+    <Dial
+      control={:holdoff}
+      clicks={@now.holdoff_ms}
+      low={0}
+      high={settings.longest_holdoff_ms}
+      travel={fine_travel}
+      on.turn={bench.adjust(:holdoff(value))}
+    />
     <Switch control={:slope}>
       for slope in Slope.all {
         <button aria-pressed={slope == @now.slope} on.click={bench.adjust(:slope(slope))}>

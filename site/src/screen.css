@@ -18,6 +18,8 @@ text { text-anchor: middle; }
 .trace { stroke: #b2ffd6; stroke-width: 3.2; }
 .halo { stroke-width: 11; opacity: 0.26; }
 .afterglow { stroke-width: 3.2; }
+/* These are opaque, so that where several overlap they don't add up to a bright one. */
+.faint { stroke: #1d6b47; stroke-width: 3.2; }
 .notice { fill: var(--trigger); font-size: 32px; }
 .lead-in { fill: var(--glass); opacity: 0.5; }
 
@@ -61,7 +63,7 @@ text { text-anchor: middle; }
 #trigger-state.locked { border-color: var(--phosphor); background: var(--phosphor); color: var(--glass); }
 
 @media (width < 560px) {
-  .trace, .afterglow { stroke-width: 5; }
+  .trace, .afterglow, .faint { stroke-width: 5; }
   .scales { display: grid; grid-template-columns: auto auto; line-height: 1.25; }
   .scales :nth-child(even) { text-align: end; }
 }

@@ -34,6 +34,9 @@ pub view Screen() {
           points={plot.polyline(earlier.heights)}
         />
       }
+      for i, other in bench.faint_sweeps key i {
+        <polyline class="faint" points={plot.polyline(other.heights)}/>
+      }
       if bench.trace is some(trace) {
         if bench.verdict is not none {
           <polygon class="truth" class.blurred={@is_blurred} points={plot.real_signal(trace)}/>

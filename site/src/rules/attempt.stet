@@ -2,9 +2,10 @@
 import ./jobs { Job }
 import ./log { Entry }
 import ./measure { Cursor, Cursors }
+import ./run { bright_sweep }
 import ./settings { Adjustment, Settings }
 import ./shapes { is_one_pulse }
-import ./trace { Source, can_trigger, sweep }
+import ./trace { Source, can_trigger }
 import ./verdict { Verdict, judge, true_value }
 
 pub type Attempt {
@@ -13,6 +14,8 @@ pub type Attempt {
   pub readonly settings: Settings,
   pub readonly cursors: Cursors,
   pub readonly verdict: Verdict? = none,
+  // What the scope's clock said when the answer was handed in.
+  pub readonly judged_at_ms: Int = 0,
   pub readonly replaces_class_signal: Bool = false,
   pub wants_hints: Bool,
 }
@@ -92,8 +95,8 @@ pub fn Attempt.move_cursor(edit self, cursor: Cursor, to: Int) {
   }
 }
 
-// Judges the cursors on the sweep that's armed at this time. Returns false if nothing was judged.
-pub fn Attempt.hand_in(edit self, armed_at: Int) -> Bool {
+// Judges the cursors on the sweep that's bright at this time. Returns false if nothing was judged.
+pub fn Attempt.hand_in(edit self, elapsed_ms: Int) -> Bool {
   // The debrief gives the signal away, so the first answer is the only one.
   claim if old @verdict is not none { not result }
 
@@ -103,21 +106,23 @@ pub fn Attempt.hand_in(edit self, armed_at: Int) -> Bool {
       == ((@settings.mode == :auto or can_trigger(@source, @settings)) and @cursors.a != @cursors.b)
   }
 
-  claim identical(self, Attempt { ..old self, verdict: @verdict })
+  claim identical(self, Attempt { ..old self, verdict: @verdict, judged_at_ms: @judged_at_ms })
   claim if not result { identical(self, old self) }
   claim if result {
     @verdict is some(given)
       and given.trace.source == @source
       and given.trace.settings == @settings
-      and given.trace.armed_at == armed_at
+      and @judged_at_ms == elapsed_ms
+      and bright_sweep(@source, @settings, elapsed_ms) == some(given.trace)
       and given.cursors == @cursors
       and given.quantity == @job.quantity
   }
 
   if @verdict is not none { return false }
-  trace = sweep(@source, @settings, armed_at) else return false
+  trace = bright_sweep(@source, @settings, elapsed_ms) else return false
   given = judge(trace, @job.quantity, @cursors) else return false
   @verdict = given
+  @judged_at_ms = elapsed_ms
   true
 }
 
