@@ -47,7 +47,8 @@ fn explain(flaw: Flaw, remedy: Remedy, trace: Trace) -> Text {
     :unsteady => explain_hopping(remedy, trace)
     :undersampled => explain_sampling(trace)
     :too_narrow => {
-      width = trace.source.signal.detail * points_per_division / trace.settings.time_per_division()
+      timed = trace.source.signal.timed_part()
+      width = timed.width * points_per_division / trace.settings.time_per_division()
       "What you had to time was only {divisions(width)} wide, which is too little to read."
     }
     :out_of_view => explain_view(remedy, trace.settings)

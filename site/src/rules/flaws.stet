@@ -88,7 +88,7 @@ fn is_undersampled(trace: Trace) -> Bool {
 }
 
 fn is_narrow(trace: Trace) -> Bool {
-  trace.source.signal.detail < trace.settings.time_per_division()
+  trace.source.signal.timed_part().width < trace.settings.time_per_division()
 }
 
 // Whether the sweep covers all that the measurement needs: a cycle, both peaks, or a whole pulse.
@@ -99,6 +99,9 @@ pub fn is_in_view(trace: Trace, quantity: Quantity, later_by: Int = 0) -> Bool {
   match quantity {
     :frequency => signal.period <= to - from
     :peak_to_peak => signal.extremes_between(from, to) == signal.extremes
-    :width => from.round_up(signal.period) + signal.detail <= to
+    :width => {
+      pulse = signal.timed_part()
+      (from - pulse.start).round_up(signal.period) + pulse.end() <= to
+    }
   }
 }

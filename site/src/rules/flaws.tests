@@ -1,6 +1,6 @@
 import ./settings { Settings, scales }
 import ./shapes
-import ./signal { Corner, Signal, microsecond, millisecond, millivolt, volt }
+import ./signal { Corner, Pulse, Signal, microsecond, millisecond, millivolt, volt }
 import ./trace { Source, swept }
 
 fn flaws_in(signal: Signal, settings: Settings, quantity: Quantity) -> List<Flaw> {
@@ -89,4 +89,22 @@ test "a missed peak gives way to any flaw that would explain the trace's height"
     [:out_of_view],
     [:wrong_multiplier, :missed_peak],
   ]
+}
+
+// A pulse at the trigger and a later one that's asked for, in microseconds. A sample comes every 8.
+fn pair(first_width: Int, start: Int, width: Int) -> List<Flaw> {
+  pulses = [(0, first_width), (start, width)].map(it => Pulse {
+    start: it.0 * microsecond,
+    width: it.1 * microsecond,
+  })
+
+  chosen = Settings { ..usual, level: volt, holdoff_ms: 5 }
+  source = Source { signal: shapes.burst(20 * millisecond, pulses, 1, 2 * volt), probe: :x1 }
+  flaws_of(swept(source, chosen, armed_at: 10 * millisecond), :width)
+}
+
+test "a burst's sampling goes by its narrowest pulse, and its size and view by the asked one" {
+  expect pair(80, 1000, 200) == [] and pair(79, 1000, 200) == [:undersampled]
+  expect pair(400, 1000, 199) == [:too_narrow]
+  expect pair(400, 1800, 200) == [] and pair(400, 1801, 200) == [:out_of_view]
 }

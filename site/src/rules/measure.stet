@@ -54,7 +54,7 @@ pub fn Quantity.truth(self, signal: Signal) -> Int {
   match self {
     :frequency => frequency_of(signal.period)
     :peak_to_peak => signal.extremes.swing()
-    :width => signal.detail
+    :width => signal.timed_part().width
   }
 }
 

@@ -1,6 +1,8 @@
 // The kinds of signal that turn up on the bench.
 import math { tau }
-import ./signal { Corner, Signal, lies_on_line, never_turns_back, passes_through_its_corners }
+import ./signal {
+  Burst, Corner, Pulse, Signal, lies_on_line, never_turns_back, passes_through_its_corners,
+}
 
 part proofs/shapes
 
@@ -84,6 +86,25 @@ pub fn pulse(period: Int, width: Int, rest: Int, peak: Int) -> Signal {
   pulsing = Signal(corners, period, width)
   proof has_its_width(pulsing, half_edge, rest, peak)
   pulsing
+}
+
+// Pulses from 0 V up to `peak`, of which the first starts at time 0. `asked` is an index into them.
+pub fn burst(period: Int, pulses: [Pulse], asked: Int, peak: Int) -> Signal {
+  narrowest = pulses.map(it => it.width).min() else panic("a burst has pulses")
+
+  // Every edge is as steep as the others, so any level is crossed at the same point of each.
+  half_edge = narrowest / 40
+  var corners = List<Corner>()
+  for i, it in pulses {
+    next_start = pulses.get(i + 1)?.start else period
+    corners.push(Corner { time: it.start, voltage: peak / 2 })
+    corners.push(Corner { time: it.start + half_edge, voltage: peak })
+    corners.push(Corner { time: it.end() - half_edge, voltage: peak })
+    corners.push(Corner { time: it.end() + half_edge, voltage: 0 })
+    corners.push(Corner { time: next_start - half_edge, voltage: 0 })
+  }
+
+  Signal(corners, period, narrowest, burst: Burst { pulses, asked: pulses[asked] })
 }
 
 // A kick at the start of each period, which rings and dies away. Each ring lasts for `cycle`.

@@ -21,3 +21,12 @@ test "a kick dies away, and leaves the line quiet" {
   expect kick.extremes_between(0, 10 * microsecond) == kick.extremes
   expect kick.extremes_between(80 * microsecond, second).swing() == 0
 }
+
+test "each pulse of a burst is as wide at half its height as it was asked to be" {
+  pulses = [Pulse { start: 0, width: 8000 }, Pulse { start: 10_000, width: 4000 }]
+  both = burst(millisecond, pulses, 0, 2 * volt)
+  times = [-100, 0, 100, 7900, 8000, 8100, 9900, 10_000, 10_100, 13_900, 14_000, 14_100]
+  expect times.map(time => both.voltage_at(time))
+    == [0, 1, 2, 2, 1, 0, 0, 1, 2, 2, 1, 0].map(it => it * volt)
+  expect both.detail == 4000 and both.timed_part() == pulses[0]
+}

@@ -26,6 +26,14 @@ pub fn Extremes.include(edit self, voltage: Int) {
   @highest = max(@highest, voltage)
 }
 
+// A pulse's times are at half its height.
+pub data Pulse { start: Phase, width: Phase }
+
+pub fn Pulse.end(self) -> Int { @start + @width }
+
+// Several pulses at the start of each period, and the one whose width is wanted.
+pub data Burst { pulses: List<Pulse>, asked: Pulse }
+
 // A voltage that runs in straight lines from corner to corner, and repeats for ever.
 pub type Signal {
   pub readonly corners: List<Corner>,
@@ -34,8 +42,10 @@ pub type Signal {
   pub readonly detail: Int,
   pub readonly extremes: Extremes,
   pub readonly mean: Int,
+  pub readonly burst: Burst?,
 }
   claim 0 < @detail <= @period
+  claim if @burst is some(burst) { 0 < burst.asked.width <= @period }
   // The first corner is at time 0, and the last is its repeat, one period later.
   claim @corners.size >= 2 and @corners[0].time == 0 and @corners[@corners.size - 1].time == @period
   claim @corners[@corners.size - 1].voltage == @corners[0].voltage
@@ -59,11 +69,17 @@ spec fn twice_the_area_under(corners: [Corner], count: Int) -> Int {
     + (right.time - left.time) * (left.voltage + right.voltage)
 }
 
-pub fn Signal.new(take corners: List<Corner>, period: Int, detail: Int) -> Signal {
+pub fn Signal.new(
+  take corners: List<Corner>,
+  period: Int,
+  detail: Int,
+  take burst: Burst? = none,
+) -> Signal {
   require corners.size > 0 and corners[0].time == 0 and corners[corners.size - 1].time < period
   require every i in 1..corners.size { corners[i - 1].time < corners[i].time }
   require 0 < detail <= period
-  claim result.period == period and result.detail == detail
+  require if burst is some(given) { 0 < given.asked.width <= period }
+  claim result.period == period and result.detail == detail and result.burst == old burst
   claim result.corners.size == old corners.size + 1
   claim every i, corner in old corners { result.corners[i] == corner }
 
@@ -78,8 +94,11 @@ pub fn Signal.new(take corners: List<Corner>, period: Int, detail: Int) -> Signa
   }
 
   proof area_is_bounded(corners, corners.size, extremes.lowest, extremes.highest)
-  Signal { corners, period, detail, extremes, mean: twice_the_area / (2 * period) }
+  Signal { corners, period, detail, extremes, mean: twice_the_area / (2 * period), burst }
 }
+
+// What the cursors have to span to time it. Except in a burst, that's its finest detail.
+pub fn Signal.timed_part(self) -> Pulse { @burst?.asked else Pulse { start: 0, width: @detail } }
 
 // The voltage on the straight line between two corners, rounded toward the first.
 pub spec fn on_line(left: Corner, right: Corner, phase: Int) -> Int {

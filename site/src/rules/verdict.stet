@@ -61,7 +61,7 @@ spec fn is_well_placed(cursors: Cursors, quantity: Quantity, trace: Trace) -> Bo
       and (low - bottom).abs() <= 1
       and (high - top).abs() <= 1
     :frequency => ((high - low) * division - 100 * signal.period).abs() <= 4 * division
-    :width => ((high - low) * division - 100 * signal.detail).abs() <= 4 * division
+    :width => ((high - low) * division - 100 * true_value(:width, signal)).abs() <= 4 * division
   }
 }
 
@@ -69,7 +69,7 @@ pub spec fn true_value(quantity: Quantity, signal: Signal) -> Int {
   match quantity {
     :frequency => 1_000_000_000_000 / signal.period
     :peak_to_peak => signal.extremes.highest - signal.extremes.lowest
-    :width => signal.detail
+    :width => if signal.burst is some(burst) { burst.asked.width } else { signal.detail }
   }
 }
 
