@@ -1,4 +1,4 @@
-// An oscilloscope to practice on, with eight signals to measure.
+// An oscilloscope to practice on, with ten signals to measure.
 import icons { Icon }
 import widgets/tabs
 import widgets/tooltips

@@ -87,7 +87,7 @@ fn truth_of(job: Job, seed: Int) -> Int { job.quantity.truth(job.source(seed).si
 fn draw_log(told: [Job], seed: Int, edit rng: random.Rng) -> List<Entry> {
   var entries = List<Entry>()
   for own in Job.all {
-    (answer, other) = (truth_of(own, seed), Job.all[(Int(own) + rng.between(1, 7)) % 8])
+    (answer, other) = (truth_of(own, seed), Job.all[(Int(own) + rng.between(1, 9)) % 10])
     var logged: List<(Job, Int)> = [(own, answer - 1), (own, answer + 1), (other, answer)]
     if told.has(own) { logged.push((own, answer)) }
     for (job, truth) in logged {
@@ -102,7 +102,7 @@ fn draw_log(told: [Job], seed: Int, edit rng: random.Rng) -> List<Entry> {
 // A run takes a second or two, so the seeds are fixed.
 test "whatever is logged, a job has the seed's signal exactly when its answer hasn't been shown" {
   set_time_limit(120s)
-  seed = each(0..8)
+  seed = each(0..10)
   var rng = random.new(seed), told: List<Job> = copy Job.all
   rng.shuffle(edit told)
   told.truncate(seed + 1)

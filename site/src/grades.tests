@@ -2,7 +2,7 @@
 import test_tabs { BrowserTab, css }
 import ./helpers { drawn_heights, hand_in, start_job, text_of, turn_to }
 import ./rules/jobs { Job }
-import ./rules/reading { careful_cursors }
+import ./rules/reading { careful_cursors, search_from }
 import ./rules/remedies { sound_trace }
 import ./rules/settings { Settings }
 
@@ -47,7 +47,7 @@ test "the debrief, the logbook and the tabs only trust a right number from a sou
   sound = sound_trace(job, 7)
   tab = start_job(job.title)
   dial_in(tab, sound.settings)
-  careful = careful_cursors(drawn_heights(tab), job.quantity)
+  careful = careful_cursors(drawn_heights(tab), job.quantity, from: search_from(sound))
 
   var chosen = copy sound.settings, gap = careful.gap()
   if condition == :clipped { chosen.position = 40 }
@@ -75,7 +75,7 @@ test "the debrief, the logbook and the tabs only trust a right number from a sou
   done = if grade == "Trusted" { 1 } else { 0 }
   expect tab.count(css(".job-number.done")) == done
   tab.click("Logbook")
-  expect text_of(tab, "#tally") == "{done} of 8 jobs trusted, {done} at the first try."
+  expect text_of(tab, "#tally") == "{done} of 10 jobs trusted, {done} at the first try."
   expect text_of(tab, "tbody strong") == grade
     and tab.count(css("tbody tr"), showing: job.title) == 1
 }

@@ -7,7 +7,7 @@ with test_tabs
 test "the logbook starts empty" {
   tab = open_tab("/")
   tab.click("Logbook")
-  expect text_of(tab, "#tally") == "0 of 8 jobs trusted, 0 at the first try."
+  expect text_of(tab, "#tally") == "0 of 10 jobs trusted, 0 at the first try."
   expect tab.is_visible("Each answer that you hand in will be noted here.")
 }
 
@@ -23,7 +23,7 @@ test "answers from two tabs outlast a reload, and only a trusted one finishes it
   expect first.count(css(".job-number.done")) == 1
   expect text_of(first, "#job-card h2") == "Guitar pedal"
   first.click("Logbook")
-  expect text_of(first, "#tally") == "1 of 8 jobs trusted, 0 at the first try."
+  expect text_of(first, "#tally") == "1 of 10 jobs trusted, 0 at the first try."
   expect first.texts(css("tbody tr", showing: "Test tone"))
     == ["2 Test tone 833 Hz 861 Hz Trusted", "1 Test tone 870 Hz 861 Hz Flagged Level at 3.20 V"]
 }
@@ -125,7 +125,7 @@ test "whatever else is in the list, each readable answer is kept and counted" (i
   (done, at_first) = (log.count_done(kept), log.count_done_first_time(kept))
   expect tab.count(css(".job-number.done")) == done
   tab.click("Logbook")
-  expect text_of(tab, "#tally") == "{done} of 8 jobs trusted, {at_first} at the first try."
+  expect text_of(tab, "#tally") == "{done} of 10 jobs trusted, {at_first} at the first try."
   expect text_of(tab, "#unread") == match items.size - kept.size {
     0 => ""
     1 => "1 saved entry couldn't be read."
@@ -147,7 +147,7 @@ fn finish_job(tab: BrowserTab, keys: [Str], turns: [(Str, Int)], a: Int, b: Int)
   tab.click("Next job")
 }
 
-test "all eight jobs can be finished in turn" {
+test "all ten jobs can be finished in turn" {
   set_time_limit(120s)
   tab = start_job("Test tone")
   finish_job(tab, [], [("Level", -30)], 520, 750)
@@ -158,7 +158,10 @@ test "all eight jobs can be finished in turn" {
   finish_job(tab, ["AC"], [("Volts/div", -7)], 260, -300)
   finish_job(tab, ["Normal", "Falling"], [("Level", 20), ("Time/div", -8)], 0, 760)
   finish_job(tab, ["Normal", "×100"], [("Volts/div", 2), ("Time/div", -5)], 360, -260)
-  expect text_of(tab, ".finished") == "The bench is clear: 8 of 8 jobs trusted, 8 at the first try."
+  finish_job(tab, [], [("Holdoff", 20)], 0, 340)
+  finish_job(tab, [], [("Delay", 32)], 200, 350)
+  expect text_of(tab, ".finished")
+    == "The bench is clear: 10 of 10 jobs trusted, 10 at the first try."
 }
 
 test "the largest voltage that a saved log can hold is shown" {
@@ -171,4 +174,17 @@ test "the largest voltage that a saved log can hold is shown" {
   tab.visit("/")
   tab.click("Logbook")
   expect text_of(tab, "tbody tr") == "1 Guitar pedal 1.00 MV 5.00 µV Misled"
+}
+
+test "a logbook from when there were eight jobs keeps them all, and the page opens on Remote" {
+  entries = ["tone", "pedal", "motor", "sonar", "servo", "supply", "reset", "relay"].map(
+    name => `{"job":"` + name + `","answer":1000,"truth":1001,"grade":"trusted","misled_by":[]}`
+  )
+  tab = open_blank_tab()
+  tab.store(:local, "logbook", "[{entries.join(",")}]")
+  tab.visit("/")
+  expect text_of(tab, "#job-card h2") == "Remote" and tab.count(css(".finished")) == 0
+  tab.click("Logbook")
+  expect text_of(tab, "#unread, #tally") == "8 of 10 jobs trusted, 8 at the first try."
+  expect tab.count(css("tbody strong")) == 8
 }

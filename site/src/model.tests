@@ -330,7 +330,7 @@ test "the page shows each job's own signal, settings and verdict, whatever is do
     model.wander(tab, edit rng)
 
     // None of that touches another job, or is lost by looking at one.
-    other = Job.all[(Int(job) + rng.between(1, 7)) % 8]
+    other = Job.all[(Int(job) + rng.between(1, 9)) % 10]
     open_job(tab, other.title)
     Model(other, seed).check(tab)
     open_job(tab, job.title)

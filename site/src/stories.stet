@@ -11,6 +11,8 @@ pub table story(job: Job) -> Str {
   :supply => "An amplifier hums, though its 12 V supply looks perfectly flat. Something small is riding on top of it."
   :reset  => "A board restarts itself once or twice a second. Its 3.3 V reset line may be dipping, for a few millionths of a second."
   :relay  => "Once or twice a second a relay opens, and its coil kicks back hard. Nothing on the scope has been set for it."
+  :remote => "A television ignores its remote, whose bursts should each open with one long pulse. The scope says Triggered, but nothing stands still."
+  :reply  => "A controller calls a sensor with four quick pulses, and after a pause the sensor replies with a fifth. Its width is the sensor's reading."
 }
 
 pub table question(job: Job) -> Str {
@@ -22,6 +24,8 @@ pub table question(job: Job) -> Str {
   :supply => "How large is the ripple, peak to peak?"
   :reset  => "How wide is the glitch?"
   :relay  => "How large is the kick, peak to peak?"
+  :remote => "How wide is the burst's first pulse?"
+  :reply  => "How wide is the fifth pulse?"
 }
 
 pub table moral(job: Job) -> Str {
@@ -33,6 +37,8 @@ pub table moral(job: Job) -> Str {
   :supply => "AC coupling takes away the steady voltage, so that you can magnify what's left."
   :reset  => "Auto shows what usually happens, and Normal waits for what you asked to see."
   :relay  => "A peak can be lost off the screen, between two samples, or before the sweep. You caught this one."
+  :remote => "Triggered isn't the same as steady. Holdoff sits out the rest of a burst, so that every sweep starts on its first pulse."
+  :reply  => "You needn't trigger on what you measure. Trigger on something that you can rely on, and let Delay take you there."
 }
 
 pub table method(quantity: Quantity) -> Str {

@@ -4,7 +4,7 @@ import ./log { Entry }
 import ./measure { Cursor, Cursors }
 import ./run { bright_sweep }
 import ./settings { Adjustment, Settings }
-import ./shapes { is_one_pulse }
+import ./shapes { has_true_width }
 import ./trace { Source, can_trigger }
 import ./verdict { Verdict, judge, true_value }
 
@@ -20,8 +20,8 @@ pub type Attempt {
   pub wants_hints: Bool,
 }
   claim @source.probe == @job.probe
-  // A width is judged against the signal's detail, which has to be the width of a real pulse.
-  claim if @job.quantity == :width { is_one_pulse(@source.signal) }
+  // A width is judged against that of a real pulse.
+  claim if @job.quantity == :width { has_true_width(@source.signal) }
   // Whatever is done afterward, a verdict is about this signal and what this job asks for.
   claim if @verdict is some(given) {
     given.trace.source == @source and given.quantity == @job.quantity

@@ -3,7 +3,7 @@ import random
 import ./measure { Quantity }
 import ./settings { Probe, Settings, scales }
 import ./shapes
-import ./signal { Signal, microsecond, millisecond, millivolt, volt }
+import ./signal { Pulse, Signal, microsecond, millisecond, millivolt, volt }
 import ./trace { Source }
 
 pub table Job | title: Str     | quantity: Quantity | probe: Probe {
@@ -15,6 +15,8 @@ pub table Job | title: Str     | quantity: Quantity | probe: Probe {
   supply      | "Ripple"       | :peak_to_peak      | :x1
   reset       | "Glitch"       | :width             | :x10
   relay       | "Relay kick"   | :peak_to_peak      | :x100
+  remote      | "Remote"       | :width             | :x1
+  reply       | "Reply"        | :width             | :x1
 }
 
 pub fn Job.number(self) -> Int { Int(self) + 1 }
@@ -22,7 +24,7 @@ pub fn Job.number(self) -> Int { Int(self) + 1 }
 // Each seed gives a different signal of the job's kind, so an answer can't be learned by heart.
 pub fn Job.source(self, seed: Int) -> Source {
   claim result.probe == @probe
-  claim if @quantity == :width { shapes.is_one_pulse(result.signal) }
+  claim if @quantity == :width { shapes.has_true_width(result.signal) }
 
   var rng = random.new(seed)
   Source { signal: @signal(edit rng), probe: @probe }
@@ -54,7 +56,26 @@ fn Job.signal(self, edit rng: random.Rng) -> Signal {
       (period, cycle) = (rng.between(500, 900) * millisecond, rng.between(11_000, 20_000))
       shapes.ringing_kick(period, cycle, rng.between(140, 230) * volt)
     }
+    :remote => shapes.burst(45 * millisecond, remote_pulses(edit rng), 0, 5 * volt)
+    :reply => shapes.burst(20 * millisecond, reply_pulses(edit rng), 4, 5 * volt)
   }
+}
+
+// A long pulse, and then twelve that spell out a key. There are always some of each width.
+fn remote_pulses(edit rng: random.Rng) -> List<Pulse> {
+  first = Pulse { start: 0, width: rng.between(1200, 1900) * microsecond }
+  narrow_count = rng.between(3, 9)
+  var widths = List.filled_by(12, i => if i < narrow_count { 500 } else { 900 })
+  rng.shuffle(edit widths)
+  [first] + List.filled_by(12, i => Pulse {
+    start: (3000 + 1500 * i) * microsecond,
+    width: widths[i] * microsecond,
+  })
+}
+
+fn reply_pulses(edit rng: random.Rng) -> List<Pulse> {
+  calls = List.filled_by(4, i => Pulse { start: 200 * i * microsecond, width: 120 * microsecond })
+  calls + [Pulse { start: 900 * microsecond, width: rng.between(55_000, 85_000) }]
 }
 
 pub fn Job.first_settings(self) -> Settings {
@@ -67,5 +88,7 @@ pub fn Job.first_settings(self) -> Settings {
     :supply => scales(5 * volt, 5 * millisecond)
     :reset => Settings { ..scales(100 * millivolt, 200 * microsecond), multiplier: :x10 }
     :relay => Settings { ..scales(100 * millivolt, 200 * microsecond), level: 200 * millivolt }
+    :remote => Settings { ..scales(2 * volt, 500 * microsecond), level: 2600 * millivolt }
+    :reply => Settings { ..scales(2 * volt, 50 * microsecond), level: 2600 * millivolt }
   }
 }

@@ -10,15 +10,25 @@ import ./verdict { Verdict, judge }
 
 // Hands in what a careful person would, going only by what's drawn.
 pub fn read_carefully(trace: Trace, quantity: Quantity) -> Verdict {
-  judge(trace, quantity, careful_cursors(trace.heights, quantity)) else panic("the trace is flat")
+  judge(trace, quantity, careful_cursors(trace.heights, quantity, from: search_from(trace)))
+    else panic("the trace is flat")
 }
 
-pub fn careful_cursors(heights: [Int], quantity: Quantity) -> Cursors {
+// She finds a burst's asked pulse by the time from the trigger, and looks on from the gap before
+// it.
+pub fn search_from(trace: Trace) -> Int {
+  signal = trace.source.signal
+  asked = signal.burst?.asked else return -40
+  start = (trace.time_of(0) - asked.start).round_up(signal.period) + asked.start
+  100 * (start - signal.detail / 2 - trace.time_of(10)) / trace.settings.time_per_division()
+}
+
+pub fn careful_cursors(heights: [Int], quantity: Quantity, from: Int = -40) -> Cursors {
   (low, high) = (heights.min() else 0, heights.max() else 0)
   match quantity {
     :peak_to_peak => Cursors { a: low, b: high }
     :width => {
-      var edges = places_at(heights, F64(low + high) / 2.0)
+      var edges = places_at(heights, F64(low + high) / 2.0).filter(place => place >= from)
 
       // An edge that's just halfway as the sweep ends can still be seen.
       if (2 * heights[heights.size - 1] - low - high).abs() <= 2 { edges.push(1000) }
@@ -58,6 +68,13 @@ fn centered(source: Source, scaled: Settings, part: u8, slope: Slope) -> Trace? 
   chosen.turn_position(-source.height_of(chosen, extremes.lowest + extremes.swing() / 2) / 10)
   at_tip = extremes.lowest + extremes.swing() * (Int(part) + 1) / 257
   chosen.level = (at_tip - source.signal.mean) / source.probe.factor
+  if source.signal.burst is some(burst) {
+    // The asked pulse is brought to about a division from the left edge, if Delay can reach it.
+    chosen.holdoff_ms = 25
+    trigger = if slope == :rising { 0 } else { burst.pulses[0].width }
+    chosen.turn_delay((burst.asked.start - trigger) / chosen.delay_per_click() - 2)
+  }
+
   sweep(source, chosen, source.signal.period / 2)
 }
 

@@ -184,7 +184,8 @@ fn steady_holdoffs(source: Source, settings: Settings) -> List<Int> {
 fn remedy_for_view(trace: Trace, quantity: Quantity) -> Remedy {
   // Until Delay is turned, the jobs that are there to teach another control blame that one.
   delay = trace.settings.delay_time()
-  if delay != 0 and nearest(delays_with_view(trace, quantity), delay) is some(better) {
+  may_blame_delay = delay != 0 or trace.source.signal.burst is not none
+  if may_blame_delay and nearest(delays_with_view(trace, quantity), delay) is some(better) {
     return if better > delay { :more_delay } else { :less_delay }
   }
 
@@ -202,17 +203,28 @@ fn remedy_for_view(trace: Trace, quantity: Quantity) -> Remedy {
   if is_late { :start_sooner } else { :sweep_slower }
 }
 
-// The time at each click of Delay that would bring what's measured into view.
+// The time at each click of Delay that would bring what's measured into view. A click that no
+// Holdoff could steady is left out, or the advice for that would turn Delay straight back.
 fn delays_with_view(trace: Trace, quantity: Quantity) -> List<Int> {
   var delays = List<Int>()
   for clicks in first_delay_click..=last_delay_click {
-    delay = clicks * trace.settings.delay_per_click()
-    if is_in_view(trace, quantity, later_by: delay - trace.settings.delay_time()) {
-      delays.push(delay)
+    var turned = copy trace.settings
+    turned.turn_delay(clicks)
+    later_by = turned.delay_time() - trace.settings.delay_time()
+    if is_in_view(trace, quantity, later_by: later_by) and can_be_steadied(trace.source, turned) {
+      delays.push(turned.delay_time())
     }
   }
 
   delays
+}
+
+fn can_be_steadied(source: Source, settings: Settings) -> Bool {
+  for holdoff_ms in 0..=longest_holdoff_ms {
+    if not hops(source, Settings { ..settings, holdoff_ms }) { return true }
+  }
+
+  false
 }
 
 // Of two that are as near, this is the lower.

@@ -132,7 +132,7 @@ test "the advice for a job's first screen names the setting that was left wrong"
     Job.all.filter_map(job => next_remedy(job.source(seed), job.first_settings(), job.quantity))
   expect advice == [
     :lower_level, :more_volts, :match_probe, :sweep_faster, :flip_slope, :block_dc, :raise_level,
-    :match_probe,
+    :match_probe, :more_holdoff, :more_holdoff,
   ]
 }
 
@@ -185,4 +185,17 @@ test servo_advice {
   500 * microsecond, 27  => some(:less_delay)
   500 * microsecond, 28  => some(:more_delay)
   100 * microsecond, -10 => some(:sweep_slower)
+}
+
+// The first pulse is next in view at about 82 ms, but from 80 ms on, a sweep ends inside a burst.
+test "the advice doesn't lead to a Delay that no Holdoff can steady" {
+  settings = Settings {
+    ..Job.remote.first_settings(),
+    time_step: 12,
+    delay: :after(each(63_500_001, 70 * millisecond)),
+  }
+
+  expect next_remedy(Job.remote.source(0), settings, :width) == :less_delay
+  mended = put_right(Muddle { job: :remote, seed: 0, settings, level_clicks: 13 })
+  expect mended.settings.delay_time() == 45 * millisecond
 }

@@ -62,16 +62,15 @@ pub spec fn is_one_pulse(signal: Signal) -> Bool {
 // A swing may be an odd number of microvolts, so halfway is only exact to a half of one.
 spec fn is_pulse_toward(signal: Signal, direction: Int) -> Bool {
   every time in 0..signal.period {
-    past_half =
-      direction * (2 * signal.voltage_at(time) - signal.extremes.lowest - signal.extremes.highest)
-    (time > signal.detail or past_half >= -1) and (0 < time < signal.detail or past_half <= 1)
+    beyond = direction * past_half(signal, time)
+    (time > signal.detail or beyond >= -1) and (0 < time < signal.detail or beyond <= 1)
   }
 }
 
 // One pulse at the start of each period. It's halfway from `rest` to `peak` at time 0, and again at
 // `width`, which is the signal's detail.
 pub fn pulse(period: Int, width: Int, rest: Int, peak: Int) -> Signal {
-  claim result.period == period and result.detail == width
+  claim result.period == period and result.detail == width and result.burst is none
   claim result.extremes.lowest == min(rest, peak) and result.extremes.highest == max(rest, peak)
   claim if rest != peak { is_one_pulse(result) }
 
@@ -88,8 +87,39 @@ pub fn pulse(period: Int, width: Int, rest: Int, peak: Int) -> Signal {
   pulsing
 }
 
+// What's timed is a real pulse: either the signal's only one, or one of its burst.
+pub spec fn has_true_width(signal: Signal) -> Bool {
+  match signal.burst {
+    none => is_one_pulse(signal)
+    some(given) => is_made_of(signal, given.pulses) and given.pulses.has(given.asked)
+  }
+}
+
+// The signal is above halfway during each pulse, and below it until the next. Its detail is the
+// narrowest of them.
+spec fn is_made_of(signal: Signal, pulses: [Pulse]) -> Bool {
+  signal.extremes.lowest < signal.extremes.highest
+    and (every it in pulses { signal.detail <= it.width })
+    and (any it in pulses { signal.detail == it.width })
+    and every i in 0..pulses.size {
+      next_start = if i + 1 < pulses.size { pulses[i + 1].start } else { signal.period }
+      (every time in pulses[i].start..=pulses[i].start + pulses[i].width {
+        past_half(signal, time) >= -1
+      })
+        and every time in pulses[i].start + pulses[i].width..=next_start {
+          past_half(signal, time) <= 1
+        }
+    }
+}
+
+spec fn past_half(signal: Signal, time: Int) -> Int {
+  2 * signal.voltage_at(time) - signal.extremes.lowest - signal.extremes.highest
+}
+
 // Pulses from 0 V up to `peak`, of which the first starts at time 0. `asked` is an index into them.
 pub fn burst(period: Int, pulses: [Pulse], asked: Int, peak: Int) -> Signal {
+  claim if peak > 0 { has_true_width(result) }
+
   narrowest = pulses.map(it => it.width).min() else panic("a burst has pulses")
 
   // Every edge is as steep as the others, so any level is crossed at the same point of each.
