@@ -1,3 +1,4 @@
+import random
 import ./jobs { Job }
 import ./reading { read_carefully }
 import ./run { bright_sweep }
@@ -79,6 +80,22 @@ test "from any settings, the advice leads to a trace that gives the right answer
     later = bright_sweep(trace.source, trace.settings, elapsed_ms) else panic("it's blank")
     expect flaws_of(later, quantity) == []
   }
+}
+
+// Generated settings lean toward the knobs' ends, and the advice for Delay could loop anywhere.
+test "from any Delay and Holdoff, the advice leads to a sound trace" (seed: u32) {
+  set_time_limit(120s)
+  var rng = random.new(seed)
+  job = Job.all[rng.below(Job.all.size)]
+  var settings = sound_trace(job, seed).settings
+  level_clicks = i8(settings.level_clicks() + rng.between(-25, 25) * rng.below(2))
+  settings.turn_time(settings.time_step + rng.between(-4, 6))
+  settings.turn_delay(rng.between(-20, 200) / rng.between(1, 3))
+  settings.turn_time(settings.time_step + rng.between(-3, 1))
+  settings.turn_holdoff(rng.between(0, 100) * rng.below(2))
+  settings.slope = Slope.all[rng.below(2)]
+  mended = put_right(Muddle { job, seed, settings, level_clicks })
+  expect read_carefully(mended, job.quantity).grade == :trusted
 }
 
 // Random settings seldom miss a peak, and a faster sweep mustn't then be sent back as too short.
