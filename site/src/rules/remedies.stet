@@ -162,22 +162,22 @@ fn is_crossed(source: Source, settings: Settings) -> Bool {
 }
 
 fn remedy_for_hopping(trace: Trace) -> Remedy {
-  now = trace.settings.holdoff_ms
-  if nearest(steady_holdoffs(trace.source, trace.settings), now) is some(better) {
-    return if better > now { :more_holdoff } else { :less_holdoff }
+  if steady_holdoff(trace.source, trace.settings) is some(better) {
+    return if better > trace.settings.holdoff_ms { :more_holdoff } else { :less_holdoff }
   }
 
   // The sweep ends so late that Holdoff can't put off the next one for long enough.
   if trace.settings.delay_time() > 0 { :less_delay } else { :sweep_faster }
 }
 
-fn steady_holdoffs(source: Source, settings: Settings) -> List<Int> {
-  var holdoffs = List<Int>()
-  for holdoff_ms in 0..=longest_holdoff_ms {
-    if not hops(source, Settings { ..settings, holdoff_ms }) { holdoffs.push(holdoff_ms) }
-  }
-
-  holdoffs
+fn steady_holdoff(source: Source, settings: Settings) -> Int? {
+  nearest_click(
+    0,
+    longest_holdoff_ms,
+    1,
+    settings.holdoff_ms,
+    holdoff_ms => not hops(source, Settings { ..settings, holdoff_ms }),
+  )
 }
 
 // A sweep misses something either because it starts too late, or because it ends too soon.
@@ -185,7 +185,7 @@ fn remedy_for_view(trace: Trace, quantity: Quantity) -> Remedy {
   // Until Delay is turned, the jobs that are there to teach another control blame that one.
   delay = trace.settings.delay_time()
   may_blame_delay = delay != 0 or trace.source.signal.burst is not none
-  if may_blame_delay and nearest(delays_with_view(trace, quantity), delay) is some(better) {
+  if may_blame_delay and delay_with_view(trace, quantity) is some(better) {
     return if better > delay { :more_delay } else { :less_delay }
   }
 
@@ -203,29 +203,24 @@ fn remedy_for_view(trace: Trace, quantity: Quantity) -> Remedy {
   if is_late { :start_sooner } else { :sweep_slower }
 }
 
-// The time at each click of Delay that would bring what's measured into view. A click that no
-// Holdoff could steady is left out, or the advice for that would turn Delay straight back.
-fn delays_with_view(trace: Trace, quantity: Quantity) -> List<Int> {
-  var delays = List<Int>()
-  for clicks in first_delay_click..=last_delay_click {
+// The time at the nearest click of Delay that would bring what's measured into view. A click that
+// no Holdoff could steady doesn't count, or the advice for that would turn Delay straight back.
+fn delay_with_view(trace: Trace, quantity: Quantity) -> Int? {
+  (now, click) = (trace.settings.delay_time(), trace.settings.delay_per_click())
+  clicks = try nearest_click(first_delay_click, last_delay_click, click, now, tried => {
     var turned = copy trace.settings
-    turned.turn_delay(clicks)
-    later_by = turned.delay_time() - trace.settings.delay_time()
-    if is_in_view(trace, quantity, later_by: later_by) and can_be_steadied(trace.source, turned) {
-      delays.push(turned.delay_time())
-    }
-  }
+    turned.turn_delay(tried)
+    is_in_view(trace, quantity, later_by: turned.delay_time() - now)
+      and steady_holdoff(trace.source, turned) is not none
+  })
 
-  delays
+  clicks * click
 }
 
-fn can_be_steadied(source: Source, settings: Settings) -> Bool {
-  for holdoff_ms in 0..=longest_holdoff_ms {
-    if not hops(source, Settings { ..settings, holdoff_ms }) { return true }
-  }
-
-  false
+// Of a knob's clicks that work, the one that's nearest to `now`, or the lower on a tie.
+fn nearest_click(first: Int, last: Int, click: Int, now: Int, works: fn(Int) -> Bool) -> Int? {
+  List
+    .filled_by(last - first + 1, i => first + i)
+    .sorted_by(it => ((it * click - now).abs(), it))
+    .first_where(works)
 }
-
-// Of two that are as near, this is the lower.
-fn nearest(choices: [Int], now: Int) -> Int? { choices.min_by(it => ((it - now).abs(), it)) }
