@@ -15,6 +15,7 @@
   --trigger: #ffb040;
   --cursor: #6fd3ff;
   --truth: #ff7ac3;
+  --asked: #ffffff4d;
 }
 
 body { background: radial-gradient(ellipse at 55% 25%, #2a373d, var(--bench) 75%) no-repeat var(--bench); }
@@ -70,5 +71,7 @@ p { margin-block: 0; }
 .grade-trusted { color: #17744d; }
 .grade-flagged { color: #9c5400; }
 .grade-misled, .grade-misread { color: #b3261e; }
+
+.asked { fill: var(--asked); }
 
 [data-tip] { cursor: help; }

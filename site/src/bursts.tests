@@ -128,3 +128,48 @@ test "Reply's Delay keeps its time on a faster sweep, even beyond the knob's end
   turn(tab, "Delay", -1)
   expect shown_on(tab, "Delay") == "497.5 µs"
 }
+
+// The left and the width of each shaded pulse.
+fn shaded(tab: BrowserTab, picture: Str) -> List<(Int, Int)> {
+  List.filled_by(tab.count(css("{picture} .asked")), i => {
+    band = css("{picture} > rect.asked:nth-of-type({i + 1})")
+    [left, width] = ["x", "width"].filter_map(name => tab.attribute(band, name)?.to_int())
+      else panic("it's a rectangle")
+    (left, width)
+  })
+}
+
+test "the debrief shades the asked pulse in the whole burst, and on the screen if it's there" {
+  tab = start_job("Reply")
+  turn(tab, "Delay", 32)
+  expect tab.count(css(".asked")) == 0
+  tab.click("Hand in")
+  expect text_of(tab, "figcaption span")
+    == "1.17 ms of real signal | 147 samples of yours | The pulse that you were asked for"
+
+  // The close-up is 520 wide, and starts 97.6 µs before the burst.
+  expect shaded(tab, ".close-up svg") == [(442, 34)] and shaded(tab, "#display") == [(200, 152)]
+  for (clicks, on_screen) in [(38, [(-40, 92)]), (17, [(950, 50)])] {
+    turn_to(tab, "Delay", clicks)
+    expect shaded(tab, "#display") == on_screen
+  }
+
+  turn_to(tab, "Delay", 0)
+  expect shaded(tab, "#display") == [] and shaded(tab, ".close-up svg") == [(442, 34)]
+}
+
+test "each of Remote's first pulses is shaded, and a later sweep's first pulse isn't" {
+  tab = start_job("Remote")
+  wait(600ms)
+  tab.click("Hand in")
+  expect shaded(tab, "#display") == [] and shaded(tab, ".close-up svg").size == 1
+  turn(tab, "Time/div", 3)
+  turn(tab, "Holdoff", 70)
+  expect shaded(tab, "#display") == [(0, 34), (900, 34)]
+}
+
+test "a job without a burst has nothing shaded" {
+  tab = start_job("Servo")
+  tab.click("Hand in")
+  expect tab.count(css(".asked, .pointed-out")) == 0
+}

@@ -16,6 +16,9 @@ pub view CloseUp(trace: Trace) {
       role="img"
       aria-label="The real signal, and your samples of it"
     >
+      if @framed.asked is some((left, right)) {
+        <rect class="asked" x={left} y="-10" width={right - left} height={framing.height + 20}/>
+      }
       <polygon points={@framed.outline}/>
       <polyline points={@samples.map(((x, y)) => "{x},{y}").join(" ")}/>
       if @samples.size <= most_dots {
@@ -25,6 +28,9 @@ pub view CloseUp(trace: Trace) {
     <figcaption>
       <span class="signal">"{units.seconds(@framed.duration)} of real signal"</span>
       <span class="samples">"{@samples.size.with_noun("sample")} of yours"</span>
+      if @framed.asked is not none {
+        <span class="pointed-out">"The pulse that you were asked for"</span>
+      }
     </figcaption>
   </figure>
 }

@@ -9,8 +9,9 @@ pub const height = 170
 // Any more cycles than this would blur together.
 const most_cycles = 20
 
-// `samples` has the x and y of each sample that falls in the picture.
-pub data Framed { duration: Int, outline: Text, samples: List<(Int, Int)> }
+// `samples` has the x and y of each sample that falls in the picture. In a burst, `asked` has the
+// left and right of the pulse that was asked for.
+pub data Framed { duration: Int, outline: Text, samples: List<(Int, Int)>, asked: (Int, Int)? }
 
 pub fn frame(trace: Trace) -> Framed {
   signal = trace.source.signal
@@ -28,7 +29,12 @@ pub fn frame(trace: Trace) -> Framed {
   })
 
   samples = shown.map(((time, voltage)) => (time * width / duration, y_of(range, voltage)))
-  Framed { duration, outline, samples }
+  asked = signal.burst.map(burst => {
+    start = (burst.asked.start - from).floor_mod(signal.period)
+    (start * width / duration, (start + burst.asked.width) * width / duration)
+  })
+
+  Framed { duration, outline, samples, asked }
 }
 
 // When the picture starts, and how long it lasts.
@@ -38,9 +44,12 @@ fn time_window(trace: Trace) -> (Int, Int) {
   // A line that's mostly quiet is framed round the event that's nearest to the sweep's middle,
   // since that's the one that the sweep saw most of.
   if signal.period > 5 * signal.detail {
+    last_pulse = signal.burst?.pulses.last()
+    length = last_pulse?.end() else signal.detail
     middle = trace.time_of(sample_count / 2)
-    event = (middle + (signal.period - signal.detail) / 2).round_down(signal.period)
-    return (event - signal.detail, 5 * signal.detail)
+    event = (middle + (signal.period - length) / 2).round_down(signal.period)
+    if last_pulse is not none { return (event - length / 10, length * 6 / 5) }
+    return (event - length, 5 * length)
   }
 
   // A false wave takes a good many samples to show itself.

@@ -1,7 +1,7 @@
 // Turns traces into SVG. Its units are the screen's points, but its y axis points down.
 import ./rules/measure { Cursor, Cursors, Quantity, lead_in_width, points_per_sample }
 import ./rules/settings { screen_top, screen_width }
-import ./rules/trace { Source, Trace, lead_in_samples }
+import ./rules/trace { Source, Trace, lead_in_samples, sample_count }
 
 // The drawing has a margin round the graticule, for the markers.
 pub const left = -lead_in_width - 40
@@ -68,6 +68,24 @@ pub fn real_signal(trace: Trace) -> Text {
       y_of(as_labeled.height_of(chosen, found.lowest)),
     )
   })
+}
+
+// The left and right of each showing of a burst's asked pulse, as far as it's on the screen.
+pub fn asked_pulses(trace: Trace) -> List<(Int, Int)> {
+  signal = trace.source.signal
+  asked = signal.burst?.asked else return []
+  (from, to) = (trace.time_of(0), trace.time_of(sample_count - 1))
+  var spans = List<(Int, Int)>()
+  for start in (from - asked.end()).round_up(signal.period) + asked.start..to by signal.period {
+    spans.push((x_at(trace, max(start, from)), x_at(trace, min(start + asked.width, to))))
+  }
+
+  spans
+}
+
+fn x_at(trace: Trace, time: Int) -> Int {
+  point = trace.settings.time_across(1)
+  (time - trace.time_of(lead_in_samples) + point / 2).floor_div(point)
 }
 
 // What's far outside the drawing is brought nearer, since browsers draw huge shapes badly.

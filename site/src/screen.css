@@ -24,6 +24,7 @@ text { text-anchor: middle; }
 .lead-in { fill: var(--glass); opacity: 0.5; }
 
 .truth { fill: var(--truth); stroke: var(--truth); stroke-width: 9; stroke-linejoin: round; opacity: 0.62; }
+.asked { opacity: 0.5; }
 .revealed .halo { stroke: var(--glass); stroke-width: 5; opacity: 0.8; }
 .revealed .trace { stroke: var(--phosphor); }
 .blurred { stroke-width: 1; opacity: 0.45; }

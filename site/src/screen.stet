@@ -39,6 +39,15 @@ pub view Screen() {
       }
       if bench.trace is some(trace) {
         if bench.verdict is not none {
+          for i, (left, right) in plot.asked_pulses(trace) key i {
+            <rect
+              class="asked"
+              x={left}
+              y={-screen_top}
+              width={right - left}
+              height={2 * screen_top}
+            />
+          }
           <polygon class="truth" class.blurred={@is_blurred} points={plot.real_signal(trace)}/>
         }
         <Beam points={plot.polyline(trace.heights)}/>
