@@ -50,6 +50,9 @@ p { margin-block: 0; }
 
 .bench { display: grid; grid-template-columns: clamp(300px, 26%, 380px) minmax(0, 1fr); gap: 22px; margin: 6px 0 0; padding: 0; }
 
+/* A debrief with three findings is set closer, to fit a window that's 800 tall. */
+#job-card:has(.finding ~ .finding ~ .finding) { gap: 8px; padding-block: 14px; line-height: 1.25; }
+
 @media (width < 1080px) {
   html { scroll-padding: 8px 0 80px; }
   .page { padding-bottom: 88px; }

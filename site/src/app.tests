@@ -1,5 +1,6 @@
-import test_tabs { css, open_blank_tab, open_tab, role, wait }
-import ./helpers { dial, text_of }
+import test_tabs { BrowserTab, css, open_blank_tab, open_tab, role, wait }
+import ./helpers { dial, open_job, text_of, turn }
+import ./rules/jobs { Job }
 
 with test_tabs
 
@@ -98,4 +99,50 @@ test "whatever a tooltip says is in the manual too" {
   tab.click("Manual")
   expect tips.size == 13
   expect tips.filter(tip => not tab.has_text(css(".manual"), tip)) == []
+}
+
+fn expect_to_fit(tab: BrowserTab) {
+  expect tab.bounding_box(css(".page")).height <= 800.0
+  expect not ["html", "[role=tablist]"].any(it => tab.overflows_horizontally(css(it)))
+}
+
+test "every job and its debrief fit 1280 by 800, as does a burst with three flaws" {
+  set_time_limit(120s)
+  tab = open_tab("/?seed=7")
+  tab.resize(1280, 800)
+  tab.set_frame_rate(4)
+  for job in Job.all {
+    open_job(tab, job.title)
+    if job != :tone { tab.click("Show hints") }
+    if job == :reply {
+      turn(tab, "Time/div", 7)
+      turn(tab, "Position", 40)
+    }
+
+    expect_to_fit(tab)
+    tab.click("Hand in")
+    expect_to_fit(tab)
+  }
+
+  expect tab.count(css(".finding")) == 3
+}
+
+test "the longest readouts fit under the screen, however narrow it is" {
+  set_time_limit(120s)
+  tab = open_tab("/")
+  turn(tab, "Volts/div", -1)
+  turn(tab, "Time/div", -9)
+  turn(tab, "Delay", 199)
+  for width in [340, 560, 720, 840, 900, 1080, 1280] {
+    tab.resize(width, 800)
+    expect not tab.overflows_horizontally(css(".scales"))
+  }
+}
+
+test "the manual covers Delay, Holdoff and an unsteady trace" {
+  tab = open_tab("/")
+  tab.click("Manual")
+  expect tab.texts(css(".manual dt")).filter(it => it is "Delay" | "Holdoff")
+    == ["Delay", "Holdoff"]
+  expect tab.has_text(css(".manual"), "it isn't unsteady")
 }

@@ -1,5 +1,6 @@
 .screen {
   position: relative;
+  container-type: inline-size;
   padding: 8px 6px;
   border: 7px solid #23282b;
   border-radius: 18px;
@@ -65,6 +66,9 @@ text { text-anchor: middle; }
 
 @media (width < 560px) {
   .trace, .afterglow, .faint { stroke-width: 5; }
+}
+
+@container (width < 490px) {
   .scales { display: grid; grid-template-columns: auto auto; line-height: 1.25; }
   .scales :nth-child(even) { text-align: end; }
 }
