@@ -1,12 +1,12 @@
 // Which setting is to blame for a flaw, and which way to turn it.
 import ./flaws { Flaw, flaws_of, is_flat, is_in_view }
 import ./measure { Quantity }
-import ./run { hops, quiet_time }
+import ./run { hops, is_unsteady, quiet_time }
 import ./settings {
-  Position, Settings, first_delay_click, last_delay_click, level_reach, longest_holdoff_ms,
+  Holdoff, Position, Settings, first_delay_click, last_delay_click, level_reach, longest_holdoff_ms,
   position_reach, screen_top,
 }
-import ./trace { Source, Trace, auto_timeout, can_trigger, sweep }
+import ./trace { Source, Trace, auto_timeout, can_trigger, sweep, true_delay }
 
 pub table Control | label: Str {
   volts           | "Volts/div"
@@ -52,6 +52,28 @@ spec fn fits_at(trace: Trace, position: Position) -> Bool {
   fits(trace.source, Settings { ..trace.settings, position })
 }
 
+spec fn is_steady_at(source: Source, settings: Settings, holdoff_ms: Holdoff) -> Bool {
+  not is_unsteady(source, Settings { ..settings, holdoff_ms })
+}
+
+// Holdoff is turned toward its nearest click that steadies the trace, and down on a tie.
+spec fn mends_hopping(remedy: Remedy, trace: Trace) -> Bool {
+  now = trace.settings.holdoff_ms
+  if (every ms in 0..=100 { not is_steady_at(trace.source, trace.settings, ms) }) {
+    return remedy == if true_delay(trace.settings) > 0 { :less_delay } else { :sweep_faster }
+  }
+
+  is_up = any ms in 0..=100 {
+    ms > now and is_steady_at(trace.source, trace.settings, ms) and every lower in 0..=100 {
+      if lower <= now and is_steady_at(trace.source, trace.settings, lower) {
+        ms - now < now - lower
+      }
+    }
+  }
+
+  remedy == if is_up { :more_holdoff } else { :less_holdoff }
+}
+
 spec fn brings_on_screen(remedy: Remedy, trace: Trace) -> Bool {
   now = trace.settings.position
   match remedy {
@@ -64,6 +86,7 @@ spec fn brings_on_screen(remedy: Remedy, trace: Trace) -> Bool {
 
 pub fn remedy_for(flaw: Flaw, trace: Trace, quantity: Quantity) -> Remedy {
   claim if flaw == :undersampled { result.control == :time }
+  claim if flaw == :unsteady { mends_hopping(result, trace) }
   claim if flaw == :clipped { result.control is :volts | :position | :coupling }
 
   // The debrief only says that the level was never crossed, or couldn't be, if that's so.
@@ -162,6 +185,8 @@ fn is_crossed(source: Source, settings: Settings) -> Bool {
 }
 
 fn remedy_for_hopping(trace: Trace) -> Remedy {
+  claim mends_hopping(result, trace)
+
   if steady_holdoff(trace.source, trace.settings) is some(better) {
     return if better > trace.settings.holdoff_ms { :more_holdoff } else { :less_holdoff }
   }
@@ -171,6 +196,14 @@ fn remedy_for_hopping(trace: Trace) -> Remedy {
 }
 
 fn steady_holdoff(source: Source, settings: Settings) -> Int? {
+  claim if result is some(best) { 0 <= best <= 100 and is_steady_at(source, settings, best) }
+  claim every ms in 0..=100 {
+    if is_steady_at(source, settings, ms) {
+      result is some(best)
+        and ((best - settings.holdoff_ms).abs(), best) <= ((ms - settings.holdoff_ms).abs(), ms)
+    }
+  }
+
   nearest_click(
     0,
     longest_holdoff_ms,
@@ -219,8 +252,27 @@ fn delay_with_view(trace: Trace, quantity: Quantity) -> Int? {
 
 // Of a knob's clicks that work, the one that's nearest to `now`, or the lower on a tie.
 fn nearest_click(first: Int, last: Int, click: Int, now: Int, works: fn(Int) -> Bool) -> Int? {
-  List
-    .filled_by(last - first + 1, i => first + i)
-    .sorted_by(it => ((it * click - now).abs(), it))
-    .first_where(works)
+  claim if result is some(best) { first <= best <= last and works(best) }
+  claim every other in first..=last {
+    if works(other) {
+      result is some(best)
+        and ((best * click - now).abs(), best) <= ((other * click - now).abs(), other)
+    }
+  }
+
+  clicks = List.filled_by(last - first + 1, i => first + i)
+  spec in_order = clicks
+  nearest_first = clicks.sorted_by(it => ((it * click - now).abs(), it))
+  prove every it in first..=last { nearest_first.has(it) } by {
+    prove in_order[it - first] == it
+    prove in_order.has(it)
+  }
+
+  for at, it in nearest_first {
+    invariant every tried in 0..at { not works(nearest_first[tried]) }
+
+    if works(it) { return it }
+  }
+
+  none
 }

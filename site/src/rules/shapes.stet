@@ -102,14 +102,18 @@ spec fn is_made_of(signal: Signal, pulses: [Pulse]) -> Bool {
     and (every it in pulses { signal.detail <= it.width })
     and (any it in pulses { signal.detail == it.width })
     and every i in 0..pulses.size {
-      next_start = if i + 1 < pulses.size { pulses[i + 1].start } else { signal.period }
-      (every time in pulses[i].start..=pulses[i].start + pulses[i].width {
-        past_half(signal, time) >= -1
-      })
-        and every time in pulses[i].start + pulses[i].width..=next_start {
-          past_half(signal, time) <= 1
-        }
+      is_pulse_until(signal, pulses[i], next_start_of(signal, pulses, i))
     }
+}
+
+spec fn next_start_of(signal: Signal, pulses: [Pulse], index: Int) -> Int {
+  if 0 <= index + 1 < pulses.size { pulses[index + 1].start } else { signal.period }
+}
+
+spec fn is_pulse_until(signal: Signal, it: Pulse, next_start: Int) -> Bool {
+  end = it.start + it.width
+  (every time in it.start..=end { past_half(signal, time) >= -1 })
+    and every time in end..=next_start { past_half(signal, time) <= 1 }
 }
 
 spec fn past_half(signal: Signal, time: Int) -> Int {
@@ -126,6 +130,11 @@ pub fn burst(period: Int, pulses: [Pulse], asked: Int, peak: Int) -> Signal {
   half_edge = narrowest / 40
   var corners = List<Corner>()
   for i, it in pulses {
+    invariant corners.size == 5 * i
+    invariant every done in 0..i {
+      has_corners(corners, 5 * done, pulses[done], half_edge, peak)
+    }
+
     next_start = pulses.get(i + 1)?.start else period
     corners.push(Corner { time: it.start, voltage: peak / 2 })
     corners.push(Corner { time: it.start + half_edge, voltage: peak })
@@ -134,7 +143,9 @@ pub fn burst(period: Int, pulses: [Pulse], asked: Int, peak: Int) -> Signal {
     corners.push(Corner { time: next_start - half_edge, voltage: 0 })
   }
 
-  Signal(corners, period, narrowest, burst: Burst { pulses, asked: pulses[asked] })
+  pulsing = Signal(corners, period, narrowest, burst: Burst { pulses, asked: pulses[asked] })
+  proof has_its_pulses(pulsing, pulses, half_edge, peak)
+  pulsing
 }
 
 // A kick at the start of each period, which rings and dies away. Each ring lasts for `cycle`.

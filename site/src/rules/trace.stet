@@ -126,8 +126,7 @@ pub fn sweep(source: Source, settings: Settings, armed_at: Int) -> Trace? {
   Trace { source, settings, armed_at, start, is_triggered: crossing is not none, heights }
 }
 
-// This is none if there's no crossing, or if Auto would give up first.
-pub fn awaited_crossing(source: Source, settings: Settings, armed_at: Int) -> Int? {
+fn awaited_crossing(source: Source, settings: Settings, armed_at: Int) -> Int? {
   level = source.threshold(settings)
   time = try trigger.next_crossing(source.signal, level, settings.slope, armed_at)
   if settings.mode == :auto and time - armed_at > auto_timeout { none } else { time }

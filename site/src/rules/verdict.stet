@@ -1,6 +1,7 @@
 // Judges an answer, both by its number and by the trace that it was taken from.
 import ./flaws { Flaw, drawn_height, flaws_of, full_height }
 import ./measure { Cursors, Quantity, is_close }
+import ./run { is_unsteady }
 import ./settings { Settings }
 import ./signal { Signal }
 import ./trace { Trace, runs_off_screen }
@@ -36,6 +37,8 @@ pub type Verdict {
   claim if runs_off_screen(@trace) or is_undersampled(@trace) or not @trace.is_triggered {
     @grade is :flagged | :misled
   }
+  // An answer from an unsteady trace is never trusted, and its cursors aren't blamed.
+  claim if is_unsteady(@trace.source, @trace.settings) { @grade is :flagged | :misled }
   // Nobody is told that their cursors were off when they were well placed.
   claim if is_well_placed(@cursors, @quantity, @trace) { @grade != :misread }
 
@@ -100,8 +103,14 @@ pub fn judge(trace: Trace, quantity: Quantity, cursors: Cursors) -> Verdict? {
     verdict.flaws.has(:clipped) == runs_off_screen(trace)
       and verdict.flaws.has(:undersampled) == is_undersampled(trace)
       and verdict.flaws.has(:untriggered) != trace.is_triggered
+      and verdict.flaws.has(:unsteady)
+        == (trace.is_triggered and is_unsteady(trace.source, trace.settings))
       and verdict.flaws.has(:wrong_multiplier)
         == (quantity == :peak_to_peak and trace.settings.multiplier != trace.source.probe)
+  }
+
+  claim if result is some(verdict) and verdict.flaws.has(:unsteady) {
+    not verdict.flaws.has(:out_of_view) and not verdict.flaws.has(:missed_peak)
   }
 
   // A voltage's trace is never sound if it's over 3% out, and no other is said to miss a peak.
