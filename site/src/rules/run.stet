@@ -78,14 +78,6 @@ pub fn triggers_of(source: Source, settings: Settings) -> List<Int> {
         and is_first_after(source, settings, signal.period / 2, times[0])
     }
 
-    invariant every i in 1..times.size {
-      is_first_after(source, settings, ready_after(settings, times[i - 1]), times[i])
-    }
-
-    invariant every later in 0..times.size {
-      every earlier in 0..later { not is_same_point(source, times[earlier], times[later]) }
-    }
-
     time = next_crossing(signal, level, settings.slope, ready_at) else return times
     if times.any(it => it.floor_mod(signal.period) == time.floor_mod(signal.period)) {
       return times

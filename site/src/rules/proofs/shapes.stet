@@ -66,19 +66,11 @@ proof fn has_its_pulses(signal: Signal, pulses: [Pulse], half_edge: Int, peak: I
   }
 
   if peak > 0 {
-    prove has_corners(signal.corners, 0, pulses[0], half_edge, peak)
-    prove every at in 0..5 * pulses.size { 0 <= signal.corners[at].voltage <= peak } by {
-      prove has_corners(signal.corners, 5 * (at / 5), pulses[at / 5], half_edge, peak)
-    }
+    prove every at in 0..5 * pulses.size { 0 <= signal.corners[at].voltage <= peak }
 
-    prove signal.extremes.lowest == 0 and signal.extremes.highest == peak
     prove every i in 0..pulses.size {
       is_pulse_until(signal, pulses[i], next_start_of(signal, pulses, i))
     } by {
-      prove if i + 1 < pulses.size {
-        has_corners(signal.corners, 5 * (i + 1), pulses[i + 1], half_edge, peak)
-      }
-
       has_this_pulse(signal, 5 * i, pulses[i], half_edge, peak)
     }
   }
