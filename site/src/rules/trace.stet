@@ -153,7 +153,12 @@ pub proof fn stays_between_peaks(trace: Trace, index: Int) {
   claim is_between_peaks(trace, trace.heights[index])
 
   signal = trace.source.signal
-  voltage = signal.voltage_at(trace.time_of(index).floor_mod(signal.period))
+  time = trace.start
+    + true_delay(trace.settings)
+    + (index - 10) * (trace.settings.time_per_division() / 25)
+  voltage = signal.voltage_at(time.floor_mod(signal.period))
+  prove true_height(trace.source, trace.settings, trace.start, index)
+    == trace.source.height_of(trace.settings, voltage)
   more_is_higher(trace.source, trace.settings, signal.extremes.lowest, voltage)
   more_is_higher(trace.source, trace.settings, voltage, signal.extremes.highest)
 }

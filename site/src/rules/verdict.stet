@@ -188,6 +188,21 @@ proof fn a_true_height_leaves_slack(trace: Trace, gap: Int) {
 
   prove 100 * point == trace.settings.sensitivity() * trace.source.probe.factor
   prove (full_height(trace) - 1) * point < truth
+  prove has_true_height(trace) == (97 * truth <= 100 * drawn_height(trace) * point <= 103 * truth)
+  two_points_are_slack(gap, drawn_height(trace), full_height(trace), point, truth)
+}
+
+proof fn two_points_are_slack(gap: Int, drawn: Int, full: Int, point: Int, truth: Int) {
+  require point > 0 and drawn <= full and (full - 1) * point < truth
+  claim if full >= 100 and 97 * truth <= 100 * drawn * point <= 103 * truth {
+    if (gap - drawn).abs() <= 2 { is_right(gap * point, truth) }
+  }
+
+  if full >= 100 and 97 * truth <= 100 * drawn * point and (gap - drawn).abs() <= 2 {
+    prove drawn >= 97
+    prove 97 * gap * point >= 95 * drawn * point
+    prove 100 * gap * point <= 105 * (full - 1) * point
+  }
 }
 
 table grade_for(is_number_right: Bool, is_trace_sound: Bool) -> Grade {
