@@ -7,7 +7,7 @@ with test_tabs
 test "the manual opens and closes, and a control's name explains it" {
   tab = open_tab("/")
   tab.click("Manual")
-  expect tab.count(css(".manual dt")) == 12
+  expect tab.count(css(".manual dt")) == 13
   tab.press("escape")
   expect tab.count(role(:dialog)) == 0
 

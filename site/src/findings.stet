@@ -1,6 +1,6 @@
 // Puts a verdict into words.
-import ./rules/flaws { Flaw, drawn_height, fewest_samples, full_height }
-import ./rules/measure { frequency_of, is_close, tolerance_percent }
+import ./rules/flaws { Flaw, drawn_height, fewest_samples, full_height, timed_length }
+import ./rules/measure { Quantity, frequency_of, is_close, tolerance_percent }
 import ./rules/remedies { Control, Remedy, remedy_for }
 import ./rules/run { triggers_of }
 import ./rules/settings { Settings, points_per_division, screen_top, screen_width }
@@ -14,7 +14,12 @@ pub fn findings_of(verdict: Verdict) -> List<Finding> {
   verdict.flaws.map(flaw => {
     remedy = remedy_for(flaw, verdict.trace, verdict.quantity)
     setting = "{remedy.control.label} at {setting_of(remedy.control, verdict.trace.settings)}"
-    Finding { flaw, remedy, setting, explanation: explain(flaw, remedy, verdict.trace) }
+    Finding {
+      flaw,
+      remedy,
+      setting,
+      explanation: explain(flaw, remedy, verdict.trace, verdict.quantity),
+    }
   })
 }
 
@@ -30,10 +35,11 @@ pub fn setting_of(control: Control, settings: Settings) -> Text {
     :holdoff => if settings.holdoff_ms == 0 { "Off" } else { "{settings.holdoff_ms} ms" }
     :slope => settings.slope.label
     :mode => settings.mode.label
+    :cycles => "{settings.cycles}"
   }
 }
 
-fn explain(flaw: Flaw, remedy: Remedy, trace: Trace) -> Text {
+fn explain(flaw: Flaw, remedy: Remedy, trace: Trace, quantity: Quantity) -> Text {
   match flaw {
     :wrong_multiplier => explain_multiplier(trace)
     :clipped => "The signal ran {divisions(overshoot(trace))} past the edge of the screen, and was cut off flat."
@@ -47,8 +53,8 @@ fn explain(flaw: Flaw, remedy: Remedy, trace: Trace) -> Text {
     :unsteady => explain_hopping(remedy, trace)
     :undersampled => explain_sampling(trace)
     :too_narrow => {
-      timed = trace.source.signal.timed_part()
-      width = timed.width * points_per_division / trace.settings.time_per_division()
+      width =
+        timed_length(trace, quantity) * points_per_division / trace.settings.time_per_division()
       "What you had to time was only {divisions(width)} wide, which is too little to read."
     }
     :out_of_view => explain_view(remedy, trace.settings)
@@ -74,6 +80,8 @@ fn explain_view(remedy: Remedy, settings: Settings) -> Text {
     :sweep_slower if settings.delay_time() != 0 =>
       "The sweep lasted only {length}, and no click of Delay would show it all."
     :sweep_slower => "The sweep lasted only {length}, and ended too soon to show it all."
+    :fewer_cycles =>
+      "The sweep lasted only {length}, and one that showed them all would be undersampled."
     else => "The sweep started too late to show all that you had to measure."
   }
 }

@@ -109,3 +109,16 @@ test "however nearly a trace has enough samples, it isn't told to take the ones 
   taken = seconds(chosen.sample_interval())
   expect said.contains("Samples came {marking(taken)} apart") and not said.ends_with(" {taken}.")
 }
+
+test "the counted cycles are explained together" {
+  told_of_count = [(2, 90), (5, 500), (20, 150)].map(((cycles, period)) => {
+    chosen = Settings { ..scales(volt, 200 * microsecond), cycles }
+    told(shapes.sine(period * microsecond, volt), chosen, :frequency)
+  })
+
+  expect told_of_count == [
+    "Time/div at 200 µs. What you had to time was only 0.90 div wide, which is too little to read.",
+    "Time/div at 200 µs. The sweep lasted only 2 ms, and ended too soon to show it all.",
+    "Cycles at 20. The sweep lasted only 2 ms, and one that showed them all would be undersampled.",
+  ]
+}

@@ -14,6 +14,7 @@ pub table purpose_of(control: Control) -> Str {
   :holdoff    => "After a trigger, the scope ignores crossings until the sweep is over and this long has passed. Make it outlast a burst, and end before the next."
   :slope      => "Whether a sweep starts as the signal rises through the level, or as it falls through it."
   :mode       => "If no crossing comes within 50 ms, Auto sweeps anyway. Normal waits for as long as it takes."
+  :cycles     => "How many whole cycles you've counted between the cursors. A frequency is that many divided by their time, so with more, a slip of a cursor matters less."
 }
 
 pub const sweep_purpose = "Stop freezes the picture, but that isn't the same as triggering it. Nor does it cure an unsteady trace."

@@ -2,7 +2,7 @@
 import ./measure { Quantity, is_within }
 import ./run { hops }
 import ./settings { Settings, points_per_division }
-import ./signal { Extremes }
+import ./signal { Extremes, Signal }
 import ./trace { Trace, is_between_peaks, sample_count, stays_between_peaks }
 
 // Two samples a cycle avoid a false wave, but it takes about ten to show a shape's edges and peaks.
@@ -37,7 +37,8 @@ fn has_flaw(trace: Trace, quantity: Quantity, flaw: Flaw) -> Bool {
     :untriggered => not trace.is_triggered
     :unsteady => trace.is_triggered and not stands_still(trace)
     :undersampled => is_undersampled(trace)
-    :too_narrow => not quantity.is_voltage and is_narrow(trace) and not is_undersampled(trace)
+    :too_narrow =>
+      not quantity.is_voltage and is_narrow(trace, quantity) and not is_undersampled(trace)
 
     // What a moving trace has in view is a matter of luck, and it's flagged already.
     :out_of_view => stands_still(trace) and not is_in_view(trace, quantity)
@@ -83,21 +84,33 @@ fn misses_a_peak(trace: Trace) -> Bool {
 
 pub fn is_flat(trace: Trace) -> Bool { full_height(trace) < points_per_division }
 
-fn is_undersampled(trace: Trace) -> Bool {
-  trace.source.signal.detail < fewest_samples * trace.settings.sample_interval()
+fn is_undersampled(trace: Trace) -> Bool { undersamples(trace.settings, trace.source.signal) }
+
+pub fn undersamples(settings: Settings, signal: Signal) -> Bool {
+  signal.detail < fewest_samples * settings.sample_interval()
 }
 
-fn is_narrow(trace: Trace) -> Bool {
-  trace.source.signal.timed_part().width < trace.settings.time_per_division()
+// How long the counted cycles last together, or the pulse does.
+pub fn timed_length(trace: Trace, quantity: Quantity) -> Int {
+  signal = trace.source.signal
+  if quantity == :frequency {
+    trace.settings.cycles * signal.period
+  } else {
+    signal.timed_part().width
+  }
 }
 
-// Whether the sweep covers all that the measurement needs: a cycle, both peaks, or a whole pulse.
-// With `later_by`, it's whether it would after that much more Delay.
+fn is_narrow(trace: Trace, quantity: Quantity) -> Bool {
+  timed_length(trace, quantity) < trace.settings.time_per_division()
+}
+
+// Whether the sweep covers all that the measurement needs: the counted cycles, both peaks, or a
+// whole pulse. With `later_by`, it's whether it would after that much more Delay.
 pub fn is_in_view(trace: Trace, quantity: Quantity, later_by: Int = 0) -> Bool {
   signal = trace.source.signal
   (from, to) = (trace.time_of(0) + later_by, trace.time_of(sample_count - 1) + later_by)
   match quantity {
-    :frequency => signal.period <= to - from
+    :frequency => timed_length(trace, quantity) <= to - from
     :peak_to_peak => signal.extremes_between(from, to) == signal.extremes
     :width => {
       pulse = signal.timed_part()

@@ -1,4 +1,4 @@
-import ./settings { Settings, scales }
+import ./settings { Cycles, Settings, scales }
 import ./shapes
 import ./signal { Corner, Pulse, Signal, microsecond, millisecond, millivolt, volt }
 import ./trace { Source, swept }
@@ -107,4 +107,18 @@ test "a burst's sampling goes by its narrowest pulse, and its size and view by t
   expect pair(80, 1000, 200) == [] and pair(79, 1000, 200) == [:undersampled]
   expect pair(400, 1000, 199) == [:too_narrow]
   expect pair(400, 1800, 200) == [] and pair(400, 1801, 200) == [:out_of_view]
+}
+
+// A division lasts 200 µs, and with the dim strip, the sweep lasts 2.08 ms.
+fn counted(cycles: Cycles, period: Int) -> List<Flaw> {
+  flaws_in(shapes.sine(period, volt), Settings { ..usual, cycles }, :frequency)
+}
+
+test "the counted cycles together have to be a division wide, and all in view" {
+  expect counted(2, 99_999) == [:too_narrow] and counted(2, 100_000) == []
+  expect counted(5, 416_000) == [] and counted(5, 416_001) == [:out_of_view]
+}
+
+test "however many are counted, each cycle needs ten samples" {
+  expect counted(20, 79_999) == [:undersampled] and counted(20, 80_000) == []
 }

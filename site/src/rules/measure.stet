@@ -38,13 +38,13 @@ pub fn Quantity.reach(self) -> (Int, Int) {
   if @is_voltage { (-screen_top, screen_top) } else { (-lead_in_width, screen_width) }
 }
 
-pub fn frequency_of(period: Int) -> Int { 1000 * second / period }
+pub fn frequency_of(time: Int, cycles: Int = 1) -> Int { cycles * 1000 * second / time }
 
 // This is none while the cursors lie on top of each other.
 pub fn Quantity.reading(self, settings: Settings, cursors: Cursors) -> Int? {
   if cursors.gap() == 0 { return none }
   match self {
-    :frequency => frequency_of(settings.time_across(cursors.gap()))
+    :frequency => frequency_of(settings.time_across(cursors.gap()), cycles: settings.cycles)
     :peak_to_peak => settings.volts_across(cursors.gap())
     :width => settings.time_across(cursors.gap())
   }

@@ -19,3 +19,9 @@ test "the truth comes from the signal alone" {
   servo = shapes.pulse(20 * millisecond, 1500 * microsecond, volt, 5 * volt)
   expect Quantity.all.map(quantity => quantity.truth(servo)) == [50_000, 4_000_000, 1_500_000]
 }
+
+test "a frequency is Cycles over the cursors' time, and nothing else that they read heeds it" {
+  settings = Settings { ..scales(volt, millisecond), cycles: 5 }
+  readings = Quantity.all.map(quantity => quantity.reading(settings, Cursors { a: 0, b: 580 }))
+  expect readings == [some(862_068), some(5800 * millivolt), some(5800 * microsecond)]
+}

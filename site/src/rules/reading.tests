@@ -10,8 +10,13 @@ import ./verdict { Verdict, judge }
 
 // Hands in what a careful person would, going only by what's drawn.
 pub fn read_carefully(trace: Trace, quantity: Quantity) -> Verdict {
-  judge(trace, quantity, careful_cursors(trace.heights, quantity, from: search_from(trace)))
-    else panic("the trace is flat")
+  cursors = careful_cursors(
+    trace.heights,
+    quantity,
+    from: search_from(trace),
+    cycles: trace.settings.cycles,
+  )
+  judge(trace, quantity, cursors) else panic("the trace is flat")
 }
 
 // She finds a burst's asked pulse by the time from the trigger, and looks on from the gap before
@@ -23,7 +28,12 @@ pub fn search_from(trace: Trace) -> Int {
   100 * (start - signal.detail / 2 - trace.time_of(10)) / trace.settings.time_per_division()
 }
 
-pub fn careful_cursors(heights: [Int], quantity: Quantity, from: Int = -40) -> Cursors {
+pub fn careful_cursors(
+  heights: [Int],
+  quantity: Quantity,
+  from: Int = -40,
+  cycles: Int = 1,
+) -> Cursors {
   (low, high) = (heights.min() else 0, heights.max() else 0)
   match quantity {
     :peak_to_peak => Cursors { a: low, b: high }
@@ -35,14 +45,18 @@ pub fn careful_cursors(heights: [Int], quantity: Quantity, from: Int = -40) -> C
       Cursors { a: edges[0], b: edges[1] }
     }
     :frequency => {
-      // The wave is steepest near its middle, but a lone cycle only repeats some of its heights.
+      // The wave is steepest near its middle, but cycles that only just fit repeat few heights.
       levels = List.filled_by(high - low, i => low + i).sorted_by(it => (2 * it - low - high).abs())
       for level in levels {
-        if places_at(heights, F64(level) + 0.5) is [a, _, b, ..] { return Cursors { a, b } }
+        places = places_at(heights, F64(level) + 0.5)
+        if places.get(2 * cycles) is some(b) { return Cursors { a: places[0], b } }
       }
 
-      // No height is repeated, so the cycle just fills the screen.
-      expect heights.first() == heights.last()
+      // No height is repeated, so the cycles just fill the screen. If there are several, they may
+      // run from peak to peak, where ten samples a cycle can miss a fortieth of the height.
+      ends = [heights[0], heights[heights.size - 1]]
+      is_at_peak = [low, high].any(peak => ends.all(it => 40 * (it - peak).abs() <= high - low))
+      expect ends[0] == ends[1] or (cycles > 1 and is_at_peak)
       Cursors { a: -40, b: 1000 }
     }
   }
@@ -132,4 +146,10 @@ test "a glitch that ends just as the sweep does can be read" {
 
   verdict = read_carefully(swept(glitch, chosen), :width)
   expect verdict.cursors.b == 1000 and verdict.grade == :trusted
+}
+
+test "twelve cycles that only just fit, from trough to trough, can be read" {
+  chosen = Settings { ..scales(volt, millisecond), level: 1700 * millivolt, cycles: 12 }
+  verdict = read_carefully(swept(Job.tone.source(199), chosen), :frequency)
+  expect verdict.cursors == Cursors { a: -40, b: 1000 } and verdict.grade == :trusted
 }

@@ -1,5 +1,5 @@
 // Which setting is to blame for a flaw, and which way to turn it.
-import ./flaws { Flaw, flaws_of, is_flat, is_in_view }
+import ./flaws { Flaw, flaws_of, is_flat, is_in_view, undersamples }
 import ./measure { Quantity }
 import ./run { hops, is_unsteady, quiet_time }
 import ./settings {
@@ -19,6 +19,7 @@ pub table Control | label: Str {
   holdoff         | "Holdoff"
   slope           | "Slope"
   mode            | "Mode"
+  cycles          | "Cycles"
 }
 
 pub table Remedy | control: Control | advice: Str {
@@ -39,6 +40,7 @@ pub table Remedy | control: Control | advice: Str {
   less_delay     | :delay           | "Turn Delay down to look earlier."
   more_holdoff   | :holdoff         | "Turn Holdoff up until the trace stands still."
   less_holdoff   | :holdoff         | "Turn Holdoff down until the trace stands still."
+  fewer_cycles   | :cycles          | "Turn Cycles down until they all fit."
 }
 
 // A click of Level is a tenth of a division.
@@ -215,6 +217,8 @@ fn steady_holdoff(source: Source, settings: Settings) -> Int? {
 
 // A sweep misses something either because it starts too late, or because it ends too soon.
 fn remedy_for_view(trace: Trace, quantity: Quantity) -> Remedy {
+  if quantity == :frequency { return remedy_for_cycles(trace) }
+
   // Until Delay is turned, the jobs that are there to teach another control blame that one.
   delay = trace.settings.delay_time()
   may_blame_delay = delay != 0 or trace.source.signal.burst is not none
@@ -234,6 +238,14 @@ fn remedy_for_view(trace: Trace, quantity: Quantity) -> Remedy {
   is_kick = quantity == :peak_to_peak and signal.period > auto_timeout
   is_late = is_kick and trace.source.threshold(trace.settings) <= signal.voltage_at(0)
   if is_late { :start_sooner } else { :sweep_slower }
+}
+
+// Cycles can be counted from anywhere, so it doesn't matter when the sweep starts. But some counts
+// suit no Time/div, and the advice for an undersampled trace would turn that knob straight back.
+fn remedy_for_cycles(trace: Trace) -> Remedy {
+  var slower = copy trace.settings
+  slower.turn_time(slower.time_step + 1)
+  if undersamples(slower, trace.source.signal) { :fewer_cycles } else { :sweep_slower }
 }
 
 // The time at the nearest click of Delay that would bring what's measured into view. A click that

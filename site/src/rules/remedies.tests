@@ -2,7 +2,7 @@ import random
 import ./jobs { Job }
 import ./reading { read_carefully }
 import ./run { bright_sweep }
-import ./settings { Slope, scales }
+import ./settings { Cycles, Slope, scales }
 import ./signal { microsecond, millisecond, millivolt, volt }
 import ./trace { swept }
 
@@ -24,6 +24,7 @@ fn follow(remedy: Remedy, source: Source, edit settings: Settings) {
     :less_delay => settings.turn_delay(settings.delay_clicks() - 1)
     :more_holdoff => settings.turn_holdoff(settings.holdoff_ms + 1)
     :less_holdoff => settings.turn_holdoff(settings.holdoff_ms - 1)
+    :fewer_cycles => settings.turn_cycles(settings.cycles - 1)
   }
 }
 
@@ -39,6 +40,7 @@ fn moved_controls(from: Settings, to: Settings) -> List<Control> {
     :holdoff => from.holdoff_ms != to.holdoff_ms
     :slope => from.slope != to.slope
     :mode => from.mode != to.mode
+    :cycles => from.cycles != to.cycles
   })
 }
 
@@ -215,4 +217,41 @@ test "the advice doesn't lead to a Delay that no Holdoff can steady" {
   expect next_remedy(Job.remote.source(0), settings, :width) == :less_delay
   mended = put_right(Muddle { job: :remote, seed: 0, settings, level_clicks: 13 })
   expect mended.settings.delay_time() == 45 * millisecond
+}
+
+// The tone's cycle lasts 1.161 ms, which is undersampled at 5 ms a division.
+fn tone_advice(time_per_division: Int, cycles: Cycles) -> Remedy? {
+  settings = Settings { ..scales(volt, time_per_division), cycles }
+  next_remedy(Job.tone.source(7), settings, :frequency)
+}
+
+test tone_advice {
+  500 * microsecond, 4 => none
+  500 * microsecond, 5 => some(:sweep_slower)
+  millisecond, 18      => some(:sweep_slower)
+  2 * millisecond, 17  => none
+  2 * millisecond, 18  => some(:fewer_cycles)
+  5 * millisecond, 18  => some(:sweep_faster)
+}
+
+test "from any count and Time/div, the advice ends, and keeps a count that can be used" (
+  seed: u32,
+) {
+  set_time_limit(120s)
+  job = each(Job.tone, Job.sonar)
+  sound = sound_trace(job, seed)
+  period = sound.source.signal.period
+  speeds = List.filled_by(18, time_step => Settings { ..sound.settings, time_step })
+  for cycles in 1..=20 {
+    can_be_used = speeds.map(it => it.time_per_division()).any(division => {
+      division <= cycles * period <= 104 * division / 10 and 25 * period >= 10 * division
+    })
+
+    for speed in speeds {
+      settings = Settings { ..speed, cycles }
+      mended = put_right(Muddle { job, seed, settings, level_clicks: i8(settings.level_clicks()) })
+      expect (mended.settings.cycles == cycles) == can_be_used
+      expect read_carefully(mended, :frequency).grade == :trusted
+    }
+  }
 }

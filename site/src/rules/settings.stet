@@ -19,6 +19,7 @@ pub const first_delay_click = -20
 pub const last_delay_click = 200
 
 pub const longest_holdoff_ms = 100
+pub const most_cycles = 20
 
 pub const last_volts_step = 11
 pub const last_time_step = 17
@@ -28,6 +29,7 @@ pub type TimeStep = Int where 0 <= it <= last_time_step
 pub type Position = Int where -position_reach <= it <= position_reach
 
 pub type Holdoff = Int where 0 <= it <= longest_holdoff_ms
+pub type Cycles = Int where 1 <= it <= most_cycles
 pub type Lead = Int where 1 <= it <= -first_delay_click
 pub type Lag = Int where 0 <= it <= 5 * second
 
@@ -69,6 +71,8 @@ pub data Settings {
   mode: Mode = :auto,
   delay: Delay = :after(0),
   holdoff_ms: Holdoff = 0,
+  // How many cycles the cursors are said to span. It only counts toward a frequency.
+  cycles: Cycles = 1,
 }
 
 // The scale knobs click through 1, 2, 5, 10, 20, 50 and so on.
@@ -164,6 +168,8 @@ pub fn Settings.turn_delay(edit self, to: Int) {
 
 pub fn Settings.turn_holdoff(edit self, to: Int) { @holdoff_ms = to.clamp(0, longest_holdoff_ms) }
 
+pub fn Settings.turn_cycles(edit self, to: Int) { @cycles = to.clamp(1, most_cycles) }
+
 // One control, and where it's moved to.
 pub type Adjustment =
   | volts(Int)
@@ -176,6 +182,7 @@ pub type Adjustment =
   | holdoff(Int)
   | slope(Slope)
   | mode(Mode)
+  | cycles(Int)
 
 pub fn Settings.apply(edit self, adjustment: Adjustment) {
   match adjustment {
@@ -189,6 +196,7 @@ pub fn Settings.apply(edit self, adjustment: Adjustment) {
     :holdoff(ms) => @turn_holdoff(ms)
     :slope(slope) => @slope = slope
     :mode(mode) => @mode = mode
+    :cycles(count) => @turn_cycles(count)
   }
 }
 

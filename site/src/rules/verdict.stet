@@ -42,19 +42,19 @@ pub type Verdict {
   // Nobody is told that their cursors were off when they were well placed.
   claim if is_well_placed(@cursors, @quantity, @trace) { @grade != :misread }
 
-// A division is 100 points. A frequency is in millihertz, and its cursors span one cycle.
+// A division is 100 points. A frequency is in millihertz, and is Cycles over the cursors' time.
 spec fn is_reading(answer: Int, quantity: Quantity, settings: Settings, cursors: Cursors) -> Bool {
   points = max(cursors.a, cursors.b) - min(cursors.a, cursors.b)
   time = points * settings.time_per_division() / 100
   match quantity {
-    :frequency => time > 0 and answer == 1_000_000_000_000 / time
+    :frequency => time > 0 and answer == settings.cycles * 1_000_000_000_000 / time
     :peak_to_peak => answer == points * (settings.sensitivity() * settings.multiplier.factor) / 100
     :width => answer == time
   }
 }
 
 // The cursors are each within 0.01 div of the top and bottom of what's drawn, or they span the real
-// cycle or pulse, give or take a sample.
+// pulse or as many real cycles as were counted, give or take a sample.
 spec fn is_well_placed(cursors: Cursors, quantity: Quantity, trace: Trace) -> Bool {
   (low, high) = (min(cursors.a, cursors.b), max(cursors.a, cursors.b))
   (signal, division) = (trace.source.signal, trace.settings.time_per_division())
@@ -63,7 +63,8 @@ spec fn is_well_placed(cursors: Cursors, quantity: Quantity, trace: Trace) -> Bo
       and trace.heights.max() is some(top)
       and (low - bottom).abs() <= 1
       and (high - top).abs() <= 1
-    :frequency => ((high - low) * division - 100 * signal.period).abs() <= 4 * division
+    :frequency =>
+      ((high - low) * division - 100 * trace.settings.cycles * signal.period).abs() <= 4 * division
     :width => ((high - low) * division - 100 * true_value(:width, signal)).abs() <= 4 * division
   }
 }
@@ -138,7 +139,7 @@ pub fn judge(trace: Trace, quantity: Quantity, cursors: Cursors) -> Verdict? {
   spec time = cursors.gap() * trace.settings.time_per_division() / 100
   prove trace.settings.time_per_division() % 100 == 0
   prove 100 * time == cursors.gap() * trace.settings.time_per_division()
-  proof near_times_give_near_frequencies(time, trace.source.signal.period)
+  proof near_times_give_near_frequencies(time, trace.source.signal.period, trace.settings.cycles)
   prove if quantity == :width and found.is_empty() and is_well_placed(cursors, quantity, trace) {
     is_right(answer, truth)
   }
@@ -171,10 +172,10 @@ pub fn judge(trace: Trace, quantity: Quantity, cursors: Cursors) -> Verdict? {
 }
 
 // A time that's 4% out gives a frequency that's under 5% out, even after both are rounded.
-proof fn near_times_give_near_frequencies(time: Int, period: Int) {
-  require 0 < period <= 1_000_000_000
-  claim if 24 * period <= 25 * time <= 26 * period {
-    is_right(1_000_000_000_000 / time, 1_000_000_000_000 / period)
+proof fn near_times_give_near_frequencies(time: Int, period: Int, cycles: Int) {
+  require 0 < period <= 1_000_000_000 and 1 <= cycles <= 20
+  claim if 24 * cycles * period <= 25 * time <= 26 * cycles * period {
+    is_right(cycles * 1_000_000_000_000 / time, 1_000_000_000_000 / period)
   }
 }
 
