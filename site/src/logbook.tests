@@ -165,15 +165,16 @@ test "all ten jobs can be finished in turn" {
 }
 
 test "the largest voltage that a saved log can hold is shown" {
+  (answer, shown) = each(("1000000000000", "1.00 MV"), ("20000000000000", "20.0 MV"))
   tab = open_blank_tab()
   tab.store(
     :local,
     "logbook",
-    `[{"job":"pedal","answer":1000000000000,"truth":5,"grade":"misled","misled_by":[]}]`,
+    `[{"job":"pedal","answer":` + answer + `,"truth":5,"grade":"misled","misled_by":[]}]`,
   )
   tab.visit("/")
   tab.click("Logbook")
-  expect text_of(tab, "tbody tr") == "1 Guitar pedal 1.00 MV 5.00 µV Misled"
+  expect text_of(tab, "tbody tr") == "1 Guitar pedal {shown} 5.00 µV Misled"
 }
 
 test "a logbook from when there were eight jobs keeps them all, and the page opens on Remote" {

@@ -3,8 +3,8 @@ import json { Json, RawJson }
 import ./jobs { Job }
 import ./verdict { Grade }
 
-// No reading is larger than 1 GHz, in millihertz.
-pub type Amount = Int where 0 <= it <= 1_000_000_000_000
+// No reading is larger than 20 cycles in a nanosecond, which is 20 GHz, in millihertz.
+pub type Amount = Int where 0 <= it <= 20_000_000_000_000
 
 // `misled_by` has each misleading setting, in the debrief's words.
 pub data Entry { job: Job, answer: Amount, truth: Amount, grade: Grade, misled_by: List<Text> }

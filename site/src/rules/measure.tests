@@ -1,3 +1,4 @@
+import ./log { Amount }
 import ./settings { scales }
 import ./shapes
 import ./signal { microsecond, millisecond, millivolt, volt }
@@ -24,4 +25,10 @@ test "a frequency is Cycles over the cursors' time, and nothing else that they r
   settings = Settings { ..scales(volt, millisecond), cycles: 5 }
   readings = Quantity.all.map(quantity => quantity.reading(settings, Cursors { a: 0, b: 580 }))
   expect readings == [some(862_068), some(5800 * millivolt), some(5800 * microsecond)]
+}
+
+test "the logbook can hold whatever the cursors read" (quantity: Quantity, settings: Settings) {
+  (first, last) = quantity.reach()
+  reading = quantity.reading(settings, Cursors { a: first, b: each(first + 1, last) })
+  expect reading is some(amount) and Amount.of(amount) is not none
 }
