@@ -62,10 +62,13 @@ test "each of the scope's controls is in sight when it's tabbed to, from either 
   (width, height) = each((340, 600), (600, 800), (700, 720), (900, 600))
   tab = open_tab("/")
   tab.resize(width, height)
+
+  // A count can make the bar that holds the answer a line taller.
+  turn(tab, "Cycles", each(0, 19))
   tab.focus("Hand in")
 
-  // The scope has eight knobs and eleven keys.
-  for key in List.filled(19, "tab") + List.filled(18, "shift+tab") {
+  // The scope has nine knobs and eleven keys.
+  for key in List.filled(20, "tab") + List.filled(19, "shift+tab") {
     tab.press(key)
     focused = tab.bounding_box(css(".scope :focus"))
     expect 0.0 <= focused.y and focused.y + focused.height <= F64(height)
@@ -97,7 +100,7 @@ test "whatever a tooltip says is in the manual too" {
   tips = tab.texts(css("[data-tip]"))
     .filter_map(name => tab.attribute(css("[data-tip]", text: name), "data-tip"))
   tab.click("Manual")
-  expect tips.size == 13
+  expect tips.size == 14
   expect tips.filter(tip => not tab.has_text(css(".manual"), tip)) == []
 }
 
@@ -145,4 +148,23 @@ test "the manual covers Delay, Holdoff and an unsteady trace" {
   expect tab.texts(css(".manual dt")).filter(it => it is "Delay" | "Holdoff")
     == ["Delay", "Holdoff"]
   expect tab.has_text(css(".manual"), "it isn't unsteady")
+}
+
+test "Cycles is beside the cursors' knobs at any width, and the probe's tag can still be read" {
+  set_time_limit(120s)
+  tab = open_tab("/")
+  for width in [340, 360, 390, 720, 840, 1080, 1280, 1500] {
+    tab.resize(width, 800)
+    expect not tab.overflows_horizontally(css("html"))
+    expect tab.bounding_box(dial("Cycles")).y == tab.bounding_box(dial("Cursor A")).y
+    expect tab.bounding_box(css(".lead")).width >= 70.0
+  }
+}
+
+test "the card and the manual explain Cycles" {
+  tab = open_tab("/")
+  expect tab.has_text(css("#job-card"), "Or span several, and set Cycles to how many.")
+  tab.click("Manual")
+  expect tab.texts(css(".manual dt")).has("Cycles")
+  expect tab.has_text(css(".manual"), "it's all of them together that have to be in view")
 }

@@ -2,8 +2,12 @@
 .cursor rect { fill: var(--cursor); }
 .cursor text { fill: var(--glass); font-size: 25px; font-weight: 700; text-anchor: middle; }
 
-.cursor-knobs { --accent: #17709b; --dial-size: 44px; display: flex; gap: 20px; padding-right: 12px; }
+.cursor-knobs { --accent: #17709b; --dial-size: 44px; display: flex; flex-wrap: wrap; gap: 20px; padding-right: 12px; }
 
 @media (width < 840px) {
   .cursor-knobs { --dial-size: 40px; gap: 6px; padding-right: 0; }
+}
+
+@media (width < 360px) {
+  .cursor-knobs { gap: 4px; }
 }

@@ -54,9 +54,10 @@ view Hint() {
 view Answer() {
   live quantity = bench.job.quantity
   live reading = @quantity.reading(bench.settings, bench.cursors)
+  live counted = if bench.settings.cycles > 1 { " over {bench.settings.cycles} cycles" } else { "" }
 
   <div class="answer">
-    <p class="eyebrow">"{@quantity.label}, by your cursors"</p>
+    <p class="eyebrow">"{@quantity.label}, by your cursors{@counted}"</p>
     if bench.is_blank {
       <p id="reading">"There's no trace to measure."</p>
     } else if @reading is some(reading) {

@@ -35,6 +35,9 @@ pub view Manual() {
       <p>
         "The trigger is at the grid's left edge until you turn Delay, and the cursors' times count from it. The dim strip shows the moment just before the grid."
       </p>
+      <p>
+        "For a frequency, you can span several cycles, and set Cycles to how many. Then it's all of them together that have to be in view, and a square wide."
+      </p>
       <h3>"An answer is trusted when"</h3>
       <ul>
         <li>"it's within {tolerance_percent}% of the truth;"</li>

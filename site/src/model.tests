@@ -74,6 +74,7 @@ type Step =
   | mode
   | cursor_a
   | cursor_b
+  | cycles
   | hand_in
   | put_back
 
@@ -136,6 +137,10 @@ fn Model.take_step(edit self, tab: BrowserTab, step: Step, clicks: Int) {
     :cursor_b => {
       turn(tab, "Cursor B", 21 * clicks)
       @cursors.b = (@cursors.b + 21 * clicks).clamp(first, last)
+    }
+    :cycles => if @job is :tone | :sonar {
+      turn(tab, "Cycles", 11 * clicks)
+      chosen.cycles = (chosen.cycles + 11 * clicks).clamp(1, 20)
     }
     :hand_in => if @verdict is none and @judged() is some(given) {
       tab.click("Hand in")
@@ -266,9 +271,12 @@ fn Model.check_readouts(self, tab: BrowserTab) {
   expect tab.texts(css(".panel .shown"))
     == [per_volts, divisions(10 * position), per_time, delay, level, holdoff]
   if @job.quantity != :peak_to_peak {
-    expect tab.texts(css(".cursor-knobs .shown"))
+    expect tab.texts(css(".cursor-knobs > .knob .shown"))
       == [@cursors.a, @cursors.b].map(it => seconds(delay_of(@settings) + it * long / 100))
   }
+
+  expect text_of(tab, ".cursor-knobs .slot-cycles .shown")
+    == if @job is :tone | :sonar { "{@settings.cycles}" } else { "" }
 
   sweeping = if @verdict is none { "Run" } else { "Stop" }
   expect text_of(tab, ".panel [aria-pressed=true]")
@@ -278,6 +286,8 @@ fn Model.check_readouts(self, tab: BrowserTab) {
 
 fn Model.check_card(self, tab: BrowserTab) {
   given = @verdict else {
+    over = if @settings.cycles == 1 { "" } else { " over {@settings.cycles} cycles" }
+    expect text_of(tab, ".answer .eyebrow") == "{@job.quantity.label}, by your cursors{over}"
     expect tab.is_enabled("Hand in") == (@judged() is not none)
     if @judged() is some(next) {
       expect text_of(tab, "#reading") == amount(@job.quantity, next.answer)

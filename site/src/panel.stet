@@ -137,6 +137,18 @@ view Trigger() {
   </section>
 }
 
+// This one sits with the cursors' knobs, below the screen.
+pub view CyclesDial() {
+  <Dial
+    control={:cycles}
+    clicks={bench.settings.cycles}
+    low={1}
+    high={settings.most_cycles}
+    travel={coarse_travel}
+    on.turn={bench.adjust(:cycles(value))}
+  />
+}
+
 view Slot(control: Control, children: view()) {
   <div class="slot slot-{control.name}" class.lit={bench.lit_controls.has(control)}>children()</div>
 }

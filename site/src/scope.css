@@ -12,9 +12,10 @@
 
 .bezel { grid-area: bezel; }
 .controls { display: grid; grid-area: controls; }
-.apron { display: flex; grid-area: apron; align-items: center; justify-content: space-between; gap: 8px; }
+/* Where three knobs leave too little room to read the lead's tag, the lead goes below them. */
+.apron { display: flex; flex-wrap: wrap-reverse; grid-area: apron; align-items: center; justify-content: space-between; gap: 8px; }
 
-.lead { flex: 0 1 200px; min-width: 0; mask: linear-gradient(#000 90%, transparent); }
+.lead { flex: 1 1 70px; min-width: 0; max-width: 200px; mask: linear-gradient(#000 90%, transparent); }
 .lead text { fill: var(--ink); font-weight: 700; text-anchor: middle; }
 .socket { fill: #b9bcbc; stroke: #7d8283; stroke-width: 4; stroke-dasharray: 2 2; }
 .plug { fill: #2a2f32; stroke: #eef0f0; stroke-width: 3; }

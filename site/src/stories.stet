@@ -42,7 +42,7 @@ pub table moral(job: Job) -> Str {
 }
 
 pub table method(quantity: Quantity) -> Str {
-  :frequency    => "Steady the trace, and drag cursors A and B to be one whole cycle apart."
+  :frequency    => "Steady the trace, and drag cursors A and B to be one whole cycle apart. Or span several, and set Cycles to how many."
   :peak_to_peak => "Steady the trace, and drag cursors A and B to its highest and lowest points."
   :width        => "Steady the trace, and drag cursors A and B to the two edges, halfway up."
 }
