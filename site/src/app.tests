@@ -130,6 +130,23 @@ test "every job and its debrief fit 1280 by 800, as does a burst with three flaw
   expect tab.count(css(".finding")) == 3
 }
 
+test "a debrief that blames Cycles among three flaws fits 1280 by 800" {
+  set_time_limit(120s)
+  tab = open_tab("/?seed=7")
+  tab.resize(1280, 800)
+  tab.set_frame_rate(4)
+  for (knob, clicks) in [
+    ("Level", -32), ("Volts/div", 2), ("Position", 40), ("Time/div", 2), ("Cycles", 19),
+  ] {
+    turn(tab, knob, clicks)
+  }
+
+  expect_to_fit(tab)
+  tab.click("Hand in")
+  expect tab.count(css(".finding")) == 3 and tab.is_visible("Cycles at 20")
+  expect_to_fit(tab)
+}
+
 test "the longest readouts fit under the screen, however narrow it is" {
   set_time_limit(120s)
   tab = open_tab("/")

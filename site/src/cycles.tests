@@ -45,6 +45,19 @@ test "five cycles are timed together, trusted and logged" {
   expect logbook_of(tab) == "1 Test tone 862 Hz 861 Hz Trusted"
 }
 
+test "a miscount is misread, and the remark gives the counts that were handed in" {
+  (cycles, card, answer, against) = each(
+    (4, "Frequency, by your cursors over 4 cycles", "690 Hz", "Cycles was 4"),
+    (1, "Frequency, by your cursors", "172 Hz", "should span just one"),
+  )
+  tab = tone(1, cycles, 580)
+  expect reading_on(tab) == "{card} | {answer}"
+  tab.click("Hand in")
+  turn(tab, "Cycles", each(0, 3))
+  expect outcome(tab) == "Misread | {answer} | 861 Hz"
+  expect text_of(tab, ".remark") == "Your cursors were 5.00 cycles apart, and {against}."
+}
+
 test "a cycle that's too narrow by itself can be timed with others" {
   (cycles, b, grade, found) = each(
     (1, 58, "Flagged", "Too narrow: Time/div at 2 ms"),

@@ -80,8 +80,7 @@ fn explain_view(remedy: Remedy, settings: Settings) -> Text {
     :sweep_slower if settings.delay_time() != 0 =>
       "The sweep lasted only {length}, and no click of Delay would show it all."
     :sweep_slower => "The sweep lasted only {length}, and ended too soon to show it all."
-    :fewer_cycles =>
-      "The sweep lasted only {length}, and one that showed them all would be undersampled."
+    :fewer_cycles => "The sweep lasted only {length}, too short for that many cycles, and a slower one would be undersampled."
     else => "The sweep started too late to show all that you had to measure."
   }
 }
@@ -129,8 +128,10 @@ pub fn error_of(verdict: Verdict) -> Text {
 pub fn explain_cursors(verdict: Verdict) -> Text {
   gap = verdict.cursors.gap()
   if verdict.quantity == :frequency {
-    cycles = F64(verdict.truth) / F64(verdict.answer)
-    return "Your cursors were {cycles.to_fixed(2)} cycles apart, and should span just one."
+    counted = verdict.trace.settings.cycles
+    spanned = F64(counted * verdict.truth) / F64(verdict.answer)
+    against = if counted == 1 { "should span just one" } else { "Cycles was {counted}" }
+    return "Your cursors were {spanned.to_fixed(2)} cycles apart, and {against}."
   }
 
   "Your cursors were {divisions(gap)} apart, and should span {divisions(gap * verdict.truth / verdict.answer)}."

@@ -119,6 +119,6 @@ test "the counted cycles are explained together" {
   expect told_of_count == [
     "Time/div at 200 µs. What you had to time was only 0.90 div wide, which is too little to read.",
     "Time/div at 200 µs. The sweep lasted only 2 ms, and ended too soon to show it all.",
-    "Cycles at 20. The sweep lasted only 2 ms, and one that showed them all would be undersampled.",
+    "Cycles at 20. The sweep lasted only 2 ms, too short for that many cycles, and a slower one would be undersampled.",
   ]
 }
