@@ -53,6 +53,9 @@ p { margin-block: 0; }
 /* A debrief with three findings is set closer, to fit a window that's 800 tall. */
 #job-card:has(.finding ~ .finding ~ .finding) { gap: 8px; padding-block: 14px; line-height: 1.25; }
 
+/* The manual is wider than the logbook, to fit that window too. */
+dialog.paper:has(.manual) { width: min(70rem, 100vw - 24px); }
+
 @media (width < 1080px) {
   html { scroll-padding: 8px 0 80px; }
   .page { padding-bottom: 88px; }

@@ -147,6 +147,15 @@ test "a debrief that blames Cycles among three flaws fits 1280 by 800" {
   expect_to_fit(tab)
 }
 
+test "the manual fits 1280 by 800" {
+  tab = open_tab("/")
+  tab.resize(1280, 800)
+  tab.click("Manual")
+  wait(1s)
+  (text, frame) = (tab.bounding_box(css(".manual")), tab.bounding_box(css("dialog")))
+  expect text.y + text.height <= frame.y + frame.height <= 800.0
+}
+
 test "the longest readouts fit under the screen, however narrow it is" {
   set_time_limit(120s)
   tab = open_tab("/")
