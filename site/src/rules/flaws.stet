@@ -90,6 +90,11 @@ pub fn undersamples(settings: Settings, signal: Signal) -> Bool {
   signal.detail < fewest_samples * settings.sample_interval()
 }
 
+// With its dim strip, the screen is 10.4 divisions wide.
+pub spec fn holds_count(settings: Settings, signal: Signal) -> Bool {
+  10 * settings.cycles * signal.period <= 104 * settings.time_per_division()
+}
+
 // How long the counted cycles last together, or the pulse does.
 pub fn timed_length(trace: Trace, quantity: Quantity) -> Int {
   signal = trace.source.signal

@@ -1,10 +1,10 @@
 // Which setting is to blame for a flaw, and which way to turn it.
-import ./flaws { Flaw, flaws_of, is_flat, is_in_view, undersamples }
+import ./flaws { Flaw, flaws_of, holds_count, is_flat, is_in_view, undersamples }
 import ./measure { Quantity }
 import ./run { hops, is_unsteady, quiet_time }
 import ./settings {
-  Holdoff, Position, Settings, first_delay_click, last_delay_click, level_reach, longest_holdoff_ms,
-  position_reach, screen_top,
+  Holdoff, Position, Settings, TimeStep, first_delay_click, last_delay_click, level_reach,
+  longest_holdoff_ms, position_reach, screen_top,
 }
 import ./trace { Source, Trace, auto_timeout, can_trigger, sweep, true_delay }
 
@@ -76,6 +76,12 @@ spec fn mends_hopping(remedy: Remedy, trace: Trace) -> Bool {
   remedy == if is_up { :more_holdoff } else { :less_holdoff }
 }
 
+// At 25 samples to a division, the signal's finest detail would get ten.
+spec fn samples_well_at(trace: Trace, time_step: TimeStep) -> Bool {
+  10 * Settings { ..trace.settings, time_step }.time_per_division()
+    <= 25 * trace.source.signal.detail
+}
+
 spec fn brings_on_screen(remedy: Remedy, trace: Trace) -> Bool {
   now = trace.settings.position
   match remedy {
@@ -90,6 +96,22 @@ pub fn remedy_for(flaw: Flaw, trace: Trace, quantity: Quantity) -> Remedy {
   claim if flaw == :undersampled { result.control == :time }
   claim if flaw == :unsteady { mends_hopping(result, trace) }
   claim if flaw == :clipped { result.control is :volts | :position | :coupling }
+
+  // Cycles that don't fit are blamed on Time/div, unless its next click would undersample.
+  claim if flaw == :out_of_view and quantity == :frequency {
+    is_room = samples_well_at(trace, min(trace.settings.time_step + 1, 17))
+    result == if is_room { :sweep_slower } else { :fewer_cycles }
+  } else {
+    result.control != :cycles
+  }
+
+  // Nobody is told to give up a count that some Time/div could show.
+  claim if result == :fewer_cycles and not holds_count(trace.settings, trace.source.signal) {
+    every time_step in 0..=17 {
+      not samples_well_at(trace, time_step)
+        or not holds_count(Settings { ..trace.settings, time_step }, trace.source.signal)
+    }
+  }
 
   // The debrief only says that the level was never crossed, or couldn't be, if that's so.
   claim if flaw == :untriggered {

@@ -1,5 +1,5 @@
 // Judges an answer, both by its number and by the trace that it was taken from.
-import ./flaws { Flaw, drawn_height, flaws_of, full_height }
+import ./flaws { Flaw, drawn_height, flaws_of, full_height, holds_count }
 import ./measure { Cursors, Quantity, is_close }
 import ./run { is_unsteady }
 import ./settings { Settings }
@@ -112,6 +112,16 @@ pub fn judge(trace: Trace, quantity: Quantity, cursors: Cursors) -> Verdict? {
 
   claim if result is some(verdict) and verdict.flaws.has(:unsteady) {
     not verdict.flaws.has(:out_of_view) and not verdict.flaws.has(:missed_peak)
+  }
+
+  // A frequency's size and view go by the counted cycles together.
+  claim if quantity == :frequency and result is some(verdict) {
+    together = trace.settings.cycles * trace.source.signal.period
+    is_steady = trace.is_triggered and not is_unsteady(trace.source, trace.settings)
+    verdict.flaws.has(:too_narrow)
+        == (together < trace.settings.time_per_division() and not is_undersampled(trace))
+      and verdict.flaws.has(:out_of_view)
+        == (is_steady and not holds_count(trace.settings, trace.source.signal))
   }
 
   // A voltage's trace is never sound if it's over 3% out, and no other is said to miss a peak.
