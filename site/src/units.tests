@@ -17,7 +17,7 @@ test "any amount that can be logged is printed to three figures" (
   quantity: Quantity,
   drawn: Amount,
 ) {
-  for value in [drawn, 10.pow(12) - drawn] {
+  for value in [drawn, (10.pow(12) - drawn).abs(), 20 * 10.pow(12) - drawn] {
     printed = read_back(quantity, amount(quantity, value)) else panic("it can't be read")
     expect printed.is_near(F64(value), 0.005 * F64(value))
   }
