@@ -3,7 +3,7 @@ import ./measure { Quantity, is_within }
 import ./run { hops }
 import ./settings { Settings, points_per_division }
 import ./signal { Extremes, Signal }
-import ./trace { Trace, is_between_peaks, sample_count, stays_between_peaks }
+import ./trace { Trace, is_between_peaks, sample_count, stays_between_peaks, true_delay }
 
 // Two samples a cycle avoid a false wave, but it takes about ten to show a shape's edges and peaks.
 pub const fewest_samples = 10
@@ -109,9 +109,29 @@ fn is_narrow(trace: Trace, quantity: Quantity) -> Bool {
   timed_length(trace, quantity) < trace.settings.time_per_division()
 }
 
+// Somewhere in the sweep or its dim strip, the real signal is short of its top by at most 1% of its
+// peak to peak, and the same goes for its bottom.
+pub spec fn shows_both_peaks(trace: Trace, later_by: Int) -> Bool {
+  (signal, division) = (trace.source.signal, trace.settings.time_per_division())
+  Extremes { lowest, highest } = signal.extremes
+  left_edge = trace.start + true_delay(trace.settings) + later_by
+  (from, to) = (left_edge - 4 * division / 10, left_edge + 10 * division)
+  shows_top = any time: Int {
+    from <= time <= to and 100 * (highest - signal.voltage_at(time)) <= highest - lowest
+  }
+
+  shows_bottom = any time: Int {
+    from <= time <= to and 100 * (signal.voltage_at(time) - lowest) <= highest - lowest
+  }
+
+  shows_top and shows_bottom
+}
+
 // Whether the sweep covers all that the measurement needs: the counted cycles, both peaks, or a
 // whole pulse. With `later_by`, it's whether it would after that much more Delay.
 pub fn is_in_view(trace: Trace, quantity: Quantity, later_by: Int = 0) -> Bool {
+  claim if quantity == :peak_to_peak { result == shows_both_peaks(trace, later_by) }
+
   signal = trace.source.signal
   (from, to) = (trace.time_of(0) + later_by, trace.time_of(sample_count - 1) + later_by)
   match quantity {

@@ -50,6 +50,20 @@ test "part of a cycle can show both peaks, but not the frequency" {
   expect flaws_in(shapes.sine(3 * millisecond, volt), usual, :peak_to_peak) == [:out_of_view]
 }
 
+// The sweep and its strip run from −80 µs to 2 ms, and the real peaks, at ±1 V, come long after.
+fn showing(top: Int, bottom: Int) -> List<Flaw> {
+  corners = [(0, 0), (2000, top), (3000, volt), (6000, -volt), (9920, bottom)].map(
+    ((time, voltage)) => Corner { time: time * microsecond, voltage }
+  )
+  flaws_in(Signal(corners, 10 * millisecond, millisecond), usual, :peak_to_peak)
+}
+
+test "a sweep may be exactly 1% short of the top and of the bottom, and no more" {
+  near = 980 * millivolt
+  expect showing(near, -near) == []
+  expect showing(near - 1, -near) == [:out_of_view] and showing(near, 1 - near) == [:out_of_view]
+}
+
 test "a sweep that starts at the end of a pulse doesn't show its width" {
   servo = shapes.pulse(20 * millisecond, millisecond, -volt, volt)
   expect flaws_in(servo, usual, :width) == []

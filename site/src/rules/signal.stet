@@ -132,9 +132,25 @@ fn Signal.corner_after(self, phase: Int) -> Int {
   @corners.partition_point(corner => corner.time <= phase)
 }
 
+spec fn stays_within(signal: Signal, range: Extremes, from: Int, to: Int) -> Bool {
+  every time in from..=to { range.lowest <= signal.voltage_at(time) <= range.highest }
+}
+
+spec fn reaches(signal: Signal, voltage: Int, from: Int, to: Int) -> Bool {
+  any time in from..=to { signal.voltage_at(time) == voltage }
+}
+
 // The lowest and highest voltage from one time to another. Unlike sampling, this misses no peak.
 pub fn Signal.extremes_between(self, from: Int, to: Int) -> Extremes {
-  if to - from >= @period { return @extremes }
+  claim stays_within(self, result, from, to)
+  claim if from <= to {
+    reaches(self, result.lowest, from, to) and reaches(self, result.highest, from, to)
+  }
+
+  if to - from >= @period {
+    proof reaches_its_extremes(self, from, to)
+    return @extremes
+  }
 
   first = @voltage_at(from)
   var found = Extremes { lowest: first, highest: first }
@@ -143,6 +159,17 @@ pub fn Signal.extremes_between(self, from: Int, to: Int) -> Extremes {
   var period_start = from.round_down(@period)
   var next = @corner_after(from - period_start)
   while period_start + @corners[next].time < to {
+    invariant period_start % @period == 0 and 1 <= next < @corners.size
+    invariant from < period_start + @corners[next].time
+    invariant period_start + @corners[next - 1].time <= max(from, to)
+    invariant stays_within(self, found, from, max(from, period_start + @corners[next - 1].time))
+    invariant found.lowest <= @voltage_at(to) <= found.highest
+    invariant if from <= to {
+      reaches(self, found.lowest, from, to) and reaches(self, found.highest, from, to)
+    }
+
+    proof lies_on_line(self, period_start, next, period_start + @corners[next].time)
+    proof stays_between_ends(self, period_start, next, from, period_start + @corners[next].time)
     found.include(@corners[next].voltage)
     next += 1
     if next == @corners.size {
@@ -151,5 +178,6 @@ pub fn Signal.extremes_between(self, from: Int, to: Int) -> Extremes {
     }
   }
 
+  proof stays_between_ends(self, period_start, next, from, to)
   found
 }

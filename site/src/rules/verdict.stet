@@ -1,5 +1,5 @@
 // Judges an answer, both by its number and by the trace that it was taken from.
-import ./flaws { Flaw, drawn_height, flaws_of, full_height, holds_count }
+import ./flaws { Flaw, drawn_height, flaws_of, full_height, holds_count, shows_both_peaks }
 import ./measure { Cursors, Quantity, is_close }
 import ./run { is_unsteady }
 import ./settings { Settings }
@@ -124,6 +124,13 @@ pub fn judge(trace: Trace, quantity: Quantity, cursors: Cursors) -> Verdict? {
         == (is_steady and not holds_count(trace.settings, trace.source.signal))
   }
 
+  // A steady voltage is out of view exactly when its sweep stays over 1% short of the top or
+  // bottom.
+  claim if quantity == :peak_to_peak and result is some(verdict) {
+    is_steady = trace.is_triggered and not is_unsteady(trace.source, trace.settings)
+    verdict.flaws.has(:out_of_view) == (is_steady and not shows_both_peaks(trace, 0))
+  }
+
   // A voltage's trace is never sound if it's over 3% out, and no other is said to miss a peak.
   claim if result is some(verdict) {
     if quantity == :peak_to_peak and not has_true_height(trace) {
@@ -167,6 +174,11 @@ pub fn judge(trace: Trace, quantity: Quantity, cursors: Cursors) -> Verdict? {
   prove 100 * point == trace.settings.sensitivity() * trace.source.probe.factor
   prove has_true_height(trace) == (97 * swing <= 100 * drawn_height(trace) * point <= 103 * swing)
   prove as_probed.volts_across(drawn_height(trace)) == drawn_height(trace) * point
+  prove if quantity == :peak_to_peak and trace.settings.multiplier == trace.source.probe {
+    100 * answer == cursors.gap() * trace.settings.volts_per_division()
+      and trace.settings.volts_per_division() == 100 * point
+  }
+
   prove if quantity == :peak_to_peak and found.is_empty() {
     full_height(trace) >= 100 and has_true_height(trace) and answer == cursors.gap() * point
   }

@@ -59,3 +59,39 @@ proof fn whole_periods_keep_phase(period: Int, time: Int, count: Int) {
   require period > 0
   claim (time + count * period).floor_mod(period) == time.floor_mod(period)
 }
+
+// On the line that leads to a corner, from `from` at the earliest, no voltage is beyond the ends'.
+proof fn stays_between_ends(signal: Signal, period_start: Int, next: Int, from: Int, to: Int) {
+  require period_start % signal.period == 0 and 1 <= next < signal.corners.size
+  require Int.min_value() <= from <= Int.max_value()
+  require Int.min_value() <= to <= Int.max_value()
+  require to <= period_start + signal.corners[next].time
+
+  spec start = max(from, period_start + signal.corners[next - 1].time)
+  claim every time in start..=to {
+    (first, last) = (signal.voltage_at(start), signal.voltage_at(to))
+    min(first, last) <= signal.voltage_at(time) <= max(first, last)
+  }
+
+  prove every time in start..=to {
+    (first, last) = (signal.voltage_at(start), signal.voltage_at(to))
+    min(first, last) <= signal.voltage_at(time) <= max(first, last)
+  } by {
+    never_turns_back(signal, period_start, next, start, time)
+    never_turns_back(signal, period_start, next, time, to)
+  }
+}
+
+// Any stretch of a whole period holds both the top and the bottom.
+proof fn reaches_its_extremes(signal: Signal, from: Int, to: Int) {
+  require Int.min_value() <= from and from + signal.period <= to <= Int.max_value()
+  claim reaches(signal, signal.extremes.lowest, from, to)
+  claim reaches(signal, signal.extremes.highest, from, to)
+
+  passes_through_its_corners(signal)
+  if signal.corners.first_where(it => it.voltage == signal.extremes.lowest) is some(low)
+      and signal.corners.first_where(it => it.voltage == signal.extremes.highest) is some(high) {
+    comes_round(signal, from, low.time)
+    comes_round(signal, from, high.time)
+  }
+}
