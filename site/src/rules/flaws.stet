@@ -12,6 +12,9 @@ pub const fewest_samples = 10
 // each cursor be a point out.
 pub const height_tolerance_percent = 3
 
+// A flat top goes on creeping up, so a sweep may stay short of a peak by this much of the swing.
+const peak_tolerance_percent = 1
+
 // These are in the order in which they're best put right.
 pub table Flaw     | label: Str {
   wrong_multiplier | "Wrong multiplier"
@@ -136,7 +139,11 @@ pub fn is_in_view(trace: Trace, quantity: Quantity, later_by: Int = 0) -> Bool {
   (from, to) = (trace.time_of(0) + later_by, trace.time_of(sample_count - 1) + later_by)
   match quantity {
     :frequency => timed_length(trace, quantity) <= to - from
-    :peak_to_peak => signal.extremes_between(from, to) == signal.extremes
+    :peak_to_peak => {
+      (whole, seen) = (signal.extremes, signal.extremes_between(from, to))
+      shortfall = max(whole.highest - seen.highest, seen.lowest - whole.lowest)
+      100 * shortfall <= peak_tolerance_percent * whole.swing()
+    }
     :width => {
       pulse = signal.timed_part()
       (from - pulse.start).round_up(signal.period) + pulse.end() <= to

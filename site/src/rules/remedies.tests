@@ -122,6 +122,29 @@ test "from a ripple that misses a peak, the advice leads to a sound trace" (seed
   }
 }
 
+// A sweep that's a little short of a peak is a little short in height too. If that made it miss a
+// peak, the advice for that and for Out of view would turn Time/div down and up for ever.
+test "from a sweep that ends near a peak, the advice leads to a sound trace" (seed: u32) {
+  set_time_limit(120s)
+  job = each(Job.pedal, Job.motor, Job.supply, Job.relay)
+  sound = sound_trace(job, seed)
+  (source, whole) = (sound.source, sound.source.signal.extremes)
+  for faster_by in 0..=3 {
+    for slope in Slope.all {
+      for clicks in -40..=40 {
+        var settings = Settings { ..sound.settings, slope, mode: :normal }
+        settings.turn_time(settings.time_step - faster_by)
+        settings.turn_level(clicks)
+        trace = sweep(source, settings, quiet_time(source)) else continue
+        seen = source.signal.extremes_between(trace.time_of(0), trace.time_of(260))
+        if seen == whole or 100 * seen.swing() < 97 * whole.swing() { continue }
+        mended = put_right(Muddle { job, seed, settings, level_clicks: i8(clicks) })
+        expect read_carefully(mended, :peak_to_peak).grade == :trusted
+      }
+    }
+  }
+}
+
 // Follows only what's advised for this flaw, a click at a time, and says whether it goes away.
 fn is_cured(flaw: Flaw, first: Trace, quantity: Quantity) -> Bool {
   var settings = copy first.settings
