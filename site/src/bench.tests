@@ -1,7 +1,7 @@
 // With seed 7, the ripple is 112 mV and the servo's pulse is 1.68 ms.
 import json
 import random
-import test_tabs { BrowserTab, open_blank_tab }
+import test_tabs { BrowserTab, open_blank_tab, wait }
 import ./helpers { open_job, start_job, text_of }
 import ./rules/log { Entry }
 import ./rules/verdict { Grade }
@@ -79,6 +79,39 @@ test "a tab that's already open keeps its signal" {
   first.click("Hand in")
   open_job(second, "Ripple")
   expect not second.is_visible(why_not) and reveal_truth(second, "Ripple") == "112 mV"
+}
+
+// Sonar's signals are all within 1% of 25.5 kHz or of 51 kHz.
+fn band_of(shown: Str) -> Int {
+  kilohertz = shown.strip_suffix(" kHz")?.to_float() else panic("it isn't in kilohertz")
+  [1, 2].first_where(band => kilohertz.is_near(25.5 * F64(band), 0.255 * F64(band)))
+    else panic("it's in neither band")
+}
+
+test "each new signal on Sonar is in the other band from the answer that was just shown" {
+  tab = start_job("Sonar")
+  expect reveal_truth(tab, "Sonar") == "25.4 kHz"
+  for band in [2, 1, 2, 1, 2, 1, 2, 1] {
+    wait(1s)
+    tab.click("Try a new signal")
+    wait(1s)
+    expect band_of(reveal_truth(tab, "Sonar")) == band
+  }
+}
+
+test "a reload replaces the class's Sonar with one from the other band" {
+  tab = start_job("Sonar")
+  expect reveal_truth(tab, "Sonar") == "25.4 kHz"
+  first_answer = tab.stored(:local, "logbook")
+  for _ in 0..8 {
+    tab.store(:local, "logbook", first_answer)
+    tab.reload()
+    expect band_of(reveal_truth(tab, "Sonar")) == 2
+  }
+
+  tab.store(:local, "logbook", none)
+  tab.reload()
+  expect (reveal_truth(tab, "Sonar"), reveal_truth(tab, "Test tone")) == ("25.4 kHz", "861 Hz")
 }
 
 fn truth_of(job: Job, seed: Int) -> Int { job.quantity.truth(job.source(seed).signal) }
