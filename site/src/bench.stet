@@ -83,9 +83,7 @@ pub fn put_back() {
 }
 
 pub fn try_again() {
-  var fresh = Attempt(@job, new_seed())
-  fresh.wants_hints = @wants_hints
-  @attempts[Int(@job)] = fresh
+  @attempts[Int(@job)] = @attempts[Int(@job)].next(new_seed())
   focus_card()
 }
 

@@ -1,5 +1,5 @@
 // Numbers as an instrument prints them, with three figures and a prefix.
-import ./rules/measure { Quantity }
+import ./rules/measure { Quantity, rounded }
 import ./rules/settings { points_per_division }
 
 pub fn volts(microvolts: Int) -> Text { three_figures(microvolts, ["µV", "mV", "V", "kV", "MV"]) }
@@ -40,19 +40,9 @@ pub fn marking(amount_text: Str) -> Text { amount_text.replace(".00 ", " ").repl
 fn three_figures(value: Int, units: [Str]) -> Text {
   if value == 0 { return "0 {units.min_by(unit => unit.size) else ""}" }
 
-  var figures = value.abs(), exponent = figures.ilog10()
-  if exponent < 2 {
-    figures *= 10.pow(2 - exponent)
-  } else {
-    dropped = 10.pow(exponent - 2)
-    figures = (figures + dropped / 2) / dropped
-  }
-
-  // Rounding up can carry, as from 999.6 to 1000.
-  if figures == 1000 { (figures, exponent) = (100, exponent + 1) }
-
-  decimals = 2 - exponent % 3
-  number = (F64(figures) / F64(10.pow(decimals))).to_fixed(decimals)
+  size = rounded(value.abs())
+  exponent = size.ilog10()
+  number = (F64(size) / F64(1000.pow(exponent / 3))).to_fixed(2 - exponent % 3)
   "{if value < 0 { "−" } else { "" }}{number} {units[exponent / 3]}"
 }
 

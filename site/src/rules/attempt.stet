@@ -1,12 +1,12 @@
 // One go at a job, with one hidden signal.
 import ./jobs { Job }
 import ./log { Entry }
-import ./measure { Cursor, Cursors }
+import ./measure { Cursor, Cursors, rounded }
 import ./run { bright_sweep }
 import ./settings { Adjustment, Settings }
 import ./shapes { has_true_width }
 import ./trace { Source, can_trigger }
-import ./verdict { Verdict, judge, true_value }
+import ./verdict { Verdict, is_right, judge, true_value }
 
 pub type Attempt {
   pub readonly job: Job,
@@ -55,8 +55,7 @@ pub fn Attempt.first(job: Job, class_seed: Int?, random_seed: Int, entries: [Ent
 
   // Nobody is asked again for the class's answer once they've been told it, even by chance.
   claim if class_seed is some(seed) and was_told(entries, job, seed) {
-    true_value(job.quantity, result.source.signal)
-      != true_value(job.quantity, job.source(seed).signal)
+    refuses(result, true_value(job.quantity, job.source(seed).signal))
   }
 
   shared = Attempt(job, class_seed else return Attempt(job, random_seed))
@@ -69,6 +68,20 @@ pub fn Attempt.first(job: Job, class_seed: Int?, random_seed: Int, entries: [Ent
     if own.truth() != shared.truth() { return Attempt { ..own, replaces_class_signal: true } }
     own_seed += 1
   }
+}
+
+// The attempt that follows this one, once its debrief has given the answer away.
+pub fn Attempt.next(self, random_seed: Int) -> Attempt {
+  claim result.job == @job and result.verdict is none and result.wants_hints == @wants_hints
+  claim refuses(result, true_value(@job.quantity, @source.signal))
+
+  Attempt { ..Attempt(@job, random_seed), wants_hints: @wants_hints }
+}
+
+// This answer would be wrong, both exactly and as a debrief prints it.
+spec fn refuses(attempt: Attempt, told: Int) -> Bool {
+  truth = true_value(attempt.job.quantity, attempt.source.signal)
+  not is_right(told, truth) and not is_right(rounded(told), truth)
 }
 
 spec fn was_told(entries: [Entry], job: Job, seed: Int) -> Bool {

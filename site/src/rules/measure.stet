@@ -58,6 +58,14 @@ pub fn Quantity.truth(self, signal: Signal) -> Int {
   }
 }
 
+// An amount to the three figures that are printed.
+pub fn rounded(amount: Int) -> Int {
+  if amount < 1000 { return amount }
+
+  dropped = 10.pow(amount.ilog10() - 2)
+  (amount + dropped / 2).round_down(dropped)
+}
+
 pub fn is_close(answer: Int, truth: Int) -> Bool { is_within(tolerance_percent, answer, truth) }
 
 pub fn is_within(percent: Int, value: Int, truth: Int) -> Bool {

@@ -91,7 +91,7 @@ spec fn has_true_height(trace: Trace) -> Bool {
     and 97 * truth <= (top - bottom) * division <= 103 * truth
 }
 
-spec fn is_right(answer: Int, truth: Int) -> Bool { 95 * truth <= 100 * answer <= 105 * truth }
+pub spec fn is_right(answer: Int, truth: Int) -> Bool { 95 * truth <= 100 * answer <= 105 * truth }
 
 // There's no verdict while the cursors lie together, since they read nothing.
 pub fn judge(trace: Trace, quantity: Quantity, cursors: Cursors) -> Verdict? {
