@@ -1,7 +1,7 @@
 // One go at a job, with one hidden signal.
 import ./jobs { Job }
 import ./log { Entry }
-import ./measure { Cursor, Cursors, rounded }
+import ./measure { Cursor, Cursors, is_close, rounded }
 import ./run { bright_sweep }
 import ./settings { Adjustment, Settings }
 import ./shapes { has_true_width }
@@ -61,13 +61,7 @@ pub fn Attempt.first(job: Job, class_seed: Int?, random_seed: Int, entries: [Ent
   shared = Attempt(job, class_seed else return Attempt(job, random_seed))
   if not entries.any(entry => entry.job == job and entry.truth == shared.truth()) { return shared }
 
-  // Some jobs have under a hundred answers, so a random signal can have the class's.
-  var own_seed = random_seed
-  loop {
-    own = Attempt(job, own_seed)
-    if own.truth() != shared.truth() { return Attempt { ..own, replaces_class_signal: true } }
-    own_seed += 1
-  }
+  Attempt { ..shared.next(random_seed), replaces_class_signal: true }
 }
 
 // The attempt that follows this one, once its debrief has given the answer away.
@@ -75,7 +69,16 @@ pub fn Attempt.next(self, random_seed: Int) -> Attempt {
   claim result.job == @job and result.verdict is none and result.wants_hints == @wants_hints
   claim refuses(result, true_value(@job.quantity, @source.signal))
 
-  Attempt { ..Attempt(@job, random_seed), wants_hints: @wants_hints }
+  told = @truth()
+  var seed = random_seed
+  loop {
+    fresh = Attempt(@job, seed)
+    if not is_close(told, fresh.truth()) and not is_close(rounded(told), fresh.truth()) {
+      return Attempt { ..fresh, wants_hints: @wants_hints }
+    }
+
+    seed += 1
+  }
 }
 
 // This answer would be wrong, both exactly and as a debrief prints it.
