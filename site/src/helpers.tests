@@ -1,5 +1,5 @@
 // Steps and questions that the page tests share.
-import test_tabs { BrowserTab, css, open_tab }
+import test_tabs { BoundingBox, BrowserTab, css, open_tab }
 
 pub fn text_of(tab: BrowserTab, selector: Str) -> Text { tab.texts(css(selector)).join(" | ") }
 
@@ -58,3 +58,10 @@ pub fn findings_on(tab: BrowserTab) -> Text { text_of(tab, ".finding h3") }
 pub fn outcome(tab: BrowserTab) -> Text { text_of(tab, ".stamp, .comparison dd") }
 
 pub const sound_hint = "This trace is sound. Now place the cursors."
+
+pub fn lies_within(inner: BoundingBox, outer: BoundingBox) -> Bool {
+  outer.x <= inner.x
+    and inner.x + inner.width <= outer.x + outer.width
+    and outer.y <= inner.y
+    and inner.y + inner.height <= outer.y + outer.height
+}
