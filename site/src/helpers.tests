@@ -1,4 +1,5 @@
 // Steps and questions that the page tests share.
+import random
 import test_tabs { BoundingBox, BrowserTab, css, open_tab }
 
 pub fn text_of(tab: BrowserTab, selector: Str) -> Text { tab.texts(css(selector)).join(" | ") }
@@ -34,6 +35,25 @@ pub fn place_of(tab: BrowserTab, knob: Str) -> Int {
 
 pub fn turn_to(tab: BrowserTab, knob: Str, place: Int) {
   turn(tab, knob, place - place_of(tab, knob))
+}
+
+// Uses every knob and switch once, in a drawn order and a drawn way, and calls `check` after each.
+pub fn use_every_control(tab: BrowserTab, edit rng: random.Rng, check: fn()) {
+  var names = tab.texts(css(".scope .name"))
+  rng.shuffle(edit names)
+  for name in names {
+    if tab.count(dial(name)) == 1 {
+      keys = ["up", "down", "shift+up", "shift+down", "home", "end"]
+      tab.press_in(dial(name), keys[rng.below(keys.size)])
+    } else {
+      // Sweep can't be changed in a debrief.
+      others = tab.texts(css(".keys[aria-label='{name}'] :enabled[aria-pressed=false]"))
+      if others.is_empty() { continue }
+      tab.click(others[rng.below(others.size)])
+    }
+
+    check()
+  }
 }
 
 pub fn open_job(tab: BrowserTab, title: Str) { tab.click(css("[role=tab]", showing: title)) }

@@ -1,6 +1,8 @@
 // Where the screen's readouts lie, at any width.
+import random
 import test_tabs { BoundingBox, BrowserTab, css }
-import ./helpers { lies_within, start_job, text_of }
+import ./helpers { lies_within, start_job, text_of, turn, use_every_control }
+import ./rules/jobs { Job }
 
 with test_tabs
 
@@ -31,4 +33,36 @@ test "the readouts above a stopped trace are whole, apart and inside the frame" 
       == "Stopped, not triggered | Δ 3.50 V | Falling at −500 mV"
     expect_clear_readouts(tab)
   }
+}
+
+test "the longest readouts are clear at every width" {
+  set_time_limit(120s)
+  tab = start_job("Servo")
+  tab.click("Stop")
+  for (knob, clicks) in [
+    ("Volts/div", -7), ("Level", -81), ("Volts/div", 5), ("Time/div", -9), ("Delay", 199),
+    ("Time/div", 2),
+  ] {
+    turn(tab, knob, clicks)
+  }
+
+  expect tab.texts(css(".readouts span")) == [
+    "Stopped, not triggered", "Δ 10.0 µs", "Falling at −1.00 mV", "500 mV/div DC", "2 µs/div",
+    "Delay 49.75 µs", "Sampling 12.5 MHz",
+  ]
+  for width in 320..=1520 by 20 {
+    tab.resize(width, 800)
+    expect_clear_readouts(tab)
+  }
+}
+
+// A run takes seconds, so each job has one fixed seed.
+test "the readouts are clear whatever is done, before an answer and after" {
+  set_time_limit(120s)
+  job = each(Job.all)
+  var rng = random.new(job.number())
+  tab = start_job(job.title)
+  tab.resize([320, 360, 480, 720, 1080][Int(job) / 2], 800)
+  if job.number() % 2 == 0 { tab.click("Hand in") }
+  use_every_control(tab, edit rng, () => expect_clear_readouts(tab))
 }
