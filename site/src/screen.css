@@ -30,7 +30,7 @@ text { text-anchor: middle; }
 .revealed .trace { stroke: var(--phosphor); }
 .blurred { stroke-width: 1; opacity: 0.45; }
 
-.legend { margin: 2px 0 0; color: #7f968e; font-size: 0.72rem; text-align: center; }
+.legend { margin: 2px 0 0; color: #7f968e; font-size: clamp(0.66rem, 2.7vw, 0.72rem); text-align: center; }
 .revealed .legend { color: var(--truth); }
 .legend::before { content: ""; display: inline-block; width: 18px; margin-right: 6px; border-top: 3px solid; vertical-align: middle; }
 
@@ -68,7 +68,9 @@ text { text-anchor: middle; }
   .trace, .afterglow, .faint { stroke-width: 5; }
 }
 
+/* The longest readouts need two rows here. They always have them, so that the trace stays put. */
 @container (width < 490px) {
-  .scales { display: grid; grid-template-columns: auto auto; line-height: 1.25; }
-  .scales :nth-child(even) { text-align: end; }
+  .readouts { display: grid; grid-template-columns: auto auto; justify-items: start; line-height: 1.25; }
+  #trigger-state { grid-column: 1 / -1; }
+  .trigger, .scales :nth-child(even) { justify-self: end; }
 }
