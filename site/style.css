@@ -68,7 +68,12 @@ dialog.paper:has(.manual) { width: min(70rem, 100vw - 24px); }
 
 /* Here the scope's screen sticks to the top, so a focused control has to be scrolled clear of it. */
 @media (width < 720px) and (orientation: portrait) {
-  html:has(.scope :focus) { scroll-padding-top: calc(76vw + 76px); }
+  html:has(.scope :focus) { scroll-padding-top: calc(76vw + 62px); }
+}
+
+/* On a narrower screen, the readouts and a debrief's legend take two rows each. */
+@media (width < 548px) and (orientation: portrait) {
+  html:has(.scope :focus) { scroll-padding-top: calc(76vw + 92px); }
 }
 
 .eyebrow { color: var(--faint-ink); font-size: 0.7rem; font-weight: 600; letter-spacing: 0.08em; text-transform: uppercase; }

@@ -20,7 +20,10 @@ h2 { margin: -8px 0 0; font: 700 1.65rem/1.15 Georgia, serif; }
 #hint { display: grid; grid-template-columns: auto 1fr; gap: 8px; padding: 10px; border-radius: 6px; background: #ffe9a3; }
 
 .answer { display: grid; gap: 6px; margin-top: auto; padding-top: 12px; border-top: 1px dashed #0005; }
-.figure { color: #125d82; font: 700 2.1rem/1.2 var(--font-readout); }
+.answer :global(.room) { align-items: end; }
+/* The reading is as tall in words as in figures. */
+#reading { line-height: 2.5rem; }
+.figure { color: #125d82; font: 700 2.1rem var(--font-readout); }
 
 /* With the scope below the card, the answer moves to a bar that's always in reach. */
 @media (width < 1080px) and (height >= 560px) {
@@ -37,6 +40,8 @@ h2 { margin: -8px 0 0; font: 700 1.65rem/1.15 Georgia, serif; }
     box-shadow: 0 -4px 14px #0008;
   }
   .answer button { grid-area: 1 / 2 / 3; }
+  /* The bar can grow without moving anything. */
+  .answer :global(.stand-in) { display: none; }
   #reading { line-height: 1.9rem; }
   .figure { font-size: 1.5rem; }
 }

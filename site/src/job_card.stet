@@ -2,7 +2,11 @@
 import icons { Icon }
 import ./bench
 import ./debrief { Debrief }
+import ./room { Room }
 import ./rules/jobs { Job }
+import ./rules/measure { Quantity }
+import ./rules/remedies { Remedy }
+import ./rules/settings { most_cycles }
 import ./stories
 import ./units
 
@@ -31,6 +35,9 @@ view Brief() {
   <Answer/>
 }
 
+const no_advice = "This trace is sound. Now place the cursors."
+const all_hints = Remedy.all.map(remedy => remedy.advice) + [no_advice]
+
 view Hint() {
   <label class="hint-switch">
     <input
@@ -45,19 +52,25 @@ view Hint() {
     if bench.wants_hints {
       <p id="hint">
         <Icon name={icons.lightbulb}/>
-        {bench.hint?.advice else "This trace is sound. Now place the cursors."}
+        <Room texts={all_hints}>{bench.hint?.advice else no_advice}</Room>
       </p>
     }
   </div>
 }
 
+fn caption(quantity: Quantity, cycles: Int) -> Text {
+  "{quantity.label}, by your cursors{if cycles > 1 { " over {cycles} cycles" } else { "" }}"
+}
+
 view Answer() {
   live quantity = bench.job.quantity
   live reading = @quantity.reading(bench.settings, bench.cursors)
-  live counted = if bench.settings.cycles > 1 { " over {bench.settings.cycles} cycles" } else { "" }
+  live most = if @quantity == :frequency { most_cycles } else { 1 }
 
   <div class="answer">
-    <p class="eyebrow">"{@quantity.label}, by your cursors{@counted}"</p>
+    <p class="eyebrow">
+      <Room texts={[caption(@quantity, @most)]}>{caption(@quantity, bench.settings.cycles)}</Room>
+    </p>
     if bench.is_blank {
       <p id="reading">"There's no trace to measure."</p>
     } else if @reading is some(reading) {

@@ -32,7 +32,7 @@ text { text-anchor: middle; }
 
 .legend { margin: 2px 0 0; color: #7f968e; font-size: clamp(0.66rem, 2.7vw, 0.72rem); text-align: center; }
 .revealed .legend { color: var(--truth); }
-.legend::before { content: ""; display: inline-block; width: 18px; margin-right: 6px; border-top: 3px solid; vertical-align: middle; }
+.legend :global(.room > *)::before { content: ""; display: inline-block; width: 18px; margin-right: 6px; border-top: 3px solid; vertical-align: middle; }
 
 .graticule { stroke: #24423b; stroke-width: 1.6; }
 .ticks { stroke-width: 14; stroke-dasharray: 2 18; }

@@ -3,6 +3,7 @@ import ./bench
 import ./cursors { CursorLines }
 import ./dragging
 import ./plot
+import ./room { Room }
 import ./rules/measure { frequency_of, lead_in_width }
 import ./rules/settings { points_per_division, screen_top, screen_width }
 import ./units
@@ -69,15 +70,24 @@ view Beam(points: Str) {
   <polyline class="trace" points={points}/>
 }
 
+fn legend_of(is_too_fast: Bool, is_ac: Bool, is_mislabeled: Bool) -> Text {
+  var legend = "Real signal"
+  if is_too_fast { legend.add(", too fast to make out") }
+  if is_ac { legend.add(", less its DC") }
+  if is_mislabeled { legend.add(", at the marked scale") }
+  legend
+}
+
 view Legend() {
+  live is_mislabeled = bench.settings.multiplier != bench.source.probe
+
   <p class="legend">
-    "Real signal"
     if bench.verdict is none {
-      ", hidden until you hand in"
+      <Room texts={[]}>"Real signal, hidden until you hand in"</Room>
     } else {
-      if @is_blurred { ", too fast to make out" }
-      if bench.settings.coupling == :ac { ", less its DC" }
-      if bench.settings.multiplier != bench.source.probe { ", at the marked scale" }
+      <Room texts={[legend_of(true, true, true)]}>
+        {legend_of(@is_blurred, bench.settings.coupling == :ac, @is_mislabeled)}
+      </Room>
     }
   </p>
 }
