@@ -1,6 +1,8 @@
 // On a phone that's on its side, the screen has to be in sight of the knobs.
+import random
 import test_tabs { BoundingBox, BrowserTab, css, open_blank_tab, wait }
-import ./helpers { lies_within, shown_on, text_of }
+import ./helpers { lies_within, open_job, shown_on, text_of, use_every_control }
+import ./rules/jobs { Job }
 
 with test_tabs
 
@@ -17,15 +19,19 @@ fn Phone.new(size: (Int, Int)) -> Phone {
 
 fn Phone.shows(self, target: Str) -> Bool { lies_within(@tab.bounding_box(target), @window) }
 
-// Swipes near the window's right edge, and stops as soon as the target has come into sight.
+// Swipes down from the middle of the window's right edge.
+fn Phone.swipe(self, distance: F64) {
+  (x, y) = (@window.width - 30.0, @window.height / 2.0 - @tab.bounding_box(css(".page")).y)
+  @tab.finger_down(css(".page"), x, y)
+  @tab.finger_move(css(".page"), x, y + distance)
+  @tab.finger_up()
+}
+
+// Stops as soon as the target has come into sight.
 fn Phone.swipe_to(self, target: Str) {
   for _ in 0..20 {
     if @shows(target) { return }
-    (x, y) = (@window.width - 30.0, @window.height / 2.0 - @tab.bounding_box(css(".page")).y)
-    way = if @tab.bounding_box(target).y < 0.0 { 1.0 } else { -1.0 }
-    @tab.finger_down(css(".page"), x, y)
-    @tab.finger_move(css(".page"), x, y + way * 170.0)
-    @tab.finger_up()
+    @swipe(if @tab.bounding_box(target).y < 0.0 { 170.0 } else { -170.0 })
   }
 
   panic("a finger can't scroll there")
@@ -47,4 +53,44 @@ test "the whole screen is in sight of each control, and an answer is handed in b
   phone.tab.tap("Hand in")
   wait(1s)
   expect text_of(phone.tab, ".said") == "800 Hz" and phone.shows(css("#summary"))
+}
+
+// The ticket's two sizes, others between them, and phones that are smaller and larger.
+const sizes = [
+  (667, 375), (844, 390), (667, 390), (844, 375), (719, 380), (720, 380), (780, 385), (568, 320),
+  (667, 300), (932, 430),
+]
+
+// A run takes seconds, so each job has one fixed seed and one size.
+test "the whole screen is in sight whichever control is used, and covers none" {
+  set_time_limit(120s)
+  job = each(Job.all)
+  var rng = random.new(job.number())
+  phone = Phone(sizes[Int(job)])
+  tab = phone.tab
+  open_job(tab, job.title)
+  if job.number() % 3 == 0 { tab.click("Hand in") }
+  use_every_control(tab, edit rng, () => {
+    expect phone.shows(css(".screen")) and phone.shows(css(".scope :focus"))
+    screen = tab.bounding_box(css(".screen"))
+    expect not tab.bounding_boxes(css("#job-card, .knob, .keys")).any(it => it.overlaps(screen))
+    expect not tab.overflows_horizontally(css("html, .apron, .panel"))
+  })
+}
+
+test "however far the page is scrolled, no control shows without the whole screen" {
+  set_time_limit(120s)
+  phone = Phone(each(sizes))
+  var reached = Set<Int>()
+  controls = css(".dial, .keys")
+  for _ in 0..14 {
+    for i, control in phone.tab.bounding_boxes(controls) {
+      if lies_within(control, phone.window) { reached.add(i) }
+      if control.overlaps(phone.window) { expect phone.shows(css(".screen")) }
+    }
+
+    phone.swipe(-140.0)
+  }
+
+  expect reached.size == phone.tab.count(controls)
 }
