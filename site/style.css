@@ -76,6 +76,17 @@ dialog.paper:has(.manual) { width: min(70rem, 100vw - 24px); }
   html:has(.scope :focus) { scroll-padding-top: calc(76vw + 92px); }
 }
 
+/* On a phone that's on its side, the scope's screen has the left of the window to itself, and all
+   else scrolls beside it. That's left as wide as an upright phone, if the readouts allow. */
+@media (568px <= width < 960px) and (height < 560px) {
+  html { scroll-padding: 8px 0; }
+  .page {
+    --screen-side: clamp(280px, 100% - 346px, 105svh);
+    gap: 4px;
+    padding: 4px 10px 14px calc(var(--screen-side) + 10px);
+  }
+}
+
 .eyebrow { color: var(--faint-ink); font-size: 0.7rem; font-weight: 600; letter-spacing: 0.08em; text-transform: uppercase; }
 .aside { color: var(--faint-ink); font-size: 0.85rem; }
 

@@ -54,6 +54,14 @@ test "the longest readouts are clear at every width" {
     tab.resize(width, 800)
     expect_clear_readouts(tab)
   }
+
+  // A short window has a layout of its own.
+  for width in [320, 567, 568, 667, 844, 959, 960] {
+    for height in [280, 375, 559] {
+      tab.resize(width, height)
+      expect_clear_readouts(tab)
+    }
+  }
 }
 
 // A run takes seconds, so each job has one fixed seed.

@@ -34,3 +34,17 @@
 @media (width < 720px) and (orientation: portrait) {
   .bezel { position: sticky; top: 0; z-index: 1; }
 }
+
+/* On its side, the screen is fixed to the left of the page, as style.css says. */
+@media (568px <= width < 960px) and (height < 560px) {
+  .scope { --dial-size: min(54px, 8vw); grid-template: "apron" "controls" / minmax(0, 1fr); padding: 6px; }
+  .bezel {
+    position: fixed;
+    inset: 0 auto 0 0;
+    display: grid;
+    align-content: center;
+    width: var(--screen-side);
+    padding: 4px;
+    background: inherit;
+  }
+}

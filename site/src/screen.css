@@ -74,3 +74,11 @@ text { text-anchor: middle; }
   #trigger-state { grid-column: 1 / -1; }
   .trigger, .scales :nth-child(even) { justify-self: end; }
 }
+
+/* On a phone that's on its side, the trace gets whatever height the readouts leave. */
+@media (568px <= width < 960px) and (height < 560px) {
+  .screen { display: flex; flex-direction: column; max-height: calc(100svh - 8px); }
+  svg { align-self: center; width: auto; height: 75cqw; min-height: 0; }
+  .trace, .afterglow, .faint { stroke-width: 5; }
+  .readouts, .legend { font-size: 0.66rem; }
+}

@@ -19,11 +19,11 @@ fn Phone.new(size: (Int, Int)) -> Phone {
 
 fn Phone.shows(self, target: Str) -> Bool { lies_within(@tab.bounding_box(target), @window) }
 
-// Swipes down from the middle of the window's right edge.
+// Swipes down through the middle of the window's right edge.
 fn Phone.swipe(self, distance: F64) {
   (x, y) = (@window.width - 30.0, @window.height / 2.0 - @tab.bounding_box(css(".page")).y)
-  @tab.finger_down(css(".page"), x, y)
-  @tab.finger_move(css(".page"), x, y + distance)
+  @tab.finger_down(css(".page"), x, y - distance / 2.0)
+  @tab.finger_move(css(".page"), x, y + distance / 2.0)
   @tab.finger_up()
 }
 
@@ -55,6 +55,16 @@ test "the whole screen is in sight of each control, and an answer is handed in b
   expect text_of(phone.tab, ".said") == "800 Hz" and phone.shows(css("#summary"))
 }
 
+test "a marker follows the finger, though the trace has shrunk to fit" {
+  tab = Phone((844, 300)).tab
+  tab.finger_down(css("#display"), 1020.0, -320.0)
+  tab.finger_move(css("#display"), 1020.0, 250.0)
+  tab.finger_up()
+  tab.finger_down(css("#display"), 250.0, 0.0)
+  tab.finger_move(css("#display"), 900.0, 0.0)
+  expect (shown_on(tab, "Level"), shown_on(tab, "Cursor A")) == ("−2.50 V", "4.50 ms")
+}
+
 // The ticket's two sizes, others between them, and phones that are smaller and larger.
 const sizes = [
   (667, 375), (844, 390), (667, 390), (844, 375), (719, 380), (720, 380), (780, 385), (568, 320),
@@ -74,7 +84,7 @@ test "the whole screen is in sight whichever control is used, and covers none" {
     expect phone.shows(css(".screen")) and phone.shows(css(".scope :focus"))
     screen = tab.bounding_box(css(".screen"))
     expect not tab.bounding_boxes(css("#job-card, .knob, .keys")).any(it => it.overlaps(screen))
-    expect not tab.overflows_horizontally(css("html, .apron, .panel"))
+    expect not tab.overflows_horizontally(css("html, .scope, .panel"))
   })
 }
 
