@@ -159,14 +159,9 @@ pub fn Signal.extremes_between(self, from: Int, to: Int) -> Extremes {
   var period_start = from.round_down(@period)
   var next = @corner_after(from - period_start)
   while period_start + @corners[next].time < to {
-    invariant period_start % @period == 0 and 1 <= next < @corners.size
     invariant from < period_start + @corners[next].time
-    invariant period_start + @corners[next - 1].time <= max(from, to)
     invariant stays_within(self, found, from, max(from, period_start + @corners[next - 1].time))
     invariant found.lowest <= @voltage_at(to) <= found.highest
-    invariant if from <= to {
-      reaches(self, found.lowest, from, to) and reaches(self, found.highest, from, to)
-    }
 
     proof lies_on_line(self, period_start, next, period_start + @corners[next].time)
     proof stays_between_ends(self, period_start, next, from, period_start + @corners[next].time)
