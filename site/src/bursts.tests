@@ -83,6 +83,14 @@ test "a slow sweep can steady Remote, or be too long for Holdoff to" {
   expect text_of(tab, "tbody td:last-child") == logged
 }
 
+test "a sweep that's too long for Holdoff to help is explained" {
+  tab = start_job("Remote", settings: [("Time/div", "10 ms")])
+  tab.click("Hand in")
+  expect tab.texts(css(".finding p"))[0]
+    == "The sweeps were triggered at 2 different points of the signal, and ended too late for "
+      + "Holdoff to help. Turn Time/div down to look more closely."
+}
+
 test "Reply hops between its first pulse and its fourth, and is only unsteady" {
   tab = start_job("Reply")
   expect rises(tab) == [0, 400, 800]

@@ -28,6 +28,15 @@ test "a drag takes the nearest cursor, keeps it past the other, and stops at the
   expect shown_on(tab, "Cursor A") == "5.00 ms"
 }
 
+test "a right click moves no cursor, and a left press exactly between them brings A" {
+  tab = start_job("Test tone")
+  tab.right_click(css("#display"))
+  expect (shown_on(tab, "Cursor A"), shown_on(tab, "Cursor B")) == ("1.25 ms", "3.75 ms")
+  tab.point_at(css("#display"), 500.0, 0.0)
+  tab.pointer_down()
+  expect (shown_on(tab, "Cursor A"), shown_on(tab, "Cursor B")) == ("2.50 ms", "3.75 ms")
+}
+
 test "a cursor doesn't jump when it's picked up" {
   tab = open_tab("/")
   drag(tab, (265.0, 0.0), (315.0, 0.0))

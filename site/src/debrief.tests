@@ -1,7 +1,9 @@
 // With seed 7, the tone's period is 1.161 ms, the motor's drive is 10.672 V, the sonar's period is
 // 39.33 µs, the servo's pulse is 1.681 ms, the ripple is 112 mV and the glitch is 3.817 µs.
 import test_tabs { BrowserTab, css, wait }
-import ./helpers { drawn_heights, hand_in, open_job, outcome, shown_on, start_job, text_of, turn }
+import ./helpers {
+  drawn_heights, hand_in, open_job, outcome, place_cursors, shown_on, start_job, text_of, turn,
+}
 
 with test_tabs
 
@@ -11,6 +13,14 @@ test "a steady trace and careful cursors are trusted" {
   hand_in(tab, 250, 480)
   expect outcome(tab) == "Trusted | 870 Hz | 861 Hz" and tab.count(css(".finding")) == 0
   expect text_of(tab, "#error") == "That's 1.0% high, and 5% is allowed."
+}
+
+test "the example in README.md is trusted" {
+  tab = start_job("Test tone", settings: [("Level", "0 V")])
+  place_cursors(tab, 0, 232)
+  expect (shown_on(tab, "Cursor A"), shown_on(tab, "Cursor B")) == ("0 s", "1.16 ms")
+  tab.click("Hand in")
+  expect outcome(tab) == "Trusted | 862 Hz | 861 Hz"
 }
 
 test "the same right number is flagged if the trace was clipped" {
@@ -114,6 +124,15 @@ test "a new signal for one job leaves another's verdict alone" {
   tab.click("Try a new signal")
   open_job(tab, "Sonar")
   expect outcome(tab) == "Flagged | 25.0 kHz | 25.4 kHz"
+}
+
+test "the job after the last is the first, and the last keeps its debrief" {
+  tab = start_job("Reply")
+  tab.click("Hand in")
+  tab.click("Next job")
+  expect text_of(tab, "#job-card h2") == "Test tone"
+  open_job(tab, "Reply")
+  expect outcome(tab) == "Misled | 250 µs | 76.0 µs"
 }
 
 test "nothing can be handed in from a blank screen, or from cursors that lie together" {

@@ -37,6 +37,43 @@ pub fn turn_to(tab: BrowserTab, knob: Str, place: Int) {
   turn(tab, knob, place - place_of(tab, knob))
 }
 
+// What a knob shows, as a number of volts, seconds, divisions or cycles.
+pub fn number_in(shown: Str) -> F64 {
+  if shown == "Off" { return 0.0 }
+
+  plain = shown.replace("−", "-")
+  (number, unit) = plain.cut(' ')
+  scale = match unit else "" {
+    "ns" => 1e-9
+    "µs" | "µV" => 1e-6
+    "ms" | "mV" => 1e-3
+    else => 1.0
+  }
+
+  scale * (number.to_float() else panic("it isn't a number"))
+}
+
+// Sets a knob or a switch until it reads as wanted, as in `set(tab, "Level", "−2.10 V")`.
+pub fn set(tab: BrowserTab, control: Str, wanted: Str) {
+  if tab.count(dial(control)) == 0 {
+    tab.click(css(".keys[aria-label='{control}'] button", text: wanted))
+    return
+  }
+
+  var shown = shown_on(tab, control)
+  way = if number_in(wanted) > number_in(shown) { 1 } else { -1 }
+  while shown != wanted {
+    turn(tab, control, way)
+    before = replace(edit shown, shown_on(tab, control))
+    if shown == before { panic("no click of the knob reads that") }
+  }
+}
+
+// The order can matter, since Probe relabels the voltages, and the scales size the other clicks.
+pub fn set_all(tab: BrowserTab, settings: [(Str, Str)]) {
+  for (control, wanted) in settings { set(tab, control, wanted) }
+}
+
 // Uses every knob and switch once, in a drawn order and a drawn way, and calls `check` after each.
 pub fn use_every_control(tab: BrowserTab, edit rng: random.Rng, check: fn()) {
   var names = tab.texts(css(".scope .name"))
@@ -58,17 +95,23 @@ pub fn use_every_control(tab: BrowserTab, edit rng: random.Rng, check: fn()) {
 
 pub fn open_job(tab: BrowserTab, title: Str) { tab.click(css("[role=tab]", showing: title)) }
 
-pub fn start_job(title: Str, seed: Int = 7) -> BrowserTab {
+// Opens a job in a new tab. Whatever `settings` doesn't give is as the job starts.
+pub fn start_job(title: Str, settings: [(Str, Str)] = [], seed: Int = 7) -> BrowserTab {
   tab = open_tab("/?seed={seed}")
   tab.set_frame_rate(10)
   open_job(tab, title)
+  set_all(tab, settings)
   tab
 }
 
-// Turns the cursors to these places on the screen, and hands in what they read.
-pub fn hand_in(tab: BrowserTab, a: Int, b: Int) {
+// These places are in hundredths of a division, since several can read the same on a cursor's knob.
+pub fn place_cursors(tab: BrowserTab, a: Int, b: Int) {
   turn_to(tab, "Cursor A", a)
   turn_to(tab, "Cursor B", b)
+}
+
+pub fn hand_in(tab: BrowserTab, a: Int, b: Int) {
+  place_cursors(tab, a, b)
   tab.click("Hand in")
 }
 

@@ -1,5 +1,5 @@
 import test_tabs { css, open_tab }
-import ./helpers { open_job, shown_on, text_of, turn }
+import ./helpers { open_job, shown_on, sound_hint, start_job, text_of, turn }
 
 with test_tabs
 
@@ -55,4 +55,16 @@ test "hints that were asked for stay on for a new signal" {
   tab.click("Hand in")
   tab.click("Try a new signal")
   expect text_of(tab, "#hint") == "Change Slope, so that the sweep starts on the first edge."
+}
+
+test "the hint for a kick whose first peak comes before the sweep lights Level" {
+  tab = start_job("Relay kick", settings: [
+    ("Probe", "×100"), ("Mode", "Normal"), ("Volts/div", "50 V"), ("Time/div", "2 µs"),
+    ("Holdoff", "1 ms"), ("Level", "0 V"),
+  ])
+  tab.click("Show hints")
+  expect text_of(tab, "#hint, .lit .name")
+    == "Turn Level up, so that the very first rise crosses it. | Level"
+  turn(tab, "Level", 1)
+  expect shown_on(tab, "Level") == "5.00 V" and text_of(tab, "#hint") == sound_hint
 }

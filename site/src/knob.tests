@@ -13,6 +13,17 @@ test "a knob turns by its buttons and keys, and stops at its ends" {
   expect shown_on(tab, "Volts/div") == "1 mV" and tab.is_disabled("Lower Volts/div")
 }
 
+test "the right and left arrows turn a knob, and an arrow with Ctrl, Alt or Meta doesn't" {
+  tab = start_job("Test tone")
+  for (key, shown) in [
+    ("right", "1 ms"), ("left", "500 µs"), ("left", "200 µs"), ("ctrl+up", "200 µs"),
+    ("alt+up", "200 µs"), ("meta+up", "200 µs"),
+  ] {
+    tab.press_in(dial("Time/div"), key)
+    expect shown_on(tab, "Time/div") == shown
+  }
+}
+
 test "a knob follows a drag there and back, until it's let go" {
   tab = open_tab("/")
   tab.point_at(dial("Time/div"), 25.0, 25.0)

@@ -37,6 +37,16 @@ test "a log that can't be read is started again" {
   expect tab.count(css("tbody tr"), showing: "Test tone") == 1
 }
 
+test "the browser keeps the text that an answer replaces, by whether it was a list" {
+  (saved, unread, replaced) = each(("oops", some("oops"), none), ("[7]", none, some("[7]")))
+  tab = open_blank_tab()
+  tab.store(:local, "logbook", saved)
+  tab.visit("/?seed=7")
+  tab.click("Hand in")
+  expect tab.stored(:local, "logbook.unread") == unread
+  expect tab.stored(:local, "logbook.replaced") == replaced
+}
+
 fn answer_jobs(tab: BrowserTab, titles: [Str]) {
   for title in titles {
     open_job(tab, title)

@@ -1,5 +1,5 @@
 import test_tabs { css, open_tab, wait }
-import ./helpers { drawn_heights, text_of, turn }
+import ./helpers { drawn_heights, open_job, start_job, text_of, turn }
 
 with test_tabs
 
@@ -42,6 +42,16 @@ test "a stopped trace stays put, but still follows the knobs" {
   turn(tab, "Position", 30)
   expect drawn_heights(tab) == before.map(height => min(height + 300, 400))
   expect text_of(tab, "#trigger-state") == "Stopped, not triggered"
+}
+
+test "Run and Stop apply to every job" {
+  tab = start_job("Test tone")
+  tab.click("Stop")
+  open_job(tab, "Motor drive")
+  expect text_of(tab, "#trigger-state") == "Stopped, not triggered"
+  tab.click("Run")
+  open_job(tab, "Test tone")
+  expect text_of(tab, "#trigger-state") == "Rolling"
 }
 
 test "the multiplier relabels the screen, and leaves the trace alone" {

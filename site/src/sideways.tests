@@ -1,7 +1,7 @@
 // On a phone that's on its side, the screen has to be in sight of the knobs.
 import random
 import test_tabs { BoundingBox, BrowserTab, css, open_blank_tab, wait }
-import ./helpers { lies_within, open_job, shown_on, text_of, use_every_control }
+import ./helpers { lies_within, open_job, shown_on, start_job, text_of, use_every_control }
 import ./rules/jobs { Job }
 
 with test_tabs
@@ -103,4 +103,17 @@ test "however far the page is scrolled, no control shows without the whole scree
   }
 
   expect reached.size == phone.tab.count(controls)
+}
+
+test "the screen is left of the card from 568 to 959 wide and under 560 tall, and else below it" {
+  set_time_limit(120s)
+  tab = start_job("Test tone")
+  for (width, height, is_sideways) in [
+    (568, 320, true), (959, 559, true), (567, 320, false), (960, 559, false), (959, 560, false),
+  ] {
+    tab.resize(width, height)
+    (screen, card) = (tab.bounding_box(css(".screen")), tab.bounding_box(css("#job-card")))
+    expect (screen.x + screen.width <= card.x) == is_sideways
+    expect (screen.y >= card.y + card.height) != is_sideways
+  }
 }
