@@ -52,9 +52,12 @@ test "a sweep that ends inside the next kick is blamed on Delay, which Holdoff c
   expect remedy_for(:unsteady, trace, :peak_to_peak) == :less_delay
 }
 
+// These jobs have no kick or burst.
+const plain_jobs = Job.all.filter(job => job is not :relay | :remote | :reply)
+
 // So each crosses any level once in a period, and can only be triggered at that point.
-test "the first seven jobs' signals rise once and fall once" (seed: u32) {
-  for job in Job.all[..7] {
+test "a signal with no kick or burst rises once and falls once" (seed: u32) {
+  for job in plain_jobs {
     corners = job.source(seed).signal.corners
     ways = List
       .filled_by(corners.size - 1, i => (corners[i + 1].voltage - corners[i].voltage).clamp(-1, 1))
@@ -63,8 +66,8 @@ test "the first seven jobs' signals rise once and fall once" (seed: u32) {
   }
 }
 
-test "the first seven jobs are never unsteady" (seed: u32, settings: Settings, part: u8) {
-  for job in Job.all[..7] {
+test "a job with no kick or burst is never unsteady" (seed: u32, settings: Settings, part: u8) {
+  for job in plain_jobs {
     source = job.source(seed)
     at_tip = source.signal.extremes.lowest + source.signal.extremes.swing() * (Int(part) + 1) / 257
     level = (at_tip - source.blocked_voltage(settings)) / job.probe.factor

@@ -1,12 +1,25 @@
-// The figures here were recorded before Delay, Holdoff and the bursts were added. A teacher's seeds
-// and worked answers depend on them. The one for Motor drive's flaws is later, since it goes by the
-// 1% that a sweep may be short of a peak.
+// A teacher's seeds and worked answers depend on each job staying as it is. So these figures sum up
+// what the jobs do, and one should only be recorded again when a rule is meant to change.
 import random
 import ./flaws { flaws_of }
 import ./jobs { Job }
 import ./remedies { next_remedy, remedy_for }
 import ./run { bright_sweep }
 import ./settings { Coupling, Mode, Probe, Settings, Slope }
+
+// The first figure is for the job's signals, and the second for its traces, flaws, blame and hints.
+table recorded(job: Job) -> (Int, Int) {
+  :tone   => (501283961, 394242165)
+  :pedal  => (652087129, 831884795)
+  :motor  => (208560260, 801711893)
+  :sonar  => (494527910, 7307649)
+  :servo  => (861074801, 636884496)
+  :supply => (883264683, 241862195)
+  :reset  => (959945023, 161320215)
+  :relay  => (999807103, 75716915)
+  :remote => (443116757, 932807198)
+  :reply  => (163490481, 427030805)
+}
 
 fn mix(edit digest: Int, number: Int) { digest = (31 * digest + number).floor_mod(1_000_000_007) }
 
@@ -28,9 +41,9 @@ fn signals_digest(job: Job) -> Int {
   digest
 }
 
-test "a seed gives the first eight jobs the signals that it always did" {
-  expect Job.all[..8].map(signals_digest)
-    == [501283961, 652087129, 208560260, 494527910, 861074801, 883264683, 959945023, 999807103]
+test "a seed gives each job its recorded signal" {
+  job = each(Job.all)
+  expect signals_digest(job) == recorded(job).0
 }
 
 // Settings near the job's first ones, at any Time/div.
@@ -63,8 +76,8 @@ fn traces_digest(job: Job) -> Int {
   digest
 }
 
-test "at any Holdoff, the first seven jobs have their old traces, flaws, blame and hints" {
+test "at any Holdoff, each job has its recorded traces, flaws, blame and hints" {
   set_time_limit(120s)
-  expect Job.all[..7].map(traces_digest)
-    == [394242165, 831884795, 801711893, 7307649, 636884496, 241862195, 161320215]
+  job = each(Job.all)
+  expect traces_digest(job) == recorded(job).1
 }
