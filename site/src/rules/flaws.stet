@@ -1,9 +1,11 @@
 // The ways in which a trace can mislead someone who takes a measurement from it.
 import ./measure { Quantity, is_within }
-import ./run { hops }
+import ./run { hops, is_unsteady }
 import ./settings { Settings, points_per_division }
 import ./signal { Extremes, Signal }
-import ./trace { Trace, is_between_peaks, sample_count, stays_between_peaks, true_delay }
+import ./trace {
+  Trace, is_between_peaks, runs_off_screen, sample_count, stays_between_peaks, true_delay,
+}
 
 // Two samples a cycle avoid a false wave, but it takes about ten to show a shape's edges and peaks.
 pub const fewest_samples = 10
@@ -28,7 +30,82 @@ pub table Flaw     | label: Str {
   missed_peak      | "Missed a peak"
 }
 
+// The claims judge the code by these spec functions, which are written apart from it so that a slip
+// there is caught.
+
+spec fn is_steady(trace: Trace) -> Bool {
+  trace.is_triggered and not is_unsteady(trace.source, trace.settings)
+}
+
+// At 25 samples to a division, the signal's finest detail gets fewer than ten.
+pub spec fn has_too_few_samples(trace: Trace) -> Bool {
+  25 * trace.source.signal.detail < 10 * trace.settings.time_per_division()
+}
+
+// With its dim strip, the screen is 10.4 divisions wide.
+pub spec fn holds_count(settings: Settings, signal: Signal) -> Bool {
+  10 * settings.cycles * signal.period <= 104 * settings.time_per_division()
+}
+
+// Somewhere in the sweep or its dim strip, the real signal is short of its top by at most 1% of its
+// peak to peak, and the same goes for its bottom.
+spec fn shows_both_peaks(trace: Trace, later_by: Int) -> Bool {
+  (signal, division) = (trace.source.signal, trace.settings.time_per_division())
+  Extremes { lowest, highest } = signal.extremes
+  left_edge = trace.start + true_delay(trace.settings) + later_by
+  (from, to) = (left_edge - 4 * division / 10, left_edge + 10 * division)
+  shows_top = any time: Int {
+    from <= time <= to and 100 * (highest - signal.voltage_at(time)) <= highest - lowest
+  }
+
+  shows_bottom = any time: Int {
+    from <= time <= to and 100 * (signal.voltage_at(time) - lowest) <= highest - lowest
+  }
+
+  shows_top and shows_bottom
+}
+
+// Through the probe that's really there, the trace's own height is within 3% of the signal's.
+pub spec fn has_true_height(trace: Trace) -> Bool {
+  truth = trace.source.signal.extremes.highest - trace.source.signal.extremes.lowest
+  division = trace.settings.sensitivity() * trace.source.probe.factor
+  trace.heights.min() is some(bottom)
+    and trace.heights.max() is some(top)
+    and 97 * truth <= (top - bottom) * division <= 103 * truth
+}
+
 pub fn flaws_of(trace: Trace, quantity: Quantity) -> List<Flaw> {
+  claim result.has(:clipped) == runs_off_screen(trace)
+  claim result.has(:undersampled) == has_too_few_samples(trace)
+  claim result.has(:untriggered) != trace.is_triggered
+  claim result.has(:unsteady) == (trace.is_triggered and is_unsteady(trace.source, trace.settings))
+  claim result.has(:wrong_multiplier)
+    == (quantity == :peak_to_peak and trace.settings.multiplier != trace.source.probe)
+  claim if result.has(:unsteady) {
+    not result.has(:out_of_view) and not result.has(:missed_peak)
+  }
+
+  // A frequency's size and view go by the counted cycles together.
+  claim if quantity == :frequency {
+    together = trace.settings.cycles * trace.source.signal.period
+    result.has(:too_narrow)
+        == (together < trace.settings.time_per_division() and not has_too_few_samples(trace))
+      and result.has(:out_of_view)
+        == (is_steady(trace) and not holds_count(trace.settings, trace.source.signal))
+  }
+
+  // A steady voltage is out of view exactly when its sweep stays over 1% short of a peak.
+  claim if quantity == :peak_to_peak {
+    result.has(:out_of_view) == (is_steady(trace) and not shows_both_peaks(trace, 0))
+  }
+
+  // A voltage's trace is never sound if it's over 3% out, and no other is said to miss a peak.
+  claim if quantity == :peak_to_peak and not has_true_height(trace) {
+    not result.is_empty()
+  } else {
+    not result.has(:missed_peak)
+  }
+
   Flaw.all.filter(flaw => has_flaw(trace, quantity, flaw))
 }
 
@@ -93,11 +170,6 @@ pub fn undersamples(settings: Settings, signal: Signal) -> Bool {
   signal.detail < fewest_samples * settings.sample_interval()
 }
 
-// With its dim strip, the screen is 10.4 divisions wide.
-pub spec fn holds_count(settings: Settings, signal: Signal) -> Bool {
-  10 * settings.cycles * signal.period <= 104 * settings.time_per_division()
-}
-
 // How long the counted cycles last together, or the pulse does.
 pub fn timed_length(trace: Trace, quantity: Quantity) -> Int {
   signal = trace.source.signal
@@ -110,24 +182,6 @@ pub fn timed_length(trace: Trace, quantity: Quantity) -> Int {
 
 fn is_narrow(trace: Trace, quantity: Quantity) -> Bool {
   timed_length(trace, quantity) < trace.settings.time_per_division()
-}
-
-// Somewhere in the sweep or its dim strip, the real signal is short of its top by at most 1% of its
-// peak to peak, and the same goes for its bottom.
-pub spec fn shows_both_peaks(trace: Trace, later_by: Int) -> Bool {
-  (signal, division) = (trace.source.signal, trace.settings.time_per_division())
-  Extremes { lowest, highest } = signal.extremes
-  left_edge = trace.start + true_delay(trace.settings) + later_by
-  (from, to) = (left_edge - 4 * division / 10, left_edge + 10 * division)
-  shows_top = any time: Int {
-    from <= time <= to and 100 * (highest - signal.voltage_at(time)) <= highest - lowest
-  }
-
-  shows_bottom = any time: Int {
-    from <= time <= to and 100 * (signal.voltage_at(time) - lowest) <= highest - lowest
-  }
-
-  shows_top and shows_bottom
 }
 
 // Whether the sweep covers all that the measurement needs: the counted cycles, both peaks, or a
