@@ -1,22 +1,11 @@
 // With the seed 7, Test tone is really 861 Hz, and Sonar 25.4 kHz.
 import test_tabs { BrowserTab, css }
 import ./helpers {
-  dial, drawn_heights, findings_on, hand_in, open_job, outcome, shown_on, sound_hint, start_job,
-  text_of, turn, turn_to,
+  dial, drawn_heights, findings_on, hand_in, open_job, outcome, place_cursors, set, shown_on,
+  sound_hint, start_job, text_of, turn,
 }
 
 with test_tabs
-
-// Level is at 0 V, and Time/div is this many clicks up from 500 µs.
-fn tone(time_clicks: Int, cycles: Int, b: Int) -> BrowserTab {
-  tab = start_job("Test tone")
-  turn(tab, "Time/div", time_clicks)
-  for (knob, place) in [("Level", 0), ("Cycles", cycles), ("Cursor A", 0), ("Cursor B", b)] {
-    turn_to(tab, knob, place)
-  }
-
-  tab
-}
 
 fn reading_on(tab: BrowserTab) -> Text { text_of(tab, ".answer p") }
 
@@ -27,7 +16,8 @@ fn logbook_of(tab: BrowserTab) -> Text {
 }
 
 test "Cycles clicks from 1 to 20, and leaves the trace and Δ alone" {
-  tab = tone(1, 1, 580)
+  tab = start_job("Test tone", settings: [("Level", "0 V"), ("Time/div", "1 ms"), ("Cycles", "1")])
+  place_cursors(tab, 0, 580)
   drawn = drawn_heights(tab)
   for (clicks, shown) in [(0, "1"), (-1, "1"), (1, "2"), (18, "20"), (1, "20")] {
     turn(tab, "Cycles", clicks)
@@ -37,7 +27,8 @@ test "Cycles clicks from 1 to 20, and leaves the trace and Δ alone" {
 }
 
 test "five cycles are timed together, trusted and logged" {
-  tab = tone(1, 5, 580)
+  tab = start_job("Test tone", settings: [("Level", "0 V"), ("Time/div", "1 ms"), ("Cycles", "5")])
+  place_cursors(tab, 0, 580)
   expect text_of(tab, "#gap") == "Δ 5.80 ms"
   expect reading_on(tab) == "Frequency, by your cursors over 5 cycles | 862 Hz"
   tab.click("Hand in")
@@ -50,7 +41,12 @@ test "a miscount is misread, and the remark gives the counts that were handed in
     (4, "Frequency, by your cursors over 4 cycles", "690 Hz", "Cycles was 4"),
     (1, "Frequency, by your cursors", "172 Hz", "should span just one"),
   )
-  tab = tone(1, cycles, 580)
+  tab = start_job("Test tone", settings: [
+    ("Level", "0 V"),
+    ("Time/div", "1 ms"),
+    ("Cycles", "{cycles}"),
+  ])
+  place_cursors(tab, 0, 580)
   expect reading_on(tab) == "{card} | {answer}"
   tab.click("Hand in")
   turn(tab, "Cycles", each(0, 3))
@@ -64,27 +60,36 @@ test "a cycle that's too narrow by itself can be timed with others" {
     (2, 116, "Trusted", ""),
     (10, 580, "Trusted", ""),
   )
-  tab = tone(2, cycles, b)
+  tab = start_job("Test tone", settings: [
+    ("Level", "0 V"),
+    ("Time/div", "2 ms"),
+    ("Cycles", "{cycles}"),
+  ])
+  place_cursors(tab, 0, b)
   tab.click("Hand in")
   expect outcome(tab) == "{grade} | 862 Hz | 861 Hz" and findings_on(tab) == found
 }
 
 test "cycles that don't fit are out of view, until Time/div is turned up" {
-  tab = tone(0, 4, 929)
+  tab = start_job("Test tone", settings: [
+    ("Level", "0 V"), ("Time/div", "500 µs"), ("Cycles", "4"),
+  ])
+  place_cursors(tab, 0, 929)
   expect text_of(tab, "#hint, #reading") == "{sound_hint} | 861 Hz"
-  turn(tab, "Cycles", 1)
+  set(tab, "Cycles", "5")
   expect text_of(tab, "#hint, .lit .name") == "Turn Time/div up to fit more in. | Time/div"
-  turn(tab, "Time/div", 1)
+  set(tab, "Time/div", "1 ms")
   expect text_of(tab, "#hint") == sound_hint
-  turn(tab, "Time/div", -1)
+  set(tab, "Time/div", "500 µs")
   tab.click("Hand in")
   expect findings_on(tab) == "Out of view: Time/div at 500 µs"
 }
 
 test "a count that no Time/div suits is blamed on Cycles" {
-  tab = tone(2, 17, 987)
+  tab = start_job("Test tone", settings: [("Level", "0 V"), ("Time/div", "2 ms"), ("Cycles", "17")])
+  place_cursors(tab, 0, 987)
   expect text_of(tab, "#hint, #reading") == "{sound_hint} | 861 Hz"
-  turn(tab, "Cycles", 1)
+  set(tab, "Cycles", "18")
   expect text_of(tab, "#hint, .lit .name") == "Turn Cycles down until they all fit. | Cycles"
   tab.click("Hand in")
   expect findings_on(tab) == "Out of view: Cycles at 18"
@@ -92,18 +97,16 @@ test "a count that no Time/div suits is blamed on Cycles" {
 }
 
 test "ten of the sonar's cycles are trusted" {
-  tab = start_job("Sonar")
-  turn(tab, "Time/div", -4)
-  turn_to(tab, "Cycles", 10)
-  expect shown_on(tab, "Time/div") == "50 µs"
+  tab = start_job("Sonar", settings: [("Time/div", "50 µs"), ("Cycles", "10")])
   hand_in(tab, 0, 787)
   expect outcome(tab) == "Trusted | 25.4 kHz | 25.4 kHz"
 }
 
 test "Cycles is kept, put back and reset with its own job, and can't change a verdict" {
-  tab = tone(1, 5, 580)
+  tab = start_job("Test tone", settings: [("Level", "0 V"), ("Time/div", "1 ms"), ("Cycles", "5")])
+  place_cursors(tab, 0, 580)
   tab.click("Hand in")
-  turn_to(tab, "Cycles", 7)
+  set(tab, "Cycles", "7")
   expect outcome(tab) == "Trusted | 862 Hz | 861 Hz"
   tab.click("Put back my settings")
   expect shown_on(tab, "Cycles") == "5"
@@ -118,7 +121,10 @@ test "Cycles is kept, put back and reset with its own job, and can't change a ve
 }
 
 test "the largest answer is logged, and outlasts a reload" {
-  tab = tone(-11, 20, 1)
+  tab = start_job("Test tone", settings: [
+    ("Level", "0 V"), ("Time/div", "100 ns"), ("Cycles", "20"),
+  ])
+  place_cursors(tab, 0, 1)
   tab.click("Hand in")
   expect outcome(tab) == "Misled | 20.0 GHz | 861 Hz"
   expect logbook_of(tab) == "1 Test tone 20.0 GHz 861 Hz Misled Time/div at 100 ns"

@@ -2,14 +2,14 @@
 // 39.33 µs, the servo's pulse is 1.681 ms, the ripple is 112 mV and the glitch is 3.817 µs.
 import test_tabs { BrowserTab, css, wait }
 import ./helpers {
-  drawn_heights, hand_in, open_job, outcome, place_cursors, shown_on, start_job, text_of, turn,
+  drawn_heights, findings_on, hand_in, open_job, outcome, place_cursors, set, shown_on, sound_hint,
+  start_job, text_of,
 }
 
 with test_tabs
 
 test "a steady trace and careful cursors are trusted" {
-  tab = start_job("Test tone")
-  turn(tab, "Level", -32)
+  tab = start_job("Test tone", settings: [("Level", "0 V")])
   hand_in(tab, 250, 480)
   expect outcome(tab) == "Trusted | 870 Hz | 861 Hz" and tab.count(css(".finding")) == 0
   expect text_of(tab, "#error") == "That's 1.0% high, and 5% is allowed."
@@ -24,12 +24,10 @@ test "the example in README.md is trusted" {
 }
 
 test "the same right number is flagged if the trace was clipped" {
-  tab = start_job("Test tone")
-  turn(tab, "Level", -32)
-  turn(tab, "Volts/div", -2)
+  tab = start_job("Test tone", settings: [("Level", "0 V"), ("Volts/div", "200 mV")])
   hand_in(tab, 250, 480)
   expect outcome(tab) == "Flagged | 870 Hz | 861 Hz"
-  expect text_of(tab, ".finding h3") == "Clipped: Volts/div at 200 mV"
+  expect findings_on(tab) == "Clipped: Volts/div at 200 mV"
   expect tab.has_text(css(".finding"), "ran 5.40 div past the edge")
   expect text_of(tab, ".lit .name") == "Volts/div"
 }
@@ -38,29 +36,26 @@ test "the right number is flagged if the trace was undersampled" {
   tab = start_job("Sonar")
   hand_in(tab, 250, 254)
   expect outcome(tab) == "Flagged | 25.0 kHz | 25.4 kHz"
-  expect text_of(tab, ".finding h3") == "Undersampled: Time/div at 1 ms"
+  expect findings_on(tab) == "Undersampled: Time/div at 1 ms"
   expect tab.has_text(css(".finding"), "Sampling at 25 kHz can't follow a wave of 25.4 kHz")
 }
 
 test "a wrong multiplier misleads by ten times" {
-  tab = start_job("Motor drive")
-  turn(tab, "Level", 20)
+  tab = start_job("Motor drive", settings: [("Level", "500 mV")])
   hand_in(tab, 213, 0)
   expect outcome(tab) == "Misled | 1.07 V | 10.7 V"
-  expect text_of(tab, ".finding h3") == "Wrong multiplier: Probe at ×1"
+  expect findings_on(tab) == "Wrong multiplier: Probe at ×1"
   expect tab.has_text(css(".finding"), "really a ×10, so every voltage read 10 times too small")
 }
 
 test "cursors that are off are told how far apart they belonged" {
-  tone = start_job("Test tone")
-  turn(tone, "Level", -32)
+  tone = start_job("Test tone", settings: [("Level", "0 V")])
   hand_in(tone, 250, 714)
   expect outcome(tone) == "Misread | 431 Hz | 861 Hz"
   expect text_of(tone, ".remark")
     == "Your cursors were 2.00 cycles apart, and should span just one."
 
-  servo = start_job("Servo")
-  servo.click("Rising")
+  servo = start_job("Servo", settings: [("Slope", "Rising")])
   hand_in(servo, 250, 750)
   expect text_of(servo, ".remark") == "Your cursors were 5.00 div apart, and should span 3.36 div."
 }
@@ -68,7 +63,7 @@ test "cursors that are off are told how far apart they belonged" {
 test "every misleading setting is named" {
   tab = start_job("Ripple")
   tab.click("Hand in")
-  expect text_of(tab, ".finding h3") == "Too flat: Coupling at DC | Not triggered: Coupling at DC"
+  expect findings_on(tab) == "Too flat: Coupling at DC | Not triggered: Coupling at DC"
   expect tab.texts(css(".finding p")) == [
     "The signal stood only 0.02 div tall, which is too little to read. "
       + "Set Coupling to AC, which takes away the steady voltage.",
@@ -85,11 +80,9 @@ test "every misleading setting is named" {
 }
 
 test "the glitch is caught in Normal, on a falling slope" {
-  tab = start_job("Glitch")
-  turn(tab, "Level", 20)
-  turn(tab, "Time/div", -7)
-  tab.click("Normal")
-  tab.click("Falling")
+  tab = start_job("Glitch", settings: [
+    ("Level", "2.00 V"), ("Time/div", "1 µs"), ("Mode", "Normal"), ("Slope", "Falling"),
+  ])
   hand_in(tab, 0, 380)
   expect outcome(tab) == "Trusted | 3.80 µs | 3.82 µs"
 }
@@ -102,14 +95,14 @@ test "the sweep that was handed in stays, and mending it afterward doesn't chang
   wait(300ms)
   expect drawn_heights(tab) == handed_in and tab.is_disabled("Run")
 
-  turn(tab, "Level", -32)
+  set(tab, "Level", "0 V")
   expect drawn_heights(tab) != handed_in and outcome(tab) == "Flagged | 870 Hz | 861 Hz"
 }
 
 test "a new signal starts the job afresh" {
   tab = start_job("Guitar pedal")
   first = drawn_heights(tab)
-  turn(tab, "Volts/div", 2)
+  set(tab, "Volts/div", "1 V")
   tab.click("Hand in")
   tab.click("Try a new signal")
   expect shown_on(tab, "Volts/div") == "200 mV" and drawn_heights(tab) != first
@@ -140,27 +133,17 @@ test "nothing can be handed in from a blank screen, or from cursors that lie tog
   tab.click("Normal")
   expect tab.is_disabled("Hand in")
   tab.click("Auto")
-  turn(tab, "Cursor A", 500)
+  place_cursors(tab, 750, 750)
   expect tab.is_disabled("Hand in")
 }
 
 test "a double click on Hand in doesn't skip the debrief" {
-  tab = start_job("Servo")
-  tab.click("Rising")
+  tab = start_job("Servo", settings: [("Slope", "Rising")])
   tab.point_at("Hand in", 30.0, 15.0)
   tab.double_click("Hand in")
   expect outcome(tab) == "Misread | 2.50 ms | 1.68 ms"
   tab.double_click("Next job")
   expect text_of(tab, "#job-card h2") == "Ripple" and tab.is_enabled("Hand in")
-}
-
-// The ripple through AC, after these clicks from 5 V and 5 ms a division.
-fn ripple_at(volts_clicks: Int, time_clicks: Int) -> BrowserTab {
-  tab = start_job("Ripple")
-  tab.click("AC")
-  turn(tab, "Volts/div", volts_clicks)
-  turn(tab, "Time/div", time_clicks)
-  tab
 }
 
 fn top_and_bottom(tab: BrowserTab) -> (Int?, Int?) {
@@ -169,32 +152,39 @@ fn top_and_bottom(tab: BrowserTab) -> (Int?, Int?) {
 
 test "a ripple that's drawn 4.5% short is blamed on Time/div, whatever the cursors read" {
   (a, expected) = each((51, "Misled | 106 mV | 112 mV"), (52, "Flagged | 107 mV | 112 mV"))
-  tab = ripple_at(-5, 1)
+  tab = start_job("Ripple", settings: [
+    ("Coupling", "AC"), ("Volts/div", "100 mV"), ("Time/div", "10 ms"),
+  ])
   expect top_and_bottom(tab) == (52, -55)
   hand_in(tab, a, -55)
   expect outcome(tab) == expected
-  expect text_of(tab, ".finding h3") == "Missed a peak: Time/div at 10 ms"
+  expect findings_on(tab) == "Missed a peak: Time/div at 10 ms"
 }
 
 test "the hint for a ripple that's drawn 4.5% short lights Time/div" {
-  tab = ripple_at(-5, 1)
+  tab = start_job("Ripple", settings: [
+    ("Coupling", "AC"), ("Volts/div", "100 mV"), ("Time/div", "10 ms"),
+  ])
   tab.click("Show hints")
   expect text_of(tab, ".lit .name") == "Time/div"
-  turn(tab, "Time/div", -1)
-  expect text_of(tab, "#hint") == "This trace is sound. Now place the cursors."
+  set(tab, "Time/div", "5 ms")
+  expect text_of(tab, "#hint") == sound_hint
 }
 
 test "on a faster sweep, cursors just inside the ripple are trusted" {
-  tab = ripple_at(-5, 0)
+  tab = start_job("Ripple", settings: [
+    ("Coupling", "AC"), ("Volts/div", "100 mV"), ("Time/div", "5 ms"),
+  ])
   expect top_and_bottom(tab) == (52, -58)
   hand_in(tab, 51, -57)
   expect outcome(tab) == "Trusted | 108 mV | 112 mV"
 }
 
 test "cursors just inside a ripple that's drawn 2.7% short are trusted" {
-  tab = ripple_at(-6, 1)
-  turn(tab, "Level", 2)
-  expect shown_on(tab, "Level") == "10.0 mV" and top_and_bottom(tab) == (102, -116)
+  tab = start_job("Ripple", settings: [
+    ("Coupling", "AC"), ("Volts/div", "50 mV"), ("Time/div", "10 ms"), ("Level", "10.0 mV"),
+  ])
+  expect top_and_bottom(tab) == (102, -116)
   hand_in(tab, 101, -115)
   expect outcome(tab) == "Trusted | 108 mV | 112 mV"
 }

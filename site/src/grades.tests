@@ -1,9 +1,10 @@
 // Every job is handed in through the page, right and wrong, from sound and from spoiled traces.
-import test_tabs { BrowserTab, css }
-import ./helpers { drawn_heights, hand_in, start_job, text_of, turn_to }
+import test_tabs { css }
+import ./findings { setting_of }
+import ./helpers { drawn_heights, hand_in, set, start_job, text_of }
 import ./rules/jobs { Job }
 import ./rules/reading { careful_cursors, search_from }
-import ./rules/remedies { sound_trace }
+import ./rules/remedies { Control, sound_trace }
 import ./rules/settings { Settings }
 
 with test_tabs
@@ -24,21 +25,10 @@ table blame_for(condition: Condition) -> (Str, Str)? {
   :undersampled => ("Undersampled", "Time/div")
 }
 
-fn dial_in(tab: BrowserTab, chosen: Settings) {
-  turn_to(tab, "Volts/div", chosen.volts_step)
-  turn_to(tab, "Time/div", chosen.time_step)
-  turn_to(tab, "Delay", chosen.delay_clicks())
-  turn_to(tab, "Position", chosen.position)
-  turn_to(tab, "Level", chosen.level_clicks())
-  turn_to(tab, "Holdoff", chosen.holdoff_ms)
-  for key in [
-    chosen.coupling.label,
-    chosen.multiplier.label,
-    chosen.slope.label,
-    chosen.mode.label,
-  ] {
-    tab.click(key)
-  }
+// Probe comes first, since it relabels the voltages.
+fn as_shown(chosen: Settings) -> List<(Str, Text)> {
+  controls = Control.all.sorted_by(it => it != :multiplier).filter(it => it != :cycles)
+  controls.map(it => (it.label, setting_of(it, chosen)))
 }
 
 test "the debrief, the logbook and the tabs only trust a right number from a sound trace" {
@@ -46,7 +36,7 @@ test "the debrief, the logbook and the tabs only trust a right number from a sou
   (job, condition, is_right) = (each(Job.all), each(Condition.all), each(true, false))
   sound = sound_trace(job, 7)
   tab = start_job(job.title)
-  dial_in(tab, sound.settings)
+  for (control, shown) in as_shown(sound.settings) { set(tab, control, shown) }
   careful = careful_cursors(drawn_heights(tab), job.quantity, from: search_from(sound))
 
   var chosen = copy sound.settings, gap = careful.gap()
@@ -58,7 +48,7 @@ test "the debrief, the logbook and the tabs only trust a right number from a sou
     }
   }
 
-  dial_in(tab, chosen)
+  for (control, shown) in as_shown(chosen) { set(tab, control, shown) }
   b = if job.quantity.is_voltage { 400 } else { max(gap, 750) }
   hand_in(tab, b - (if is_right { gap } else { gap * 8 / 10 }), b)
 

@@ -1,19 +1,15 @@
 import test_tabs { BrowserTab, css, wait }
 import ./helpers {
-  drawn_heights, findings_on, hand_in, open_job, outcome, points_of, start_job, text_of, turn,
+  drawn_heights, findings_on, hand_in, open_job, outcome, points_of, set, start_job, text_of,
 }
 
 with test_tabs
 
-// This is 50 V and 2 µs a division, with Level at 20 V, so it hops from the first ring to the
-// third.
-fn hopping_kick() -> BrowserTab {
-  tab = start_job("Relay kick")
-  for key in ["×100", "Normal"] { tab.click(key) }
-  turn(tab, "Volts/div", 2)
-  turn(tab, "Time/div", -6)
-  tab
-}
+// With these, the kick hops from its first ring to its third.
+const hopping: [(Str, Str)] = [
+  ("Probe", "×100"), ("Mode", "Normal"), ("Volts/div", "50 V"), ("Time/div", "2 µs"),
+  ("Level", "20.0 V"),
+]
 
 // The highest point of the bright sweep, and of the faint one.
 fn peaks(tab: BrowserTab) -> (Int?, Int?) {
@@ -24,7 +20,7 @@ const first_ring = (some(365), some(90))
 const third_ring = (some(90), some(365))
 
 test "a kick that says Triggered hops between two rings, and Stop holds either" {
-  tab = hopping_kick()
+  tab = start_job("Relay kick", settings: hopping)
   expect text_of(tab, "#trigger-state") == "Triggered" and peaks(tab) == first_ring
   wait(600ms)
   expect text_of(tab, "#trigger-state") == "Triggered" and peaks(tab) == third_ring
@@ -37,16 +33,16 @@ test "a kick that says Triggered hops between two rings, and Stop holds either" 
 }
 
 test "the right number from a hopping kick is flagged, until Holdoff or Level steadies it" {
-  (knob, clicks, grade, found) = each(
-    ("Holdoff", 0, "Flagged", "Unsteady: Holdoff at Off"),
-    ("Holdoff", 1, "Trusted", ""),
-    ("Level", 16, "Trusted", ""),
+  (knob, setting, grade, found) = each(
+    ("Holdoff", "Off", "Flagged", "Unsteady: Holdoff at Off"),
+    ("Holdoff", "1 ms", "Trusted", ""),
+    ("Level", "100 V", "Trusted", ""),
   )
-  tab = hopping_kick()
-  turn(tab, knob, clicks)
+  tab = start_job("Relay kick", settings: hopping)
+  set(tab, knob, setting)
   hand_in(tab, 365, -257)
   expect outcome(tab) == "{grade} | 311 V | 311 V" and findings_on(tab) == found
-  expect tab.count(css(".faint")) == if clicks == 0 { 1 } else { 0 }
+  expect tab.count(css(".faint")) == if setting == "Off" { 1 } else { 0 }
 }
 
 test "the bright sweep is judged, and the debrief stays on it" {
@@ -54,9 +50,9 @@ test "the bright sweep is judged, and the debrief stays on it" {
     (0ms, first_ring, "Clipped: Position at 1.00 div | Unsteady: Holdoff at Off"),
     (600ms, third_ring, "Unsteady: Holdoff at Off"),
   )
-  tab = hopping_kick()
+  tab = start_job("Relay kick", settings: hopping)
   wait(waited)
-  turn(tab, "Position", 10)
+  set(tab, "Position", "1.00 div")
   tab.click("Hand in")
   expect findings_on(tab) == found
 
@@ -64,8 +60,8 @@ test "the bright sweep is judged, and the debrief stays on it" {
   open_job(tab, "Sonar")
   wait(500ms)
   open_job(tab, "Relay kick")
-  turn(tab, "Position", -10)
+  set(tab, "Position", "0.00 div")
   expect peaks(tab) == bright
-  turn(tab, "Holdoff", 1)
+  set(tab, "Holdoff", "1 ms")
   expect drawn_heights(tab).max() == 365 and tab.count(css(".faint")) == 0
 }

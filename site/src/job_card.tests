@@ -1,12 +1,12 @@
 import test_tabs { css, open_tab }
-import ./helpers { open_job, shown_on, sound_hint, start_job, text_of, turn }
+import ./helpers { open_job, place_cursors, set, shown_on, sound_hint, start_job, text_of, turn }
 
 with test_tabs
 
 test "the reading follows the cursors, and says when there's none" {
   tab = open_tab("/")
   expect text_of(tab, "#reading") == "400 Hz"
-  turn(tab, "Cursor A", 500)
+  place_cursors(tab, 750, 750)
   expect text_of(tab, "#reading") == "Move the cursors apart."
   tab.click("Normal")
   expect text_of(tab, "#reading") == "There's no trace to measure."
@@ -18,13 +18,13 @@ test "a voltage is measured by level cursors, through the multiplier" {
   expect text_of(tab, "#probe-tag") == "×10" and text_of(tab, "#reading") == "3.50 V"
   expect tab.attribute(css(".cursor-a line"), "y1") == "-350"
   tab.click("×10")
-  turn(tab, "Position", -10)
+  set(tab, "Position", "−1.00 div")
   expect text_of(tab, "#reading") == "35.0 V" and shown_on(tab, "Cursor A") == "22.5 V"
 }
 
 test "each job keeps its own settings" {
   tab = open_tab("/")
-  turn(tab, "Time/div", -1)
+  set(tab, "Time/div", "200 µs")
   open_job(tab, "Ripple")
   expect shown_on(tab, "Time/div") == "5 ms"
   open_job(tab, "Test tone")
@@ -35,8 +35,8 @@ test "the first job's hints light the control to turn, until the trace is sound"
   tab = open_tab("/")
   expect text_of(tab, "#hint") == "Turn Level down until it's well inside the signal's swing."
   expect text_of(tab, ".lit .name") == "Level"
-  turn(tab, "Level", -30)
-  expect text_of(tab, "#hint") == "This trace is sound. Now place the cursors."
+  set(tab, "Level", "200 mV")
+  expect text_of(tab, "#hint") == sound_hint
   expect tab.count(css(".lit")) == 0
 }
 

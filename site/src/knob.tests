@@ -1,5 +1,5 @@
-import test_tabs { BrowserTab, open_tab }
-import ./helpers { dial, shown_on, start_job, turn, turn_to }
+import test_tabs { open_tab }
+import ./helpers { dial, number_in, set, shown_on, start_job, turn, turn_to }
 
 with test_tabs
 
@@ -55,17 +55,9 @@ test "small turns of the wheel add up to a click" {
 
 test "turning up a Level that's already beyond the knob's reach doesn't lower it" {
   tab = open_tab("/")
-  turn(tab, "Volts/div", -2)
+  set(tab, "Volts/div", "200 mV")
   turn(tab, "Level", 1)
   expect shown_on(tab, "Level") == "3.20 V"
-}
-
-// The trigger's level in microvolts, as its knob shows it.
-fn level_on(tab: BrowserTab) -> F64 {
-  shown = shown_on(tab, "Level").replace("−", "-")
-  (number, unit) = shown.cut(' ')
-  scale = if unit == "V" { 1e6 } else if unit == "mV" { 1e3 } else { 1.0 }
-  scale * (number.to_float() else panic("it isn't a number"))
 }
 
 type Gesture = key | wheel | drag
@@ -80,7 +72,7 @@ test "Level goes the way that it's turned, or stays at its end, at every scale" 
     if gesture != :key and rescale is not -3 | 0 | 1 { continue }
     turn_to(tab, "Level", 13 * side)
     turn(tab, "Volts/div", rescale)
-    (before, is_at_end) = (level_on(tab), rescale <= -3 and way == side)
+    (before, is_at_end) = (number_in(shown_on(tab, "Level")), rescale <= -3 and way == side)
     match gesture {
       :key => turn(tab, "Level", way)
       :wheel => tab.scroll_by(dial("Level"), 0.0, F64(-50 * way))
@@ -92,7 +84,7 @@ test "Level goes the way that it's turned, or stays at its end, at every scale" 
       }
     }
 
-    moved = F64(way) * (level_on(tab) - before)
+    moved = F64(way) * (number_in(shown_on(tab, "Level")) - before)
     expect if is_at_end { moved == 0.0 } else { moved > 0.0 }
     turn(tab, "Volts/div", -rescale)
   }

@@ -1,6 +1,6 @@
 import json
 import test_tabs { BrowserTab, css, open_blank_tab, open_tab }
-import ./helpers { hand_in, open_job, start_job, text_of, turn }
+import ./helpers { hand_in, open_job, set, set_all, start_job, text_of }
 
 with test_tabs
 
@@ -16,7 +16,7 @@ test "answers from two tabs outlast a reload, and only a trusted one finishes it
   (first, second) = (start_job("Test tone"), start_job("Test tone"))
   hand_in(first, 250, 480)
   expect first.count(css(".job-number.done")) == 0
-  turn(second, "Level", -32)
+  set(second, "Level", "0 V")
   hand_in(second, 250, 490)
 
   first.reload()
@@ -148,28 +148,45 @@ test "whatever else is in the list, each readable answer is kept and counted" (i
   expect after[..after.size - 1] == kept and after.last()?.job == :sonar
 }
 
-fn finish_job(tab: BrowserTab, keys: [Str], turns: [(Str, Int)], a: Int, b: Int) {
-  for key in keys { tab.click(key) }
-  for (knob, clicks) in turns { turn(tab, knob, clicks) }
-  expect tab.count(css(".finished")) == 0
-  hand_in(tab, a, b)
-  expect text_of(tab, ".stamp") == "Trusted"
-  tab.click("Next job")
+// With seed 7, these settings and cursors are trusted.
+table settings_for(job: Job) -> List<(Str, Str)> {
+  :tone   => [("Level", "200 mV")]
+  :pedal  => [("Volts/div", "1 V")]
+  :motor  => [("Probe", "×10"), ("Level", "5.00 V")]
+  :sonar  => [("Time/div", "10 µs")]
+  :servo  => [("Slope", "Rising")]
+  :supply => [("Coupling", "AC"), ("Volts/div", "20 mV")]
+  :reset  => [("Mode", "Normal"), ("Slope", "Falling"), ("Level", "2.00 V"), ("Time/div", "500 ns")]
+  :relay  => [("Mode", "Normal"), ("Probe", "×100"), ("Volts/div", "50 V"), ("Time/div", "5 µs")]
+  :remote => [("Holdoff", "20 ms")]
+  :reply  => [("Delay", "800 µs")]
+}
+
+table cursors_for(job: Job) -> (Int, Int) {
+  :tone   => (520, 750)
+  :pedal  => (260, -210)
+  :motor  => (210, 0)
+  :sonar  => (360, 750)
+  :servo  => (0, 340)
+  :supply => (260, -300)
+  :reset  => (0, 760)
+  :relay  => (360, -260)
+  :remote => (0, 340)
+  :reply  => (200, 350)
 }
 
 test "all ten jobs can be finished in turn" {
   set_time_limit(120s)
   tab = start_job("Test tone")
-  finish_job(tab, [], [("Level", -30)], 520, 750)
-  finish_job(tab, [], [("Volts/div", 2)], 260, -210)
-  finish_job(tab, ["×10"], [("Level", 20)], 210, 0)
-  finish_job(tab, [], [("Time/div", -6)], 360, 750)
-  finish_job(tab, ["Rising"], [], 0, 340)
-  finish_job(tab, ["AC"], [("Volts/div", -7)], 260, -300)
-  finish_job(tab, ["Normal", "Falling"], [("Level", 20), ("Time/div", -8)], 0, 760)
-  finish_job(tab, ["Normal", "×100"], [("Volts/div", 2), ("Time/div", -5)], 360, -260)
-  finish_job(tab, [], [("Holdoff", 20)], 0, 340)
-  finish_job(tab, [], [("Delay", 32)], 200, 350)
+  for job in Job.all {
+    set_all(tab, settings_for(job))
+    expect tab.count(css(".finished")) == 0
+    (a, b) = cursors_for(job)
+    hand_in(tab, a, b)
+    expect text_of(tab, ".stamp") == "Trusted"
+    tab.click("Next job")
+  }
+
   expect text_of(tab, ".finished")
     == "The bench is clear: 10 of 10 jobs trusted, 10 at the first try."
 }
