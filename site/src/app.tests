@@ -1,5 +1,5 @@
 import test_tabs { BrowserTab, css, open_blank_tab, open_tab, role, wait }
-import ./helpers { dial, open_job, text_of, turn }
+import ./helpers { dial, open_job, set, set_all, text_of }
 import ./rules/jobs { Job }
 
 with test_tabs
@@ -64,7 +64,7 @@ test "each of the scope's controls is in sight when it's tabbed to, from either 
   tab.resize(width, height)
 
   // A count can make the bar that holds the answer a line taller.
-  turn(tab, "Cycles", each(0, 19))
+  set(tab, "Cycles", each("1", "20"))
   tab.focus("Hand in")
 
   // The scope has nine knobs and eleven keys.
@@ -118,8 +118,7 @@ test "every job and its debrief fit 1280 by 800, as does a burst with three flaw
     open_job(tab, job.title)
     if job != :tone { tab.click("Show hints") }
     if job == :reply {
-      turn(tab, "Time/div", 7)
-      turn(tab, "Position", 40)
+      set_all(tab, [("Time/div", "10 ms"), ("Position", "4.00 div")])
     }
 
     expect_to_fit(tab)
@@ -135,12 +134,10 @@ test "a debrief that blames Cycles among three flaws fits 1280 by 800" {
   tab = open_tab("/?seed=7")
   tab.resize(1280, 800)
   tab.set_frame_rate(4)
-  for (knob, clicks) in [
-    ("Level", -32), ("Volts/div", 2), ("Position", 40), ("Time/div", 2), ("Cycles", 19),
-  ] {
-    turn(tab, knob, clicks)
-  }
-
+  set_all(tab, [
+    ("Level", "0 V"), ("Volts/div", "5 V"), ("Position", "4.00 div"), ("Time/div", "2 ms"),
+    ("Cycles", "20"),
+  ])
   expect_to_fit(tab)
   tab.click("Hand in")
   expect tab.count(css(".finding")) == 3 and tab.is_visible("Cycles at 20")
@@ -154,18 +151,6 @@ test "the manual fits 1280 by 800" {
   wait(1s)
   (text, frame) = (tab.bounding_box(css(".manual")), tab.bounding_box(css("dialog")))
   expect text.y + text.height <= frame.y + frame.height <= 800.0
-}
-
-test "the longest readouts fit under the screen, however narrow it is" {
-  set_time_limit(120s)
-  tab = open_tab("/")
-  turn(tab, "Volts/div", -1)
-  turn(tab, "Time/div", -9)
-  turn(tab, "Delay", 199)
-  for width in [340, 560, 720, 840, 900, 1080, 1280] {
-    tab.resize(width, 800)
-    expect not tab.overflows_horizontally(css(".scales"))
-  }
 }
 
 test "the manual covers Delay, Holdoff and an unsteady trace" {

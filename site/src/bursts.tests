@@ -1,20 +1,14 @@
 // With seed 7, Remote's first pulse is 1.691 ms wide, and Reply's fifth is 76.0 µs.
 import test_tabs { BrowserTab, css, wait }
 import ./helpers {
-  drawn_heights, findings_on, hand_in, outcome, points_of, shown_on, sound_hint, start_job, text_of,
-  turn, turn_to,
+  drawn_heights, findings_on, hand_in, outcome, points_of, set, shown_on, sound_hint, start_job,
+  text_of, turn, turn_to,
 }
 import ./rules/jobs { Job }
 
 with test_tabs
 
 const more_holdoff = "Turn Holdoff up until the trace stands still."
-
-fn with_hints(title: Str, seed: Int = 7) -> BrowserTab {
-  tab = start_job(title, seed: seed)
-  tab.click("Show hints")
-  tab
-}
 
 // Where each pulse that starts on the screen has its first sample above halfway.
 fn rises(tab: BrowserTab) -> List<Int> {
@@ -43,10 +37,10 @@ test "Remote hops through four sweeps in order, under three times a second" {
 
 test "stopping on Remote's first pulse doesn't make it trusted, and Holdoff does" {
   (holdoff, grade, found, faint) =
-    each((0, "Flagged", "Unsteady: Holdoff at Off", 3), (20, "Trusted", "", 0))
+    each(("Off", "Flagged", "Unsteady: Holdoff at Off", 3), ("20 ms", "Trusted", "", 0))
   tab = start_job("Remote")
   tab.click("Stop")
-  turn(tab, "Holdoff", holdoff)
+  set(tab, "Holdoff", holdoff)
   wait(600ms)
   expect rises(tab) == [0, 600, 900] and tab.count(css(".faint")) == faint
   hand_in(tab, 0, 338)
@@ -54,7 +48,8 @@ test "stopping on Remote's first pulse doesn't make it trusted, and Holdoff does
 }
 
 test "the hint turns Holdoff toward the nearest click that steadies Remote" {
-  tab = with_hints("Remote", seed: each(1, 7))
+  tab = start_job("Remote", seed: each(1, 7))
+  tab.click("Show hints")
   less_holdoff = "Turn Holdoff down until the trace stands still."
   for (ms, hint) in [
     (19, more_holdoff),
@@ -71,12 +66,11 @@ test "the hint turns Holdoff toward the nearest click that steadies Remote" {
 }
 
 test "a slow sweep can steady Remote, or be too long for Holdoff to" {
-  (clicks, found, logged) = each(
-    (2, "Undersampled: Time/div at 2 ms", "Time/div at 2 ms"),
-    (4, "Unsteady: Time/div at 10 ms | Undersampled: Time/div at 10 ms", "Time/div at 10 ms"),
+  (time, found, logged) = each(
+    ("2 ms", "Undersampled: Time/div at 2 ms", "Time/div at 2 ms"),
+    ("10 ms", "Unsteady: Time/div at 10 ms | Undersampled: Time/div at 10 ms", "Time/div at 10 ms"),
   )
-  tab = start_job("Remote")
-  turn(tab, "Time/div", clicks)
+  tab = start_job("Remote", settings: [("Time/div", time)])
   tab.click("Hand in")
   expect findings_on(tab) == found
   tab.click("Logbook")
@@ -102,32 +96,29 @@ test "Reply hops between its first pulse and its fourth, and is only unsteady" {
 }
 
 test "once Reply is steady, its fifth pulse needs Delay" {
-  tab = with_hints("Reply")
-  turn(tab, "Holdoff", 1)
+  tab = start_job("Reply", settings: [("Holdoff", "1 ms")])
+  tab.click("Show hints")
   expect text_of(tab, "#hint") == "Turn Delay up to look later."
   tab.click("Hand in")
   expect findings_on(tab) == "Out of view: Delay at 0 s"
 }
 
 test "with 800 µs of Delay, Reply is trusted with or without Holdoff" {
-  tab = start_job("Reply")
-  turn(tab, "Holdoff", each(0, 1))
-  turn(tab, "Delay", 32)
-  expect shown_on(tab, "Delay") == "800 µs" and rises(tab) == [200]
+  tab = start_job("Reply", settings: [("Holdoff", each("Off", "1 ms")), ("Delay", "800 µs")])
+  expect rises(tab) == [200]
   expect tab.count(css(".trigger-place .pointer")) == 1
   hand_in(tab, 200, 352)
   expect shown_on(tab, "Cursor A") == "900 µs" and outcome(tab) == "Trusted | 76.0 µs | 76.0 µs"
 }
 
 test "Reply's Delay keeps its time on a faster sweep, even beyond the knob's end" {
-  tab = with_hints("Reply")
-  turn(tab, "Holdoff", 1)
-  turn(tab, "Delay", 32)
-  turn(tab, "Time/div", -1)
+  tab = start_job("Reply", settings: [("Holdoff", "1 ms"), ("Delay", "800 µs")])
+  tab.click("Show hints")
+  set(tab, "Time/div", "20 µs")
   expect shown_on(tab, "Delay") == "800 µs" and rises(tab) == [500]
   expect text_of(tab, "#hint") == sound_hint
 
-  turn(tab, "Time/div", -2)
+  set(tab, "Time/div", "5 µs")
   turn(tab, "Delay", 1)
   expect shown_on(tab, "Delay") == "800 µs" and tab.is_disabled("Raise Delay")
   tab.click("Hand in")
@@ -148,8 +139,7 @@ fn shaded(tab: BrowserTab, picture: Str) -> List<(Int, Int)> {
 }
 
 test "the debrief shades the asked pulse in the whole burst, and on the screen if it's there" {
-  tab = start_job("Reply")
-  turn(tab, "Delay", 32)
+  tab = start_job("Reply", settings: [("Delay", "800 µs")])
   expect tab.count(css(".asked")) == 0
   tab.click("Hand in")
   expect text_of(tab, "figcaption span")
@@ -157,12 +147,12 @@ test "the debrief shades the asked pulse in the whole burst, and on the screen i
 
   // The close-up is 520 wide, and starts 97.6 µs before the burst.
   expect shaded(tab, ".close-up svg") == [(442, 34)] and shaded(tab, "#display") == [(200, 152)]
-  for (clicks, on_screen) in [(38, [(-40, 92)]), (17, [(950, 50)])] {
-    turn_to(tab, "Delay", clicks)
+  for (delay, on_screen) in [("950 µs", [(-40, 92)]), ("425 µs", [(950, 50)])] {
+    set(tab, "Delay", delay)
     expect shaded(tab, "#display") == on_screen
   }
 
-  turn_to(tab, "Delay", 0)
+  set(tab, "Delay", "0 s")
   expect shaded(tab, "#display") == [] and shaded(tab, ".close-up svg") == [(442, 34)]
 }
 
@@ -171,8 +161,8 @@ test "each of Remote's first pulses is shaded, and a later sweep's first pulse i
   wait(600ms)
   tab.click("Hand in")
   expect shaded(tab, "#display") == [] and shaded(tab, ".close-up svg").size == 1
-  turn(tab, "Time/div", 3)
-  turn(tab, "Holdoff", 70)
+  set(tab, "Time/div", "5 ms")
+  set(tab, "Holdoff", "70 ms")
   expect shaded(tab, "#display") == [(0, 34), (900, 34)]
 }
 

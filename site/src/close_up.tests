@@ -1,5 +1,5 @@
 import test_tabs { BrowserTab, css, wait }
-import ./helpers { points_of, start_job, text_of, turn }
+import ./helpers { points_of, set, start_job, text_of }
 
 with test_tabs
 
@@ -26,8 +26,7 @@ test "clipped samples stop short of the real peaks" {
 }
 
 test "a wrong multiplier leaves the samples a tenth as tall, wherever Position is" {
-  tab = start_job("Motor drive")
-  turn(tab, "Position", -10)
+  tab = start_job("Motor drive", settings: [("Position", "−1.00 div")])
   tab.click("Hand in")
   expect range_of(tab, "polyline") == (-170, -153)
 }
@@ -41,11 +40,9 @@ test "a glitch that the sweep missed is still shown" {
 }
 
 test "sound samples lie on the real signal, and stay there when the knobs move on" {
-  tab = start_job("Ripple")
-  tab.click("AC")
-  turn(tab, "Volts/div", -7)
+  tab = start_job("Ripple", settings: [("Coupling", "AC"), ("Volts/div", "20 mV")])
   tab.click("Hand in")
-  turn(tab, "Volts/div", -2)
+  set(tab, "Volts/div", "5 mV")
 
   (outline, samples) = (points_of(tab, ".close-up polygon"), points_of(tab, ".close-up polyline"))
   expect samples.size == 101 and samples[100].0 == 520
@@ -53,9 +50,7 @@ test "sound samples lie on the real signal, and stay there when the knobs move o
 }
 
 test "a pulse that's late in the sweep is shown with its samples" {
-  tab = start_job("Servo")
-  turn(tab, "Level", 30)
-  turn(tab, "Time/div", 2)
+  tab = start_job("Servo", settings: [("Level", "8.00 V"), ("Time/div", "2 ms")])
   wait(400ms)
   tab.click("Hand in")
   expect range_of(tab, "polyline") == (-170, 0)

@@ -1,5 +1,5 @@
 import test_tabs { BrowserTab, css, open_tab }
-import ./helpers { place_of, shown_on, start_job, text_of, turn, turn_to }
+import ./helpers { place_cursors, place_of, set, shown_on, start_job, text_of, turn }
 
 with test_tabs
 
@@ -15,7 +15,7 @@ test "the cursors' knobs move their lines, and the gap follows the scale" {
   turn(tab, "Cursor A", 50)
   expect tab.attribute(css(".cursor-a line"), "x1") == "300"
   expect shown_on(tab, "Cursor A") == "1.50 ms" and text_of(tab, "#gap") == "Δ 2.25 ms"
-  turn(tab, "Time/div", -1)
+  set(tab, "Time/div", "200 µs")
   expect text_of(tab, "#gap") == "Δ 900 µs"
 }
 
@@ -106,8 +106,7 @@ test "a press on any corner of a tag picks up that cursor, and nothing else" {
   settings = text_of(tab, ".panel .shown")
   for (cursor, place) in [("a", a), ("b", b)] {
     for corner in 0..4 {
-      turn_to(tab, "Cursor A", a)
-      turn_to(tab, "Cursor B", b)
+      place_cursors(tab, a, b)
       ((left, top), (right, bottom)) = tag_corners(tab, cursor)
       (x, y) = ([left, right][corner % 2], [top, bottom][corner / 2])
       step = if place > 0 { -30 } else { 30 }

@@ -1,7 +1,7 @@
 // With seed 7, the servo's pulse is 1.681 ms wide, and the scope starts triggered on its end.
 import test_tabs { css }
 import ./helpers {
-  findings_on, hand_in, outcome, points_of, shown_on, sound_hint, start_job, text_of, turn,
+  findings_on, hand_in, outcome, points_of, set, shown_on, sound_hint, start_job, text_of, turn,
 }
 
 with test_tabs
@@ -27,10 +27,9 @@ test "a negative Delay shows the pulse that came before the trigger" {
 }
 
 test "on a faster sweep the trigger stays in mid-screen, and the hint asks for less Delay" {
-  tab = start_job("Servo")
+  tab = start_job("Servo", settings: [("Delay", "−2.5 ms")])
   tab.click("Show hints")
-  turn(tab, "Delay", -10)
-  turn(tab, "Time/div", -1)
+  set(tab, "Time/div", "200 µs")
   expect shown_on(tab, "Delay") == "−1 ms"
   expect points_of(tab, ".trace").last_where(point => point.1 >= 100)?.0 == 500
   expect text_of(tab, "#hint, .lit .name") == "Turn Delay down to look earlier. | Delay"
@@ -40,8 +39,7 @@ test "on a faster sweep the trigger stays in mid-screen, and the hint asks for l
 }
 
 test "a Delay that hid the pulse is named in the debrief and the logbook" {
-  tab = start_job("Servo")
-  turn(tab, "Delay", 41)
+  tab = start_job("Servo", settings: [("Delay", "10.25 ms")])
   tab.click("Hand in")
   expect text_of(tab, ".finding")
     == "Out of view: Delay at 10.25 ms The sweep ended too soon to show all that you had to measure. Turn Delay up to look later."

@@ -1,13 +1,11 @@
 import math { tau }
 import test_tabs { css }
-import ./helpers { drawn_heights, points_of, shown_on, start_job, text_of, turn }
+import ./helpers { drawn_heights, points_of, set, shown_on, start_job, text_of, turn }
 
 with test_tabs
 
 test "the real signal is hidden until the debrief, and then lies on a sound trace" {
-  tab = start_job("Test tone")
-  turn(tab, "Level", -32)
-  turn(tab, "Position", 10)
+  tab = start_job("Test tone", settings: [("Level", "0 V"), ("Position", "1.00 div")])
   expect tab.count(css(".truth")) == 0
   tab.click("Hand in")
 
@@ -43,8 +41,7 @@ fn crests(points: [(Int, Int)]) -> Int {
 }
 
 test "the real signal is drawn at the scale that the screen claims" {
-  tab = start_job("Motor drive")
-  turn(tab, "Volts/div", 3)
+  tab = start_job("Motor drive", settings: [("Volts/div", "5 V")])
   tab.click("Hand in")
   expect drawn_heights(tab).max() == 21
   expect points_of(tab, ".truth").map(point => point.1).max() == 213
@@ -52,9 +49,7 @@ test "the real signal is drawn at the scale that the screen claims" {
 }
 
 test "AC coupling is taken out of the real signal too, and the screen says so" {
-  tab = start_job("Ripple")
-  tab.click("AC")
-  turn(tab, "Volts/div", -7)
+  tab = start_job("Ripple", settings: [("Coupling", "AC"), ("Volts/div", "20 mV")])
   tab.click("Hand in")
   heights = points_of(tab, ".truth").map(point => point.1)
   expect (heights.min(), heights.max()) == (-299, 261)
@@ -65,7 +60,7 @@ test "the settings that were handed in can be put back" {
   tab = start_job("Guitar pedal")
   tab.click("Hand in")
   expect not tab.is_visible("Put back my settings")
-  turn(tab, "Volts/div", 2)
+  set(tab, "Volts/div", "1 V")
   turn(tab, "Cursor A", -50)
   tab.click("Put back my settings")
   expect (shown_on(tab, "Volts/div"), shown_on(tab, "Cursor A")) == ("200 mV", "700 mV")

@@ -1,7 +1,7 @@
 // Where the screen's readouts lie, at any width.
 import random
 import test_tabs { BoundingBox, BrowserTab, css }
-import ./helpers { lies_within, start_job, text_of, turn, use_every_control }
+import ./helpers { lies_within, set, start_job, text_of, use_every_control }
 import ./rules/jobs { Job }
 
 with test_tabs
@@ -37,15 +37,12 @@ test "the readouts above a stopped trace are whole, apart and inside the frame" 
 
 test "the longest readouts are clear at every width" {
   set_time_limit(120s)
-  tab = start_job("Servo")
-  tab.click("Stop")
-  for (knob, clicks) in [
-    ("Volts/div", -7), ("Level", -81), ("Volts/div", 5), ("Time/div", -9), ("Delay", 199),
-    ("Time/div", 2),
-  ] {
-    turn(tab, knob, clicks)
-  }
 
+  // Level and Delay get their longest figures from a finer scale than the one that's left set.
+  tab = start_job("Servo", settings: [
+    ("Sweep", "Stop"), ("Volts/div", "10 mV"), ("Level", "−1.00 mV"), ("Volts/div", "500 mV"),
+    ("Time/div", "500 ns"), ("Delay", "49.75 µs"), ("Time/div", "2 µs"),
+  ])
   expect tab.texts(css(".readouts span")) == [
     "Stopped, not triggered", "Δ 10.0 µs", "Falling at −1.00 mV", "500 mV/div DC", "2 µs/div",
     "Delay 49.75 µs", "Sampling 12.5 MHz",
@@ -61,6 +58,13 @@ test "the longest readouts are clear at every width" {
       tab.resize(width, height)
       expect_clear_readouts(tab)
     }
+  }
+
+  // Here Time/div is the longer, and Sampling the shorter.
+  set(tab, "Time/div", "500 ns")
+  for width in [340, 560, 720, 840, 900, 1080, 1280] {
+    tab.resize(width, 800)
+    expect_clear_readouts(tab)
   }
 }
 

@@ -1,5 +1,5 @@
 import test_tabs { css, open_tab, wait }
-import ./helpers { drawn_heights, open_job, start_job, text_of, turn }
+import ./helpers { drawn_heights, open_job, set, start_job, text_of }
 
 with test_tabs
 
@@ -14,7 +14,7 @@ test "the first screen rolls, and says how it's set" {
 
 test "a level inside the wave steadies it, and the sweep starts there on the chosen slope" {
   tab = open_tab("/")
-  turn(tab, "Level", -22)
+  set(tab, "Level", "1.00 V")
   rising = drawn_heights(tab)
   wait(200ms)
   expect drawn_heights(tab) == rising and text_of(tab, "#trigger-state") == "Triggered"
@@ -30,7 +30,7 @@ test "Normal draws nothing until there's a crossing" {
   tab = open_tab("/")
   tab.click("Normal")
   expect tab.count(css("#display polyline")) == 0 and text_of(tab, "#trigger-state") == "Waiting"
-  turn(tab, "Level", -30)
+  set(tab, "Level", "200 mV")
   expect drawn_heights(tab).size == 261
 }
 
@@ -39,7 +39,7 @@ test "a stopped trace stays put, but still follows the knobs" {
   tab.click("Stop")
   before = drawn_heights(tab)
   wait(200ms)
-  turn(tab, "Position", 30)
+  set(tab, "Position", "3.00 div")
   expect drawn_heights(tab) == before.map(height => min(height + 300, 400))
   expect text_of(tab, "#trigger-state") == "Stopped, not triggered"
 }
@@ -56,7 +56,7 @@ test "Run and Stop apply to every job" {
 
 test "the multiplier relabels the screen, and leaves the trace alone" {
   tab = open_tab("/")
-  turn(tab, "Level", -22)
+  set(tab, "Level", "1.00 V")
   before = drawn_heights(tab)
   tab.click("×10")
   expect drawn_heights(tab) == before
@@ -66,7 +66,7 @@ test "the multiplier relabels the screen, and leaves the trace alone" {
 test "the markers move with Position, and one that's off the screen waits at its edge" {
   tab = open_tab("/")
   expect tab.count(css(".beyond")) == 0
-  turn(tab, "Position", 10)
+  set(tab, "Position", "1.00 div")
   expect tab.attribute(css(".marker.ground"), "transform") == "translate(-40 -100)"
   expect tab.attribute(css(".marker.level.beyond"), "transform") == "translate(1000 -400)"
 }

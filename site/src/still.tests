@@ -1,7 +1,7 @@
 // The scope stays where it is while it's being worked.
 import random
 import test_tabs { BoundingBox, BrowserTab, css }
-import ./helpers { dial, lies_within, place_of, start_job, text_of, turn, use_every_control }
+import ./helpers { dial, lies_within, place_of, set, start_job, text_of, use_every_control }
 import ./rules/jobs { Job }
 
 with test_tabs
@@ -78,7 +78,7 @@ test "the longest that the card and the legend can say doesn't move the scope" {
   tab = start_job("Test tone")
   tab.resize(width, height)
   before = layout(tab)
-  turn(tab, "Cycles", 10)
+  set(tab, "Cycles", "11")
   expect layout(tab) == before
   tab.click("Normal")
   expect tab.is_visible("There's no trace to measure.") and layout(tab) == before
