@@ -1,8 +1,11 @@
 // With seed 7, the ripple is 112 mV and the servo's pulse is 1.68 ms.
 import json
 import random
-import test_tabs { BrowserTab, open_blank_tab, wait }
-import ./helpers { open_job, start_job, text_of }
+import test_tabs { BrowserTab, wait }
+import ./helpers {
+  damage_logbook, open_job, open_on_logbook, plant_logbook, saved_entries, saved_logbook, start_job,
+  text_of,
+}
 import ./rules/log { Entry }
 import ./rules/verdict { Grade }
 
@@ -54,13 +57,10 @@ test "next week's seed still gives the class a common start" {
 
 test "an answer that an earlier page saved counts, but only if the address has a seed" {
   (address, is_explained) = each(("/?seed=7", true), ("/", false), ("/?seed=seven", false))
-  tab = open_blank_tab()
-  tab.store(
-    :local,
-    "logbook",
+  tab = open_on_logbook(
     `[{"job":"supply","answer":35000000,"truth":112000,"grade":"misled","misled_by":[]}]`,
+    address: address,
   )
-  tab.visit(address)
   open_job(tab, "Ripple")
   expect tab.is_visible(why_not) == is_explained
 }
@@ -68,8 +68,7 @@ test "an answer that an earlier page saved counts, but only if the address has a
 test "an answer that was shown still counts beside a damaged entry" {
   tab = start_job("Ripple")
   for title in ["Ripple", "Servo"] { _ = reveal_truth(tab, title) }
-  saved = tab.stored(:local, "logbook") else panic("it was saved")
-  tab.store(:local, "logbook", saved.replace("servo", "nonsense"))
+  damage_logbook(tab, "servo", "nonsense")
   tab.reload()
   expect reveal_truth(tab, "Ripple") != "112 mV"
 }
@@ -102,14 +101,14 @@ test "each new signal on Sonar is in the other band from the answer that was jus
 test "a reload replaces the class's Sonar with one from the other band" {
   tab = start_job("Sonar")
   expect reveal_truth(tab, "Sonar") == "25.4 kHz"
-  first_answer = tab.stored(:local, "logbook")
+  first_answer = saved_logbook(tab)
   for _ in 0..8 {
-    tab.store(:local, "logbook", first_answer)
+    plant_logbook(tab, first_answer)
     tab.reload()
     expect band_of(reveal_truth(tab, "Sonar")) == 2
   }
 
-  tab.store(:local, "logbook", none)
+  plant_logbook(tab, none)
   tab.reload()
   expect (reveal_truth(tab, "Sonar"), reveal_truth(tab, "Test tone")) == ("25.4 kHz", "861 Hz")
 }
@@ -140,15 +139,12 @@ test "whatever is logged, a job has the seed's signal exactly when its answer ha
   rng.shuffle(edit told)
   told.truncate(seed + 1)
 
-  tab = open_blank_tab()
-  tab.store(:local, "logbook", json.encode(draw_log(told, seed, edit rng)))
-  tab.visit("/?seed={seed}")
+  tab = open_on_logbook(json.encode(draw_log(told, seed, edit rng)), address: "/?seed={seed}")
   for job in Job.all {
     open_job(tab, job.title)
     is_explained = tab.is_visible(why_not)
     tab.click("Hand in")
-    saved = json.decode<List<Entry>>(tab.stored(:local, "logbook") else panic("it was saved"))
-    latest = saved.last() else panic("an answer was handed in")
+    latest = saved_entries(tab).last() else panic("an answer was handed in")
     expect latest.job == job and (latest.truth != truth_of(job, seed)) == told.has(job)
     expect is_explained == told.has(job)
   }

@@ -1,6 +1,8 @@
 // Steps and questions that the page tests share.
+import json
 import random
-import test_tabs { BoundingBox, BrowserTab, css, open_tab }
+import test_tabs { BoundingBox, BrowserTab, css, open_blank_tab, open_tab }
+import ./rules/log { Entry }
 
 pub fn text_of(tab: BrowserTab, selector: Str) -> Text { tab.texts(css(selector)).join(" | ") }
 
@@ -121,6 +123,28 @@ pub fn findings_on(tab: BrowserTab) -> Text { text_of(tab, ".finding h3") }
 pub fn outcome(tab: BrowserTab) -> Text { text_of(tab, ".stamp, .comparison dd") }
 
 pub const sound_hint = "This trace is sound. Now place the cursors."
+
+// Opens the page in a browser that already has this text as its logbook.
+pub fn open_on_logbook(saved: Str, address: Str = "/") -> BrowserTab {
+  tab = open_blank_tab()
+  plant_logbook(tab, saved)
+  tab.visit(address)
+  tab
+}
+
+pub fn plant_logbook(tab: BrowserTab, saved: Str?) { tab.store(:local, "logbook", saved) }
+
+pub fn saved_logbook(tab: BrowserTab) -> Text {
+  tab.stored(:local, "logbook") else panic("nothing has been saved")
+}
+
+pub fn saved_entries(tab: BrowserTab) -> List<Entry> {
+  json.decode<List<Entry>>(saved_logbook(tab))
+}
+
+pub fn damage_logbook(tab: BrowserTab, from: Str, to: Str) {
+  plant_logbook(tab, saved_logbook(tab).replace(from, to))
+}
 
 pub fn lies_within(inner: BoundingBox, outer: BoundingBox) -> Bool {
   outer.x <= inner.x

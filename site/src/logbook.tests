@@ -1,6 +1,9 @@
 import json
-import test_tabs { BrowserTab, css, open_blank_tab, open_tab }
-import ./helpers { hand_in, open_job, set, set_all, start_job, text_of }
+import test_tabs { BrowserTab, css, open_tab }
+import ./helpers {
+  damage_logbook, hand_in, open_job, open_on_logbook, plant_logbook, saved_entries, set, set_all,
+  start_job, text_of,
+}
 
 with test_tabs
 
@@ -29,9 +32,7 @@ test "answers from two tabs outlast a reload, and only a trusted one finishes it
 }
 
 test "a log that can't be read is started again" {
-  tab = open_blank_tab()
-  tab.store(:local, "logbook", "[7]")
-  tab.visit("/")
+  tab = open_on_logbook("[7]")
   tab.click("Hand in")
   tab.click("Logbook")
   expect tab.count(css("tbody tr"), showing: "Test tone") == 1
@@ -39,9 +40,7 @@ test "a log that can't be read is started again" {
 
 test "the browser keeps the text that an answer replaces, by whether it was a list" {
   (saved, unread, replaced) = each(("oops", some("oops"), none), ("[7]", none, some("[7]")))
-  tab = open_blank_tab()
-  tab.store(:local, "logbook", saved)
-  tab.visit("/?seed=7")
+  tab = open_on_logbook(saved, address: "/?seed=7")
   tab.click("Hand in")
   expect tab.stored(:local, "logbook.unread") == unread
   expect tab.stored(:local, "logbook.replaced") == replaced
@@ -66,8 +65,7 @@ fn logbook_after_reload(tab: BrowserTab) -> Text {
 test "a damaged entry is counted, and the others are kept" {
   tab = start_job("Ripple")
   answer_jobs(tab, ["Ripple", "Servo", "Sonar"])
-  saved = tab.stored(:local, "logbook") else panic("it was saved")
-  tab.store(:local, "logbook", saved.replace("servo", "nonsense"))
+  damage_logbook(tab, "servo", "nonsense")
   expect logbook_after_reload(tab) == "1 saved entry couldn't be read. | 2 | Sonar | 1 | Ripple"
 
   answer_jobs(tab, ["Test tone"])
@@ -76,7 +74,7 @@ test "a damaged entry is counted, and the others are kept" {
 
 test "a saved logbook that isn't a list is reported, and started again" {
   tab = start_job("Ripple")
-  tab.store(:local, "logbook", each("oops", "", "null", "7", `"[]"`, `{}`, `[{"job":"tone"`))
+  plant_logbook(tab, each("oops", "", "null", "7", `"[]"`, `{}`, `[{"job":"tone"`))
   expect logbook_after_reload(tab)
     == "The saved logbook couldn't be read, so this one starts empty."
 
@@ -87,8 +85,7 @@ test "a saved logbook that isn't a list is reported, and started again" {
 test "two tabs that open on a damaged logbook both add to what was kept" {
   first = start_job("Ripple")
   answer_jobs(first, ["Ripple"])
-  saved = first.stored(:local, "logbook") else panic("it was saved")
-  first.store(:local, "logbook", saved.replace(`[{`, `[7,{`))
+  damage_logbook(first, `[{`, `[7,{`)
   second = start_job("Servo")
   answer_jobs(second, ["Servo"])
   answer_jobs(first, ["Sonar"])
@@ -110,7 +107,7 @@ table Damage       | text: Str {
 
 test "a list whose only entry is damaged is still a list" {
   tab = open_tab("/")
-  tab.store(:local, "logbook", "[{each(Damage.all).text}]")
+  plant_logbook(tab, "[{each(Damage.all).text}]")
   expect logbook_after_reload(tab) == "1 saved entry couldn't be read."
 }
 
@@ -129,9 +126,7 @@ test "whatever else is in the list, each readable answer is kept and counted" (i
     }
   }
 
-  tab = open_blank_tab()
-  tab.store(:local, "logbook", "[{texts.join(",")}]")
-  tab.visit("/")
+  tab = open_on_logbook("[{texts.join(",")}]")
   (done, at_first) = (log.count_done(kept), log.count_done_first_time(kept))
   expect tab.count(css(".job-number.done")) == done
   tab.click("Logbook")
@@ -144,7 +139,7 @@ test "whatever else is in the list, each readable answer is kept and counted" (i
 
   tab.click("Close")
   answer_jobs(tab, ["Sonar"])
-  after = json.decode<List<Entry>>(tab.stored(:local, "logbook") else panic("it was saved"))
+  after = saved_entries(tab)
   expect after[..after.size - 1] == kept and after.last()?.job == :sonar
 }
 
@@ -193,13 +188,9 @@ test "all ten jobs can be finished in turn" {
 
 test "the largest voltage that a saved log can hold is shown" {
   (answer, shown) = each(("1000000000000", "1.00 MV"), ("20000000000000", "20.0 MV"))
-  tab = open_blank_tab()
-  tab.store(
-    :local,
-    "logbook",
-    `[{"job":"pedal","answer":` + answer + `,"truth":5,"grade":"misled","misled_by":[]}]`,
+  tab = open_on_logbook(
+    `[{"job":"pedal","answer":` + answer + `,"truth":5,"grade":"misled","misled_by":[]}]`
   )
-  tab.visit("/")
   tab.click("Logbook")
   expect text_of(tab, "tbody tr") == "1 Guitar pedal {shown} 5.00 µV Misled"
 }
@@ -208,9 +199,7 @@ test "a logbook from when there were eight jobs keeps them all, and the page ope
   entries = ["tone", "pedal", "motor", "sonar", "servo", "supply", "reset", "relay"].map(
     name => `{"job":"` + name + `","answer":1000,"truth":1001,"grade":"trusted","misled_by":[]}`
   )
-  tab = open_blank_tab()
-  tab.store(:local, "logbook", "[{entries.join(",")}]")
-  tab.visit("/")
+  tab = open_on_logbook("[{entries.join(",")}]")
   expect text_of(tab, "#job-card h2") == "Remote" and tab.count(css(".finished")) == 0
   tab.click("Logbook")
   expect text_of(tab, "#unread, #tally") == "8 of 10 jobs trusted, 8 at the first try."
