@@ -1,9 +1,9 @@
 // With seed 7, the tone's period is 1.161 ms, the motor's drive is 10.672 V, the sonar's period is
-// 39.33 µs, the servo's pulse is 1.681 ms, the ripple is 112 mV and the glitch is 3.817 µs.
-import test_tabs { BrowserTab, css, wait }
+// 39.33 µs, the servo's pulse is 1.681 ms and the glitch is 3.817 µs.
+import test_tabs { css, wait }
 import ./helpers {
-  drawn_heights, findings_on, hand_in, open_job, outcome, place_cursors, set, shown_on, sound_hint,
-  start_job, text_of,
+  drawn_heights, findings_on, hand_in, open_job, outcome, place_cursors, set, shown_on, start_job,
+  text_of,
 }
 
 with test_tabs
@@ -144,47 +144,4 @@ test "a double click on Hand in doesn't skip the debrief" {
   expect outcome(tab) == "Misread | 2.50 ms | 1.68 ms"
   tab.double_click("Next job")
   expect text_of(tab, "#job-card h2") == "Ripple" and tab.is_enabled("Hand in")
-}
-
-fn top_and_bottom(tab: BrowserTab) -> (Int?, Int?) {
-  (drawn_heights(tab).max(), drawn_heights(tab).min())
-}
-
-test "a ripple that's drawn 4.5% short is blamed on Time/div, whatever the cursors read" {
-  (a, expected) = each((51, "Misled | 106 mV | 112 mV"), (52, "Flagged | 107 mV | 112 mV"))
-  tab = start_job("Ripple", settings: [
-    ("Coupling", "AC"), ("Volts/div", "100 mV"), ("Time/div", "10 ms"),
-  ])
-  expect top_and_bottom(tab) == (52, -55)
-  hand_in(tab, a, -55)
-  expect outcome(tab) == expected
-  expect findings_on(tab) == "Missed a peak: Time/div at 10 ms"
-}
-
-test "the hint for a ripple that's drawn 4.5% short lights Time/div" {
-  tab = start_job("Ripple", settings: [
-    ("Coupling", "AC"), ("Volts/div", "100 mV"), ("Time/div", "10 ms"),
-  ])
-  tab.click("Show hints")
-  expect text_of(tab, ".lit .name") == "Time/div"
-  set(tab, "Time/div", "5 ms")
-  expect text_of(tab, "#hint") == sound_hint
-}
-
-test "on a faster sweep, cursors just inside the ripple are trusted" {
-  tab = start_job("Ripple", settings: [
-    ("Coupling", "AC"), ("Volts/div", "100 mV"), ("Time/div", "5 ms"),
-  ])
-  expect top_and_bottom(tab) == (52, -58)
-  hand_in(tab, 51, -57)
-  expect outcome(tab) == "Trusted | 108 mV | 112 mV"
-}
-
-test "cursors just inside a ripple that's drawn 2.7% short are trusted" {
-  tab = start_job("Ripple", settings: [
-    ("Coupling", "AC"), ("Volts/div", "50 mV"), ("Time/div", "10 ms"), ("Level", "10.0 mV"),
-  ])
-  expect top_and_bottom(tab) == (102, -116)
-  hand_in(tab, 101, -115)
-  expect outcome(tab) == "Trusted | 108 mV | 112 mV"
 }

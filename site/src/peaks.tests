@@ -1,7 +1,9 @@
-// When a voltage's top and bottom count as in view. With seed 7, the motor's drive is 10.7 V and
-// the pedal's note is 4.75 V.
-import test_tabs
-import ./helpers { findings_on, hand_in, outcome, sound_hint, start_job, text_of }
+// When a voltage's top and bottom count as in view, and when its samples miss one. With seed 7, the
+// motor's drive is 10.7 V, the pedal's note is 4.75 V and the ripple is 112 mV.
+import test_tabs { BrowserTab }
+import ./helpers {
+  drawn_heights, findings_on, hand_in, outcome, set, sound_hint, start_job, text_of,
+}
 
 with test_tabs
 
@@ -62,4 +64,47 @@ test "a note whose bottom is 1.16% short is out of view" {
   hand_in(tab, -209, 261)
   expect outcome(tab) == "Flagged | 4.70 V | 4.75 V"
   expect findings_on(tab) == "Out of view: Slope at Rising"
+}
+
+fn top_and_bottom(tab: BrowserTab) -> (Int?, Int?) {
+  (drawn_heights(tab).max(), drawn_heights(tab).min())
+}
+
+test "a ripple that's drawn 4.5% short is blamed on Time/div, whatever the cursors read" {
+  (a, expected) = each((51, "Misled | 106 mV | 112 mV"), (52, "Flagged | 107 mV | 112 mV"))
+  tab = start_job("Ripple", settings: [
+    ("Coupling", "AC"), ("Volts/div", "100 mV"), ("Time/div", "10 ms"),
+  ])
+  expect top_and_bottom(tab) == (52, -55)
+  hand_in(tab, a, -55)
+  expect outcome(tab) == expected
+  expect findings_on(tab) == "Missed a peak: Time/div at 10 ms"
+}
+
+test "the hint for a ripple that's drawn 4.5% short lights Time/div" {
+  tab = start_job("Ripple", settings: [
+    ("Coupling", "AC"), ("Volts/div", "100 mV"), ("Time/div", "10 ms"),
+  ])
+  tab.click("Show hints")
+  expect text_of(tab, ".lit .name") == "Time/div"
+  set(tab, "Time/div", "5 ms")
+  expect text_of(tab, "#hint") == sound_hint
+}
+
+test "on a faster sweep, cursors just inside the ripple are trusted" {
+  tab = start_job("Ripple", settings: [
+    ("Coupling", "AC"), ("Volts/div", "100 mV"), ("Time/div", "5 ms"),
+  ])
+  expect top_and_bottom(tab) == (52, -58)
+  hand_in(tab, 51, -57)
+  expect outcome(tab) == "Trusted | 108 mV | 112 mV"
+}
+
+test "cursors just inside a ripple that's drawn 2.7% short are trusted" {
+  tab = start_job("Ripple", settings: [
+    ("Coupling", "AC"), ("Volts/div", "50 mV"), ("Time/div", "10 ms"), ("Level", "10.0 mV"),
+  ])
+  expect top_and_bottom(tab) == (102, -116)
+  hand_in(tab, 101, -115)
+  expect outcome(tab) == "Trusted | 108 mV | 112 mV"
 }

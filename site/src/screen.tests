@@ -1,4 +1,4 @@
-import test_tabs { css, open_tab, wait }
+import test_tabs { css, open_blank_tab, open_tab, wait }
 import ./helpers { drawn_heights, open_job, set, start_job, text_of }
 
 with test_tabs
@@ -41,6 +41,13 @@ test "a stopped trace stays put, but still follows the knobs" {
   wait(200ms)
   set(tab, "Position", "3.00 div")
   expect drawn_heights(tab) == before.map(height => min(height + 300, 400))
+  expect text_of(tab, "#trigger-state") == "Stopped, not triggered"
+}
+
+test "someone who asks for less motion starts with the sweep stopped" {
+  tab = open_blank_tab()
+  tab.set_reduced_motion(true)
+  tab.visit("/")
   expect text_of(tab, "#trigger-state") == "Stopped, not triggered"
 }
 

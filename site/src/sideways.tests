@@ -65,7 +65,7 @@ test "a marker follows the finger, though the trace has shrunk to fit" {
   expect (shown_on(tab, "Level"), shown_on(tab, "Cursor A")) == ("−2.50 V", "4.50 ms")
 }
 
-// The ticket's two sizes, others between them, and phones that are smaller and larger.
+// Two common phones, sizes between them, and phones that are smaller and larger.
 const sizes = [
   (667, 375), (844, 390), (667, 390), (844, 375), (719, 380), (720, 380), (780, 385), (568, 320),
   (667, 300), (932, 430),
