@@ -12,6 +12,8 @@
   font-size: 0.92rem;
   line-height: 1.45;
 }
+/* A debrief with three findings or more is set closer, so that three fit a window that's 800 tall. */
+.crowded { gap: 8px; padding-block: 14px; line-height: 1.25; }
 
 h2 { margin: -8px 0 0; font: 700 1.65rem/1.15 Georgia, serif; }
 .question { font: italic 700 1.2rem/1.25 Georgia, serif; }
@@ -25,7 +27,8 @@ h2 { margin: -8px 0 0; font: 700 1.65rem/1.15 Georgia, serif; }
 #reading { line-height: 2.5rem; }
 .figure { color: #125d82; font: 700 2.1rem var(--font-readout); }
 
-/* With the scope below the card, the answer moves to a bar that's always in reach. */
+/* With the scope below the card, the answer moves to a bar that's always in reach.
+   layout.css keeps room for it, and has a sideways phone's layout below this height. */
 @media (width < 1080px) and (height >= 560px) {
   .answer {
     position: fixed;

@@ -11,7 +11,9 @@ import ./stories
 import ./units
 
 pub view JobCard() {
-  <article id="job-card" class="job-card light" tabindex="-1">
+  live is_crowded = bench.verdict is some(given) and given.flaws.size >= 3
+
+  <article id="job-card" class="job-card light" class.crowded={@is_crowded} tabindex="-1">
     <p class="eyebrow">"Job {bench.job.number()} of {Job.all.size}"</p>
     <h2>{bench.job.title}</h2>
     if bench.verdict is some(verdict) {

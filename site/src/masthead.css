@@ -6,6 +6,8 @@ h1 { margin: 0 8px 0 0; font-size: 1.3rem; white-space: nowrap; }
 .finished { display: flex; align-items: center; gap: 6px; color: var(--phosphor); font-weight: 600; }
 
 .paper { --card: var(--paper); width: min(54rem, 100vw - 24px); max-width: none; background: var(--paper); color: var(--ink); }
+/* The manual needs this to fit a window that's 800 tall. */
+.broad { width: min(70rem, 100vw - 24px); }
 .paper-top { display: flex; align-items: center; justify-content: space-between; }
 h2 { margin: 0; font: 700 1.5rem Georgia, serif; }
 

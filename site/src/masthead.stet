@@ -27,15 +27,20 @@ pub view Masthead() {
     </button>
   </header>
   if @open == :manual {
-    <Paper title="Manual" on.close={@open = none}><Manual/></Paper>
+    <Paper title="Manual" is_broad={true} on.close={@open = none}><Manual/></Paper>
   }
   if @open == :logbook {
     <Paper title="Logbook" on.close={@open = none}><Logbook/></Paper>
   }
 }
 
-view Paper(title: Str, children: view(), on.close) {
-  <dialog.Dialog class="paper light" aria-label={title} on.close={on.close()}>
+view Paper(title: Str, is_broad: Bool = false, children: view(), on.close) {
+  <dialog.Dialog
+    class="paper light"
+    class.broad={is_broad}
+    aria-label={title}
+    on.close={on.close()}
+  >
     <div class="paper-top">
       <h2>{title}</h2>
       <button class="ghost icon" aria-label="Close" on.click={on.close()}>

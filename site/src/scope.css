@@ -1,3 +1,4 @@
+/* This is the scope in a wide window. layout.css rearranges it for smaller ones. */
 .scope {
   display: grid;
   grid-template: "bezel controls" auto "apron controls" 1fr / minmax(0, 1fr) 272px;
@@ -24,27 +25,4 @@
 
 @media (width >= 1500px) {
   .scope { --dial-size: 72px; grid-template-columns: minmax(0, 1fr) 316px; }
-}
-
-@media (width < 720px) {
-  .scope { grid-template: "bezel" "apron" "controls" / minmax(0, 1fr); padding: 6px; }
-}
-
-/* On a phone the knobs are below the screen, which has to stay in sight while they're turned. */
-@media (width < 720px) and (orientation: portrait) {
-  .bezel { position: sticky; top: 0; z-index: 1; }
-}
-
-/* On its side, the screen is fixed to the left of the page, as style.css says. */
-@media (568px <= width < 960px) and (height < 560px) {
-  .scope { --dial-size: min(54px, 8vw); grid-template: "apron" "controls" / minmax(0, 1fr); padding: 6px; }
-  .bezel {
-    position: fixed;
-    inset: 0 auto 0 0;
-    display: grid;
-    align-content: center;
-    width: var(--screen-side);
-    padding: 4px;
-    background: inherit;
-  }
 }

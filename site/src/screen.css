@@ -1,3 +1,4 @@
+/* layout.css counts on this screen's border, padding and height, and shrinks it on a sideways phone. */
 .screen {
   position: relative;
   container-type: inline-size;
@@ -68,17 +69,10 @@ text { text-anchor: middle; }
   .trace, .afterglow, .faint { stroke-width: 5; }
 }
 
-/* The longest readouts need two rows here. They always have them, so that the trace stays put. */
+/* The longest readouts need two rows here. They always have them, so that the trace stays put.
+   The 548px in layout.css follows from this width. */
 @container (width < 490px) {
   .readouts { display: grid; grid-template-columns: auto auto; justify-items: start; line-height: 1.25; }
   #trigger-state { grid-column: 1 / -1; }
   .trigger, .scales :nth-child(even) { justify-self: end; }
-}
-
-/* On a phone that's on its side, the trace gets whatever height the readouts leave. */
-@media (568px <= width < 960px) and (height < 560px) {
-  .screen { display: flex; flex-direction: column; max-height: calc(100svh - 8px); }
-  svg { align-self: center; width: auto; height: 75cqw; min-height: 0; }
-  .trace, .afterglow, .faint { stroke-width: 5; }
-  .readouts, .legend { font-size: 0.66rem; }
 }
