@@ -3,10 +3,11 @@ import router
 import ./findings { findings_of }
 import ./progress
 import ./rules/attempt { Attempt }
+import ./rules/controls { Control }
 import ./rules/jobs { Job }
 import ./rules/log
 import ./rules/measure { Cursor }
-import ./rules/remedies { Control, next_remedy }
+import ./rules/remedies { next_remedy }
 import ./rules/run { bright_sweep, sweeps_of }
 import ./rules/settings { Adjustment }
 import ./rules/trace { arming_time, sweep }

@@ -1,7 +1,7 @@
 // A small picture of the real signal, beside the samples that an answer was taken from.
 import ./framing
 import ./rules/trace { Trace }
-import ./units
+import ./rules/units
 
 // Any more dots than this would run together, so then only their line is drawn.
 const most_dots = 50

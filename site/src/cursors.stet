@@ -6,7 +6,7 @@ import ./panel { CyclesDial }
 import ./plot { Point, tag_height, tag_width }
 import ./rules/measure { Cursor, lead_in_width }
 import ./rules/settings { screen_top, screen_width }
-import ./units
+import ./rules/units
 
 pub view CursorLines() {
   for cursor in Cursor.all {

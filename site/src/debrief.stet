@@ -4,7 +4,7 @@ import ./close_up { CloseUp }
 import ./findings { Finding }
 import ./rules/verdict { Verdict }
 import ./stories
-import ./units
+import ./rules/units
 
 pub view Debrief(verdict: Verdict) {
   <p class="stamp grade-{verdict.grade.name}">{verdict.grade.label}</p>

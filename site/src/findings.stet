@@ -1,12 +1,13 @@
 // Puts a verdict into words.
+import ./rules/controls { setting_of }
 import ./rules/flaws { Flaw, drawn_height, fewest_samples, full_height, timed_length }
 import ./rules/measure { Quantity, frequency_of, is_close, tolerance_percent }
-import ./rules/remedies { Control, Remedy, remedy_for }
+import ./rules/remedies { Remedy, remedy_for }
 import ./rules/run { triggers_of }
 import ./rules/settings { Settings, points_per_division, screen_top, screen_width }
 import ./rules/trace { Trace, auto_timeout }
 import ./rules/verdict { Verdict }
-import ./units { divisions, exact_seconds, hertz, marking, seconds, volts }
+import ./rules/units { divisions, hertz, marking, seconds, volts }
 
 pub data Finding { key flaw: Flaw, remedy: Remedy, setting: Text, explanation: Text }
 
@@ -21,22 +22,6 @@ pub fn findings_of(verdict: Verdict) -> List<Finding> {
       explanation: explain(flaw, remedy, verdict.trace, verdict.quantity),
     }
   })
-}
-
-pub fn setting_of(control: Control, settings: Settings) -> Text {
-  match control {
-    :volts => marking(volts(settings.volts_per_division()))
-    :position => divisions(settings.ground_height())
-    :coupling => settings.coupling.label
-    :multiplier => settings.multiplier.label
-    :time => marking(seconds(settings.time_per_division()))
-    :delay => exact_seconds(settings.delay_time())
-    :level => volts(settings.shown_level())
-    :holdoff => if settings.holdoff_ms == 0 { "Off" } else { "{settings.holdoff_ms} ms" }
-    :slope => settings.slope.label
-    :mode => settings.mode.label
-    :cycles => "{settings.cycles}"
-  }
 }
 
 fn explain(flaw: Flaw, remedy: Remedy, trace: Trace, quantity: Quantity) -> Text {

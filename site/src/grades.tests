@@ -1,10 +1,10 @@
 // Every job is handed in through the page, right and wrong, from sound and from spoiled traces.
 import test_tabs { css }
-import ./findings { setting_of }
 import ./helpers { drawn_heights, hand_in, set, start_job, text_of }
+import ./rules/controls { Control, setting_of }
 import ./rules/jobs { Job }
 import ./rules/reading { careful_cursors, search_from }
-import ./rules/remedies { Control, sound_trace }
+import ./rules/remedies { sound_trace }
 import ./rules/settings { Settings }
 
 with test_tabs

@@ -8,7 +8,7 @@ import ./rules/measure { Quantity }
 import ./rules/remedies { Remedy }
 import ./rules/settings { most_cycles }
 import ./stories
-import ./units
+import ./rules/units
 
 pub view JobCard() {
   live is_crowded = bench.verdict is some(given) and given.flaws.size >= 3

@@ -5,7 +5,7 @@ import ./progress
 import ./rules/jobs { Job }
 import ./rules/log { Entry }
 import ./rules/verdict { Grade }
-import ./units
+import ./rules/units
 
 data Row { number: Int, job: Text, answer: Text, truth: Text, grade: Grade, misled_by: Text }
 Row is fields.Fields

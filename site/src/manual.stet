@@ -1,7 +1,7 @@
 // What each control does, and what it takes to be trusted.
+import ./rules/controls { Control }
 import ./rules/flaws { fewest_samples, height_tolerance_percent }
 import ./rules/measure { tolerance_percent }
-import ./rules/remedies { Control }
 
 pub table purpose_of(control: Control) -> Str {
   :volts      => "How many volts one square of the screen stands for. Whatever doesn't fit is cut off flat."

@@ -10,7 +10,7 @@ import ./rules/settings { Coupling, Mode, Probe, Settings, Slope }
 import ./rules/trace { Source, Trace, arming_time, sweep }
 import ./rules/trigger { next_crossing }
 import ./rules/verdict { Verdict, judge }
-import ./units { amount, divisions, exact_seconds, hertz, marking, seconds, volts }
+import ./rules/units { amount, divisions, exact_seconds, hertz, marking, seconds, volts }
 
 with test_tabs
 

@@ -1,9 +1,8 @@
 // The knobs and switches beside the screen.
 import ./bench
-import ./findings { setting_of }
 import ./knob { Knob }
 import ./manual { purpose_of, sweep_purpose }
-import ./rules/remedies { Control }
+import ./rules/controls { Control, setting_of }
 import ./rules/settings { Coupling, Mode, Probe, Slope }
 
 // A scale has few clicks and a position has many, so they take different lengths of drag.

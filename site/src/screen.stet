@@ -4,9 +4,10 @@ import ./cursors { CursorLines }
 import ./dragging
 import ./plot
 import ./room { Room }
+import ./rules/controls { Control, setting_of }
 import ./rules/measure { frequency_of, lead_in_width }
 import ./rules/settings { points_per_division, screen_top, screen_width }
-import ./units
+import ./rules/units
 
 // Cycles that are fewer points wide than this would merge under the overlay's usual thick line.
 const narrowest_cycle = 20
@@ -153,26 +154,25 @@ table state_of(is_triggered: Bool, is_blank: Bool, is_running: Bool) -> Str {
   _    | _    | false => "Stopped, not triggered"
 }
 
+fn shown(control: Control) -> Text { setting_of(control, bench.settings) }
+
 view StatusLine() {
-  live settings = bench.settings
   live state = state_of(bench.is_triggered, bench.is_blank, bench.is_running)
 
   <div class="readouts">
     <span id="trigger-state" class.locked={bench.is_triggered}>{@state}</span>
     <span id="gap">"Δ {cursors.span(bench.cursors.gap())}"</span>
-    <span class="trigger">"{@settings.slope.label} at {units.volts(@settings.shown_level())}"</span>
+    <span class="trigger">"{shown(:slope)} at {shown(:level)}"</span>
   </div>
 }
 
 view ScaleLine() {
-  live settings = bench.settings
+  live sampling = units.hertz(frequency_of(bench.settings.sample_interval()))
 
   <div class="readouts scales">
-    <span class="vertical">
-      "{units.marking(units.volts(@settings.volts_per_division()))}/div {@settings.coupling.label}"
-    </span>
-    <span>"{units.marking(units.seconds(@settings.time_per_division()))}/div"</span>
-    <span id="delay">"Delay {units.exact_seconds(@settings.delay_time())}"</span>
-    <span>"Sampling {units.marking(units.hertz(frequency_of(@settings.sample_interval())))}"</span>
+    <span class="vertical">"{shown(:volts)}/div {shown(:coupling)}"</span>
+    <span>"{shown(:time)}/div"</span>
+    <span id="delay">"Delay {shown(:delay)}"</span>
+    <span>"Sampling {units.marking(@sampling)}"</span>
   </div>
 }

@@ -1,4 +1,5 @@
 // Which setting is to blame for a flaw, and which way to turn it.
+import ./controls { Control }
 import ./flaws { Flaw, flaws_of, holds_count, is_flat, is_in_view, undersamples }
 import ./measure { Quantity }
 import ./run { hops, is_unsteady, quiet_time }
@@ -7,20 +8,6 @@ import ./settings {
   longest_holdoff_ms, position_reach, screen_top,
 }
 import ./trace { Source, Trace, auto_timeout, can_trigger, sweep, true_delay }
-
-pub table Control | label: Str {
-  volts           | "Volts/div"
-  position        | "Position"
-  coupling        | "Coupling"
-  multiplier      | "Probe"
-  time            | "Time/div"
-  delay           | "Delay"
-  level           | "Level"
-  holdoff         | "Holdoff"
-  slope           | "Slope"
-  mode            | "Mode"
-  cycles          | "Cycles"
-}
 
 pub table Remedy | control: Control | advice: Str {
   match_probe    | :multiplier      | "Set Probe to match the tag on the probe's lead."

@@ -1,4 +1,4 @@
-import ./rules/log { Amount }
+import ./log { Amount }
 
 // What's printed, in the quantity's smallest unit.
 fn read_back(quantity: Quantity, printed: Str) -> F64? {

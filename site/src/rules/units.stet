@@ -1,6 +1,6 @@
 // Numbers as an instrument prints them, with three figures and a prefix.
-import ./rules/measure { Quantity, rounded }
-import ./rules/settings { points_per_division }
+import ./measure { Quantity, rounded }
+import ./settings { points_per_division }
 
 pub fn volts(microvolts: Int) -> Text { three_figures(microvolts, ["µV", "mV", "V", "kV", "MV"]) }
 
