@@ -9,7 +9,6 @@ import ./rules/log
 import ./rules/measure { Cursor }
 import ./rules/remedies { next_remedy }
 import ./rules/run { bright_sweep, sweeps_of }
-import ./rules/settings { Adjustment }
 import ./rules/trace { arming_time, sweep }
 
 // An address such as "?seed=7" gives everyone who opens it the same signals.
@@ -98,7 +97,7 @@ fn focus_card() { Window.focus("job-card") }
 
 pub fn set_hints(are_wanted: Bool) { @attempts[Int(@job)].wants_hints = are_wanted }
 
-pub fn adjust(adjustment: Adjustment) { @attempts[Int(@job)].adjust(adjustment) }
+pub fn turn(control: Control, to: Int) { @attempts[Int(@job)].turn(control, to) }
 
 pub fn move_cursor(cursor: Cursor, to: Int) { @attempts[Int(@job)].move_cursor(cursor, to) }
 

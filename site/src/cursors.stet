@@ -2,7 +2,7 @@
 import ./bench
 import ./knob { Knob }
 import ./manual { cursor_purpose }
-import ./panel { CyclesDial }
+import ./panel { Dial }
 import ./plot { Point, tag_height, tag_width }
 import ./rules/measure { Cursor, lead_in_width }
 import ./rules/settings { screen_top, screen_width }
@@ -50,7 +50,7 @@ pub view CursorKnobs() {
         on.turn={bench.move_cursor(cursor, value)}
       />
     }
-    if bench.job.quantity == :frequency { <CyclesDial/> }
+    if bench.job.quantity == :frequency { <Dial control={:cycles}/> }
   </div>
 }
 

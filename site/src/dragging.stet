@@ -26,8 +26,8 @@ pub fn move(event: PointerEvent) {
   point = point_under(event)
   height = point.height.clamp(-screen_top, screen_top)
   match held.handle {
-    :level => bench.adjust(:level(nearest_click(height) - bench.settings.position))
-    :ground => bench.adjust(:position(nearest_click(height)))
+    :level => bench.turn(:level, nearest_click(height) - bench.settings.position)
+    :ground => bench.turn(:position, nearest_click(height))
     :cursor(which, offset) => bench.move_cursor(which, along_cursors(point) + offset)
   }
 }

@@ -1,3 +1,4 @@
+import ./rules/controls { turned }
 import ./rules/measure { Cursors, Quantity }
 import ./rules/settings { scales }
 import ./rules/shapes
@@ -77,7 +78,7 @@ test "a peak that fell between two samples is blamed on Time/div" {
 
   expect told(supply, chosen, :peak_to_peak)
     == "Time/div at 10 ms. A peak fell between two samples, so the trace stood 1.13 div tall, and not 1.19 div."
-  chosen.turn_time(chosen.time_step - 1)
+  chosen = turned(chosen, :time, chosen.time_step - 1)
   expect told(supply, chosen, :peak_to_peak) == ""
 }
 

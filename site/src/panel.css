@@ -26,8 +26,6 @@ h2 {
 .slot { display: grid; align-content: center; gap: 3px; padding: 3px 4px 5px; border-radius: 8px; }
 .lit { background: #ffe9a3; box-shadow: 0 0 0 2px #c98a00, 0 0 14px #ffc933; }
 .slot-sweep { grid-column: 1 / -1; justify-self: center; width: 50%; }
-/* Only its light stands out from the cursors' knobs, so it lines up with them. */
-.slot-cycles { margin: -3px -4px -5px; }
 .name { font-size: 0.75rem; font-weight: 600; line-height: 1.2; text-align: center; }
 
 .keys { display: flex; gap: 2px; }

@@ -1,9 +1,10 @@
 // One go at a job, with one hidden signal.
+import ./controls { Control, turned }
 import ./jobs { Job }
 import ./log { Entry }
 import ./measure { Cursor, Cursors, is_close, rounded }
 import ./run { bright_sweep }
-import ./settings { Adjustment, Settings }
+import ./settings { Settings }
 import ./shapes { has_true_width }
 import ./trace { Source, can_trigger }
 import ./verdict { Verdict, is_right, judge, true_value }
@@ -95,10 +96,10 @@ spec fn was_told(entries: [Entry], job: Job, seed: Int) -> Bool {
 
 fn Attempt.truth(self) -> Int { @job.quantity.truth(@source.signal) }
 
-pub fn Attempt.adjust(edit self, adjustment: Adjustment) {
+pub fn Attempt.turn(edit self, control: Control, to: Int) {
   claim identical(self, Attempt { ..old self, settings: @settings })
 
-  @settings.apply(adjustment)
+  @settings = turned(@settings, control, to)
 }
 
 pub fn Attempt.move_cursor(edit self, cursor: Cursor, to: Int) {

@@ -1,5 +1,6 @@
 // Checks the two bursts against a plain model, which knows only when their pulses start and end.
 import random
+import ./controls { turned }
 import ./flaws { Flaw, flaws_of }
 import ./jobs { Job }
 import ./remedies { Remedy, remedy_for }
@@ -87,10 +88,10 @@ test "a burst's run of sweeps, and what's blamed, are as the model says" (seed: 
     }
 
     // Delay is set at one scale, and may be left between clicks or beyond the end at another.
-    chosen.turn_time(rng.between(4, 17))
-    chosen.turn_delay(rng.between(-20, 200) / rng.between(1, 4))
-    chosen.turn_time(chosen.time_step + rng.between(-2, 1))
-    chosen.turn_holdoff(rng.between(0, 100) * rng.below(2))
+    chosen = turned(chosen, :time, rng.between(4, 17))
+    chosen = turned(chosen, :delay, rng.between(-20, 200) / rng.between(1, 4))
+    chosen = turned(chosen, :time, chosen.time_step + rng.between(-2, 1))
+    chosen = turned(chosen, :holdoff, rng.between(0, 100) * rng.below(2))
     model = Model {
       edges: burst.pulses.map(it => if chosen.slope == :rising { it.start } else { it.end() }),
       period: source.signal.period,

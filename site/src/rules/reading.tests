@@ -1,4 +1,5 @@
 // A student who reads a sound trace carefully must never be told that her cursors were off.
+import ./controls { turned }
 import ./flaws { flaws_of }
 import ./jobs { Job }
 import ./measure { Cursors, Quantity }
@@ -79,14 +80,18 @@ fn places_at(heights: [Int], height: F64) -> List<Int> {
 fn centered(source: Source, scaled: Settings, part: u8, slope: Slope) -> Trace? {
   var chosen = Settings { ..scaled, coupling: :ac, multiplier: source.probe, slope, mode: :normal }
   extremes = source.signal.extremes
-  chosen.turn_position(-source.height_of(chosen, extremes.lowest + extremes.swing() / 2) / 10)
+  chosen = turned(
+    chosen,
+    :position,
+    -source.height_of(chosen, extremes.lowest + extremes.swing() / 2) / 10,
+  )
   at_tip = extremes.lowest + extremes.swing() * (Int(part) + 1) / 257
   chosen.level = (at_tip - source.signal.mean) / source.probe.factor
   if source.signal.burst is some(burst) {
     // The asked pulse is brought to about a division from the left edge, if Delay can reach it.
     chosen.holdoff_ms = 25
     trigger = if slope == :rising { 0 } else { burst.pulses[0].width }
-    chosen.turn_delay((burst.asked.start - trigger) / chosen.delay_per_click() - 2)
+    chosen = turned(chosen, :delay, (burst.asked.start - trigger) / chosen.delay_per_click() - 2)
   }
 
   sweep(source, chosen, source.signal.period / 2)

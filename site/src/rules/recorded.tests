@@ -1,6 +1,7 @@
 // A teacher's seeds and worked answers depend on each job staying as it is. So these figures sum up
 // what the jobs do, and one should only be recorded again when a rule is meant to change.
 import random
+import ./controls { turned }
 import ./flaws { flaws_of }
 import ./jobs { Job }
 import ./remedies { next_remedy, remedy_for }
@@ -49,10 +50,10 @@ test "a seed gives each job its recorded signal" {
 // Settings near the job's first ones, at any Time/div.
 fn draw_settings(job: Job, edit rng: random.Rng) -> Settings {
   var chosen = job.first_settings()
-  chosen.turn_volts(chosen.volts_step + rng.between(-8, 3) * rng.below(2))
-  chosen.turn_time(rng.between(0, 17))
-  chosen.turn_position(rng.between(-20, 20))
-  chosen.turn_level(rng.between(-10, 25))
+  chosen = turned(chosen, :volts, chosen.volts_step + rng.between(-8, 3) * rng.below(2))
+  chosen = turned(chosen, :time, rng.between(0, 17))
+  chosen = turned(chosen, :position, rng.between(-20, 20))
+  chosen = turned(chosen, :level, rng.between(-10, 25))
   chosen.coupling = Coupling.all[rng.below(2)]
   chosen.multiplier = Probe.all[rng.below(3)]
   chosen.slope = Slope.all[rng.below(2)]

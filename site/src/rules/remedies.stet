@@ -1,12 +1,9 @@
 // Which setting is to blame for a flaw, and which way to turn it.
-import ./controls { Control }
+import ./controls { Control, turned }
 import ./flaws { Flaw, flaws_of, holds_count, is_flat, is_in_view, undersamples }
 import ./measure { Quantity }
 import ./run { hops, is_unsteady, quiet_time }
-import ./settings {
-  Holdoff, Position, Settings, TimeStep, first_delay_click, last_delay_click, level_reach,
-  longest_holdoff_ms, position_reach, screen_top,
-}
+import ./settings { Holdoff, Position, Settings, TimeStep, screen_top }
 import ./trace { Source, Trace, auto_timeout, can_trigger, sweep, true_delay }
 
 pub table Remedy | control: Control | advice: Str {
@@ -159,7 +156,7 @@ fn remedy_for_clipping(trace: Trace) -> Remedy {
     return :block_dc
   }
 
-  for position in -position_reach..=position_reach {
+  for position in Control.position.first..=Control.position.last {
     if fits(trace.source, Settings { ..trace.settings, position }) {
       return if position > trace.settings.position { :move_up } else { :move_down }
     }
@@ -175,14 +172,13 @@ fn fits(source: Source, settings: Settings) -> Bool {
 
 fn remedy_for_rolling(trace: Trace) -> Remedy {
   if is_crossed(trace.source, trace.settings) { return :wait_longer }
-  for clicks in -level_reach..=level_reach {
+  for clicks in Control.level.first..=Control.level.last {
     invariant every tried in -80..clicks { not is_crossed_at(trace, tried) }
 
-    var turned = copy trace.settings
-    turned.turn_level(clicks)
-    if is_crossed(trace.source, turned) {
-      prove turned.level == level_at(trace, clicks) and is_crossed_at(trace, clicks)
-      return if turned.level > trace.settings.level { :raise_level } else { :lower_level }
+    moved = turned(trace.settings, :level, clicks)
+    if is_crossed(trace.source, moved) {
+      prove moved.level == level_at(trace, clicks) and is_crossed_at(trace, clicks)
+      return if moved.level > trace.settings.level { :raise_level } else { :lower_level }
     }
   }
 
@@ -216,8 +212,8 @@ fn steady_holdoff(source: Source, settings: Settings) -> Int? {
   }
 
   nearest_click(
-    0,
-    longest_holdoff_ms,
+    Control.holdoff.first,
+    Control.holdoff.last,
     1,
     settings.holdoff_ms,
     holdoff_ms => not hops(source, Settings { ..settings, holdoff_ms }),
@@ -252,8 +248,7 @@ fn remedy_for_view(trace: Trace, quantity: Quantity) -> Remedy {
 // Cycles can be counted from anywhere, so it doesn't matter when the sweep starts. But some counts
 // suit no Time/div, and the advice for an undersampled trace would turn that knob straight back.
 fn remedy_for_cycles(trace: Trace) -> Remedy {
-  var slower = copy trace.settings
-  slower.turn_time(slower.time_step + 1)
+  slower = turned(trace.settings, :time, trace.settings.time_step + 1)
   if undersamples(slower, trace.source.signal) { :fewer_cycles } else { :sweep_slower }
 }
 
@@ -261,11 +256,10 @@ fn remedy_for_cycles(trace: Trace) -> Remedy {
 // no Holdoff could steady doesn't count, or the advice for that would turn Delay straight back.
 fn delay_with_view(trace: Trace, quantity: Quantity) -> Int? {
   (now, click) = (trace.settings.delay_time(), trace.settings.delay_per_click())
-  clicks = try nearest_click(first_delay_click, last_delay_click, click, now, tried => {
-    var turned = copy trace.settings
-    turned.turn_delay(tried)
-    is_in_view(trace, quantity, later_by: turned.delay_time() - now)
-      and steady_holdoff(trace.source, turned) is not none
+  clicks = try nearest_click(Control.delay.first, Control.delay.last, click, now, tried => {
+    delayed = turned(trace.settings, :delay, tried)
+    is_in_view(trace, quantity, later_by: delayed.delay_time() - now)
+      and steady_holdoff(trace.source, delayed) is not none
   })
 
   clicks * click

@@ -1,4 +1,5 @@
 import random
+import ./controls { click_of }
 import ./jobs { Job }
 import ./reading { read_carefully }
 import ./run { bright_sweep }
@@ -9,22 +10,23 @@ import ./trace { swept }
 fn follow(remedy: Remedy, source: Source, edit settings: Settings) {
   match remedy {
     :match_probe => settings.multiplier = source.probe
-    :more_volts => settings.turn_volts(settings.volts_step + 1)
-    :fewer_volts => settings.turn_volts(settings.volts_step - 1)
-    :move_up => settings.turn_position(settings.position + 1)
-    :move_down => settings.turn_position(settings.position - 1)
+    :more_volts => settings = turned(settings, :volts, settings.volts_step + 1)
+    :fewer_volts => settings = turned(settings, :volts, settings.volts_step - 1)
+    :move_up => settings = turned(settings, :position, settings.position + 1)
+    :move_down => settings = turned(settings, :position, settings.position - 1)
     :block_dc => settings.coupling = :ac
-    :raise_level | :start_sooner => settings.turn_level(settings.level_clicks() + 1)
-    :lower_level => settings.turn_level(settings.level_clicks() - 1)
+    :raise_level | :start_sooner =>
+      settings = turned(settings, :level, click_of(:level, settings) + 1)
+    :lower_level => settings = turned(settings, :level, click_of(:level, settings) - 1)
     :wait_longer => settings.mode = :normal
     :flip_slope => settings.slope = if settings.slope == :rising { :falling } else { :rising }
-    :sweep_faster => settings.turn_time(settings.time_step - 1)
-    :sweep_slower => settings.turn_time(settings.time_step + 1)
-    :more_delay => settings.turn_delay(settings.delay_clicks() + 1)
-    :less_delay => settings.turn_delay(settings.delay_clicks() - 1)
-    :more_holdoff => settings.turn_holdoff(settings.holdoff_ms + 1)
-    :less_holdoff => settings.turn_holdoff(settings.holdoff_ms - 1)
-    :fewer_cycles => settings.turn_cycles(settings.cycles - 1)
+    :sweep_faster => settings = turned(settings, :time, settings.time_step - 1)
+    :sweep_slower => settings = turned(settings, :time, settings.time_step + 1)
+    :more_delay => settings = turned(settings, :delay, click_of(:delay, settings) + 1)
+    :less_delay => settings = turned(settings, :delay, click_of(:delay, settings) - 1)
+    :more_holdoff => settings = turned(settings, :holdoff, settings.holdoff_ms + 1)
+    :less_holdoff => settings = turned(settings, :holdoff, settings.holdoff_ms - 1)
+    :fewer_cycles => settings = turned(settings, :cycles, settings.cycles - 1)
   }
 }
 
@@ -51,7 +53,7 @@ data Muddle { job: Job, seed: u32, settings: Settings, level_clicks: i8 }
 fn put_right(muddle: Muddle) -> Trace {
   source = muddle.job.source(muddle.seed)
   var settings = copy muddle.settings
-  settings.turn_level(muddle.level_clicks)
+  settings = turned(settings, :level, muddle.level_clicks)
 
   // Delay alone has 220 clicks.
   for _ in 0..800 {
@@ -68,7 +70,7 @@ fn put_right(muddle: Muddle) -> Trace {
 // Where the advice leads from a job's first screen.
 pub fn sound_trace(job: Job, seed: u32) -> Trace {
   first = job.first_settings()
-  put_right(Muddle { job, seed, settings: first, level_clicks: i8(first.level_clicks()) })
+  put_right(Muddle { job, seed, settings: first, level_clicks: i8(click_of(:level, first)) })
 }
 
 test "from any settings, the advice leads to a trace that gives the right answer" (muddle: Muddle) {
@@ -90,11 +92,11 @@ test "from any Delay and Holdoff, the advice leads to a sound trace" (seed: u32)
   var rng = random.new(seed)
   job = Job.all[rng.below(Job.all.size)]
   var settings = sound_trace(job, seed).settings
-  level_clicks = i8(settings.level_clicks() + rng.between(-25, 25) * rng.below(2))
-  settings.turn_time(settings.time_step + rng.between(-4, 6))
-  settings.turn_delay(rng.between(-20, 200) / rng.between(1, 3))
-  settings.turn_time(settings.time_step + rng.between(-3, 1))
-  settings.turn_holdoff(rng.between(0, 100) * rng.below(2))
+  level_clicks = i8(click_of(:level, settings) + rng.between(-25, 25) * rng.below(2))
+  settings = turned(settings, :time, settings.time_step + rng.between(-4, 6))
+  settings = turned(settings, :delay, rng.between(-20, 200) / rng.between(1, 3))
+  settings = turned(settings, :time, settings.time_step + rng.between(-3, 1))
+  settings = turned(settings, :holdoff, rng.between(0, 100) * rng.below(2))
   settings.slope = Slope.all[rng.below(2)]
   mended = put_right(Muddle { job, seed, settings, level_clicks })
   expect read_carefully(mended, job.quantity).grade == :trusted
@@ -113,7 +115,7 @@ test "from a ripple that misses a peak, the advice leads to a sound trace" (seed
       }
 
       for clicks in -6..=6 {
-        settings.turn_level(clicks)
+        settings = turned(settings, :level, clicks)
         if not flaws_of(swept(source, settings), :peak_to_peak).has(:missed_peak) { continue }
         mended = put_right(Muddle { job: :supply, seed, settings, level_clicks: i8(clicks) })
         expect read_carefully(mended, :peak_to_peak).grade == :trusted
@@ -133,8 +135,8 @@ test "from a sweep that ends near a peak, the advice leads to a sound trace" (se
     for slope in Slope.all {
       for clicks in -40..=40 {
         var settings = Settings { ..sound.settings, slope, mode: :normal }
-        settings.turn_time(settings.time_step - faster_by)
-        settings.turn_level(clicks)
+        settings = turned(settings, :time, settings.time_step - faster_by)
+        settings = turned(settings, :level, clicks)
         trace = sweep(source, settings, quiet_time(source)) else continue
         seen = source.signal.extremes_between(trace.time_of(0), trace.time_of(260))
         if seen == whole or 100 * seen.swing() < 97 * whole.swing() { continue }
@@ -162,7 +164,7 @@ test "the advice for any flaw cures it, whatever else is wrong" (muddle: Muddle)
   set_time_limit(120s)
   (source, quantity) = (muddle.job.source(muddle.seed), muddle.job.quantity)
   var settings = copy muddle.settings
-  settings.turn_level(muddle.level_clicks)
+  settings = turned(settings, :level, muddle.level_clicks)
 
   // Nothing can be handed in from a blank screen.
   trace = sweep(source, settings, source.signal.period / 2) else return
@@ -215,7 +217,7 @@ fn servo_advice(time_per_division: Int, delay_clicks: Int) -> Remedy? {
     slope: :falling,
   }
 
-  settings.turn_delay(delay_clicks)
+  settings = turned(settings, :delay, delay_clicks)
   next_remedy(Job.servo.source(7), settings, :width)
 }
 
@@ -272,7 +274,8 @@ test "from any count and Time/div, the advice ends, and keeps a count that can b
 
     for speed in speeds {
       settings = Settings { ..speed, cycles }
-      mended = put_right(Muddle { job, seed, settings, level_clicks: i8(settings.level_clicks()) })
+      mended =
+        put_right(Muddle { job, seed, settings, level_clicks: i8(click_of(:level, settings)) })
       expect (mended.settings.cycles == cycles) == can_be_used
       expect read_carefully(mended, :frequency).grade == :trusted
     }

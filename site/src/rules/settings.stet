@@ -12,11 +12,9 @@ pub const samples_per_division = 25
 // Position and Level move by a tenth of a division for each click of their knobs.
 pub const clicks_per_division = 10
 pub const position_reach = 4 * clicks_per_division
-pub const level_reach = 8 * clicks_per_division
 
 // Delay moves by half a division for each click.
 pub const first_delay_click = -20
-pub const last_delay_click = 200
 
 pub const longest_holdoff_ms = 100
 pub const most_cycles = 20
@@ -120,11 +118,6 @@ pub fn Settings.level_height(self) -> Int {
 
 pub fn Settings.shown_level(self) -> Int { @level * @multiplier.factor }
 
-// The level keeps its voltage when the scale changes, which can leave it beyond the knob's reach.
-pub fn Settings.level_clicks(self) -> Int {
-  (@level * clicks_per_division / @sensitivity()).clamp(-level_reach, level_reach)
-}
-
 pub fn Settings.delay_per_click(self) -> Int { @time_per_division() / 2 }
 
 // The time from the trigger to the grid's left edge.
@@ -135,69 +128,12 @@ pub fn Settings.delay_time(self) -> Int {
   }
 }
 
-// Like the level, a positive delay can be left beyond the knob's reach.
-pub fn Settings.delay_clicks(self) -> Int {
-  min(@delay_time() / @delay_per_click(), last_delay_click)
-}
-
 // The time from the trigger to this place across the screen.
 pub fn Settings.time_at(self, place: Int) -> Int { @delay_time() + @time_across(place) }
 
 // Where the trigger is across the screen, which may be far off to the left.
 pub fn Settings.trigger_place(self) -> Int {
   -@delay_time() * points_per_division / @time_per_division()
-}
-
-// A knob that's turned too far stops at its end.
-pub fn Settings.turn_volts(edit self, to: Int) { @volts_step = to.clamp(0, last_volts_step) }
-
-pub fn Settings.turn_time(edit self, to: Int) { @time_step = to.clamp(0, last_time_step) }
-
-pub fn Settings.turn_position(edit self, to: Int) {
-  @position = to.clamp(-position_reach, position_reach)
-}
-
-pub fn Settings.turn_level(edit self, to: Int) {
-  @level = to.clamp(-level_reach, level_reach) * @sensitivity() / clicks_per_division
-}
-
-pub fn Settings.turn_delay(edit self, to: Int) {
-  clicks = to.clamp(first_delay_click, last_delay_click)
-  @delay = if clicks < 0 { :before(-clicks) } else { :after(clicks * @delay_per_click()) }
-}
-
-pub fn Settings.turn_holdoff(edit self, to: Int) { @holdoff_ms = to.clamp(0, longest_holdoff_ms) }
-
-pub fn Settings.turn_cycles(edit self, to: Int) { @cycles = to.clamp(1, most_cycles) }
-
-// One control, and where it's moved to.
-pub type Adjustment =
-  | volts(Int)
-  | position(Int)
-  | coupling(Coupling)
-  | multiplier(Probe)
-  | time(Int)
-  | delay(Int)
-  | level(Int)
-  | holdoff(Int)
-  | slope(Slope)
-  | mode(Mode)
-  | cycles(Int)
-
-pub fn Settings.apply(edit self, adjustment: Adjustment) {
-  match adjustment {
-    :volts(step) => @turn_volts(step)
-    :position(clicks) => @turn_position(clicks)
-    :coupling(coupling) => @coupling = coupling
-    :multiplier(probe) => @multiplier = probe
-    :time(step) => @turn_time(step)
-    :delay(clicks) => @turn_delay(clicks)
-    :level(clicks) => @turn_level(clicks)
-    :holdoff(ms) => @turn_holdoff(ms)
-    :slope(slope) => @slope = slope
-    :mode(mode) => @mode = mode
-    :cycles(count) => @turn_cycles(count)
-  }
 }
 
 // Settings with these scales, which have to be ones that the knobs have.

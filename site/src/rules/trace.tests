@@ -1,3 +1,4 @@
+import ./controls { turned }
 import ./settings { scales }
 import ./shapes
 import ./signal { microsecond, millivolt, second, volt }
@@ -56,7 +57,7 @@ test "a fast signal that's sampled slowly draws a false slow wave" {
 test "a triggered sweep starts on the level's marker, and heads the chosen way" (armed_at: u32) {
   var settings = Settings { ..scales(100 * millivolt, 100 * microsecond), position: -7 }
   settings.slope = each(:rising, :falling)
-  settings.turn_level(each(-15, 0, 12))
+  settings = turned(settings, :level, each(-15, 0, 12))
   trace = swept(tone(:x10), settings, armed_at)
   expect trace.is_triggered and trace.heights[10] == settings.level_height()
   expect (trace.heights[11] > trace.heights[9]) == (settings.slope == :rising)
