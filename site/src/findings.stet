@@ -66,7 +66,9 @@ fn explain_view(remedy: Remedy, settings: Settings) -> Text {
       "The sweep lasted only {length}, and no click of Delay would show it all."
     :sweep_slower => "The sweep lasted only {length}, and ended too soon to show it all."
     :fewer_cycles => "The sweep lasted only {length}, too short for that many cycles, and a slower one would be undersampled."
-    else => "The sweep started too late to show all that you had to measure."
+    :less_delay | :flip_slope | :start_sooner =>
+      "The sweep started too late to show all that you had to measure."
+    else => panic("`remedy_for` gives no other remedy for Out of view")
   }
 }
 

@@ -3,8 +3,9 @@ import ./controls { Control, turned }
 import ./flaws { Flaw, flaws_of, holds_count, is_flat, is_in_view, undersamples }
 import ./measure { Quantity }
 import ./run { hops, is_unsteady, quiet_time }
-import ./settings { Holdoff, Position, Settings, TimeStep, screen_top }
-import ./trace { Source, Trace, auto_timeout, can_trigger, sweep, true_delay }
+import ./settings { Holdoff, Position, Settings, Slope, TimeStep, screen_top }
+import ./signal { Signal }
+import ./trace { Source, Trace, can_trigger, is_rare, sweep, true_delay }
 
 pub table Remedy | control: Control | advice: Str {
   match_probe    | :multiplier      | "Set Probe to match the tag on the probe's lead."
@@ -80,6 +81,12 @@ pub fn remedy_for(flaw: Flaw, trace: Trace, quantity: Quantity) -> Remedy {
   claim if flaw == :undersampled { result.control == :time }
   claim if flaw == :unsteady { mends_hopping(result, trace) }
   claim if flaw == :clipped { result.control is :volts | :position | :coupling }
+
+  // The debrief has an explanation for each of these.
+  claim if flaw == :out_of_view {
+    result is :more_delay | :less_delay | :flip_slope | :start_sooner | :sweep_slower
+      | :fewer_cycles
+  }
 
   // Cycles that don't fit are blamed on Time/div, unless its next click would undersample.
   claim if flaw == :out_of_view and quantity == :frequency {
@@ -223,26 +230,35 @@ fn steady_holdoff(source: Source, settings: Settings) -> Int? {
 // A sweep misses something either because it starts too late, or because it ends too soon.
 fn remedy_for_view(trace: Trace, quantity: Quantity) -> Remedy {
   if quantity == :frequency { return remedy_for_cycles(trace) }
-
-  // Until Delay is turned, the jobs that are there to teach another control blame that one.
-  delay = trace.settings.delay_time()
-  may_blame_delay = delay != 0 or trace.source.signal.burst is not none
-  if may_blame_delay and delay_with_view(trace, quantity) is some(better) {
-    return if better > delay { :more_delay } else { :less_delay }
+  if may_blame_delay(trace) and delay_with_view(trace, quantity) is some(better) {
+    return if better > trace.settings.delay_time() { :more_delay } else { :less_delay }
   }
 
-  var flipped = Settings { ..trace.settings, mode: :normal }
-  flipped.slope = if flipped.slope == :rising { :falling } else { :rising }
-  if sweep(trace.source, flipped, quiet_time(trace.source)) is some(other)
-      and is_in_view(other, quantity) {
-    return :flip_slope
-  }
+  if other_slope_has_view(trace, quantity) { return :flip_slope }
+  if quantity == :peak_to_peak and is_triggered_after_kick(trace) { return :start_sooner }
+  :sweep_slower
+}
 
-  // A level at or below where a kick rests isn't crossed until its first peak is over.
+// Until Delay is turned, a signal that can be measured without it has another control to blame.
+fn may_blame_delay(trace: Trace) -> Bool {
+  trace.settings.delay_time() != 0 or can_need_delay(trace.source.signal)
+}
+
+// A burst only stands still on its first pulse, and the one that's asked for may come long after.
+fn can_need_delay(signal: Signal) -> Bool { signal.burst is not none }
+
+fn other_slope_has_view(trace: Trace, quantity: Quantity) -> Bool {
+  slope: Slope = if trace.settings.slope == :rising { :falling } else { :rising }
+  flipped = Settings { ..trace.settings, slope, mode: :normal }
+  sweep(trace.source, flipped, quiet_time(trace.source)) is some(other)
+    and is_in_view(other, quantity)
+}
+
+// A rare signal rests until it kicks, and a level at or below that rest isn't crossed until the
+// first peak is over.
+fn is_triggered_after_kick(trace: Trace) -> Bool {
   signal = trace.source.signal
-  is_kick = quantity == :peak_to_peak and signal.period > auto_timeout
-  is_late = is_kick and trace.source.threshold(trace.settings) <= signal.voltage_at(0)
-  if is_late { :start_sooner } else { :sweep_slower }
+  is_rare(signal) and trace.source.threshold(trace.settings) <= signal.voltage_at(0)
 }
 
 // Cycles can be counted from anywhere, so it doesn't matter when the sweep starts. But some counts

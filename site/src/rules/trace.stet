@@ -10,6 +10,9 @@ pub const sample_count = lead_in_samples + 10 * samples_per_division + 1
 // In Auto, the scope waits this long for a crossing, and then sweeps without one.
 pub const auto_timeout = 50 * millisecond
 
+// Auto can give up before a rare signal comes round again.
+pub fn is_rare(signal: Signal) -> Bool { signal.period > auto_timeout }
+
 // A signal, and the probe that's really clipped to it.
 pub data Source { signal: Signal, probe: Probe }
 
@@ -190,7 +193,7 @@ pub fn Trace.is_clipped(self) -> Bool {
 // little further round the cycle each time, so that it rolls.
 pub fn arming_time(signal: Signal, elapsed_ms: Int) -> Int {
   now = elapsed_ms * millisecond
-  if signal.period > auto_timeout { return now }
+  if is_rare(signal) { return now }
 
   roll_ms = 1100
   now.round_down(signal.period) + signal.period * elapsed_ms.floor_mod(roll_ms) / roll_ms
