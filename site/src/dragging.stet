@@ -26,8 +26,8 @@ pub fn move(event: PointerEvent) {
   point = point_under(event)
   height = point.height.clamp(-screen_top, screen_top)
   match held.handle {
-    :level => bench.turn(:level, nearest_click(height) - bench.settings.position)
-    :ground => bench.turn(:position, nearest_click(height))
+    :level => bench.turn(:level, height_in_clicks(height) - bench.settings.position)
+    :ground => bench.turn(:position, height_in_clicks(height))
     :cursor(which, offset) => bench.move_cursor(which, along_cursors(point) + offset)
   }
 }
@@ -58,7 +58,7 @@ fn along_cursors(point: Point) -> Int {
   if bench.job.quantity.is_voltage { point.height } else { point.x }
 }
 
-fn nearest_click(height: Int) -> Int {
+fn height_in_clicks(height: Int) -> Int {
   (height * clicks_per_division + points_per_division / 2).floor_div(points_per_division)
 }
 

@@ -80,9 +80,7 @@ fn explain_multiplier(trace: Trace) -> Text {
 }
 
 fn overshoot(trace: Trace) -> Int {
-  extremes = trace.source.signal.extremes
-  top = trace.source.height_of(trace.settings, extremes.highest)
-  bottom = trace.source.height_of(trace.settings, extremes.lowest)
+  (bottom, top) = trace.source.peak_heights(trace.settings)
   max(top, -bottom) - screen_top
 }
 

@@ -7,7 +7,10 @@ pub const width = 520
 pub const height = 170
 
 // Any more cycles than this would blur together.
-const most_cycles = 20
+const most_drawn_cycles = 20
+
+// A false wave takes this many samples to show itself.
+const samples_for_a_false_wave = 20
 
 // `samples` has the x and y of each sample that falls in the picture. In a burst, `asked` has the
 // left and right of the pulse that was asked for.
@@ -52,9 +55,11 @@ fn time_window(trace: Trace) -> (Int, Int) {
     return (event - length, 5 * length)
   }
 
-  // A false wave takes a good many samples to show itself.
-  wanted = most_cycles * trace.settings.sample_interval()
-  (trace.time_of(lead_in_samples), wanted.clamp(2 * signal.period, most_cycles * signal.period))
+  wanted = samples_for_a_false_wave * trace.settings.sample_interval()
+  (
+    trace.time_of(lead_in_samples),
+    wanted.clamp(2 * signal.period, most_drawn_cycles * signal.period),
+  )
 }
 
 // The voltage that the screen gave for a sample, with what AC coupling took away put back.

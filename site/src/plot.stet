@@ -1,7 +1,7 @@
 // Turns traces into SVG. Its units are the screen's points, but its y axis points down.
 import ./rules/measure { Cursor, Cursors, Quantity, lead_in_width, points_per_sample }
 import ./rules/settings { screen_top, screen_width }
-import ./rules/trace { Source, Trace, lead_in_samples, sample_count }
+import ./rules/trace { Source, Trace, lead_in_samples }
 
 // The drawing has a margin round the graticule, for the markers.
 pub const left = -lead_in_width - 40
@@ -74,7 +74,7 @@ pub fn real_signal(trace: Trace) -> Text {
 pub fn asked_pulses(trace: Trace) -> List<(Int, Int)> {
   signal = trace.source.signal
   asked = signal.burst?.asked else return []
-  (from, to) = (trace.time_of(0), trace.time_of(sample_count - 1))
+  (from, to) = trace.time_span()
   var spans = List<(Int, Int)>()
   for start in (from - asked.end()).round_up(signal.period) + asked.start..to by signal.period {
     spans.push((x_at(trace, max(start, from)), x_at(trace, min(start + asked.width, to))))

@@ -71,25 +71,32 @@ view Beam(points: Str) {
   <polyline class="trace" points={points}/>
 }
 
-fn legend_of(is_too_fast: Bool, is_ac: Bool, is_mislabeled: Bool) -> Text {
-  var legend = "Real signal"
-  if is_too_fast { legend.add(", too fast to make out") }
-  if is_ac { legend.add(", less its DC") }
-  if is_mislabeled { legend.add(", at the marked scale") }
-  legend
+// The ways in which the overlay may differ from what a student expects of the real signal.
+table Caveat | words: Str {
+  too_fast   | "too fast to make out"
+  without_dc | "less its DC"
+  mislabeled | "at the marked scale"
 }
 
-view Legend() {
-  live is_mislabeled = bench.settings.multiplier != bench.source.probe
+fn applies(caveat: Caveat) -> Bool {
+  match caveat {
+    :too_fast => @is_blurred
+    :without_dc => bench.settings.coupling == :ac
+    :mislabeled => bench.settings.multiplier != bench.source.probe
+  }
+}
 
+fn legend_with(caveats: [Caveat]) -> Text {
+  if bench.verdict is none { return "Real signal, hidden until you hand in" }
+  "Real signal" + caveats.map(it => ", {it.words}").join("")
+}
+
+// It keeps room for every caveat at once.
+view Legend() {
   <p class="legend">
-    if bench.verdict is none {
-      <Room texts={[]}>"Real signal, hidden until you hand in"</Room>
-    } else {
-      <Room texts={[legend_of(true, true, true)]}>
-        {legend_of(@is_blurred, bench.settings.coupling == :ac, @is_mislabeled)}
-      </Room>
-    }
+    <Room texts={[legend_with(Caveat.all)]}>
+      {legend_with(Caveat.all.filter(it => applies(it)))}
+    </Room>
   </p>
 }
 

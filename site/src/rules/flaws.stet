@@ -3,9 +3,7 @@ import ./measure { Quantity, is_within }
 import ./run { hops, is_unsteady }
 import ./settings { Settings, points_per_division }
 import ./signal { Extremes, Signal }
-import ./trace {
-  Trace, is_between_peaks, runs_off_screen, sample_count, stays_between_peaks, true_delay,
-}
+import ./trace { Trace, is_between_peaks, runs_off_screen, stays_between_peaks, true_delay }
 
 // Two samples a cycle avoid a false wave, but it takes about ten to show a shape's edges and peaks.
 pub const fewest_samples = 10
@@ -132,8 +130,8 @@ fn stands_still(trace: Trace) -> Bool {
 
 // How many points tall the whole signal would be, if the screen had no edges.
 pub fn full_height(trace: Trace) -> Int {
-  Extremes { lowest, highest } = trace.source.signal.extremes
-  trace.source.height_of(trace.settings, highest) - trace.source.height_of(trace.settings, lowest)
+  (bottom, top) = trace.source.peak_heights(trace.settings)
+  top - bottom
 }
 
 pub fn drawn_height(trace: Trace) -> Int {
@@ -190,7 +188,8 @@ pub fn is_in_view(trace: Trace, quantity: Quantity, later_by: Int = 0) -> Bool {
   claim if quantity == :peak_to_peak { result == shows_both_peaks(trace, later_by) }
 
   signal = trace.source.signal
-  (from, to) = (trace.time_of(0) + later_by, trace.time_of(sample_count - 1) + later_by)
+  (first, last) = trace.time_span()
+  (from, to) = (first + later_by, last + later_by)
   match quantity {
     :frequency => timed_length(trace, quantity) <= to - from
     :peak_to_peak => {

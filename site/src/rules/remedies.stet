@@ -173,8 +173,8 @@ fn remedy_for_clipping(trace: Trace) -> Remedy {
 }
 
 fn fits(source: Source, settings: Settings) -> Bool {
-  source.height_of(settings, source.signal.extremes.lowest) >= -screen_top
-    and source.height_of(settings, source.signal.extremes.highest) <= screen_top
+  (bottom, top) = source.peak_heights(settings)
+  -screen_top <= bottom and top <= screen_top
 }
 
 fn remedy_for_rolling(trace: Trace) -> Remedy {
@@ -218,7 +218,7 @@ fn steady_holdoff(source: Source, settings: Settings) -> Int? {
     }
   }
 
-  nearest_click(
+  nearest_working_click(
     Control.holdoff.first,
     Control.holdoff.last,
     1,
@@ -272,7 +272,7 @@ fn remedy_for_cycles(trace: Trace) -> Remedy {
 // no Holdoff could steady doesn't count, or the advice for that would turn Delay straight back.
 fn delay_with_view(trace: Trace, quantity: Quantity) -> Int? {
   (now, click) = (trace.settings.delay_time(), trace.settings.delay_per_click())
-  clicks = try nearest_click(Control.delay.first, Control.delay.last, click, now, tried => {
+  clicks = try nearest_working_click(Control.delay.first, Control.delay.last, click, now, tried => {
     delayed = turned(trace.settings, :delay, tried)
     is_in_view(trace, quantity, later_by: delayed.delay_time() - now)
       and steady_holdoff(trace.source, delayed) is not none
@@ -282,7 +282,13 @@ fn delay_with_view(trace: Trace, quantity: Quantity) -> Int? {
 }
 
 // Of a knob's clicks that work, the one that's nearest to `now`, or the lower on a tie.
-fn nearest_click(first: Int, last: Int, click: Int, now: Int, works: fn(Int) -> Bool) -> Int? {
+fn nearest_working_click(
+  first: Int,
+  last: Int,
+  click: Int,
+  now: Int,
+  works: fn(Int) -> Bool,
+) -> Int? {
   claim if result is some(best) { first <= best <= last and works(best) }
   claim every other in first..=last {
     if works(other) {

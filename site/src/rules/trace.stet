@@ -34,6 +34,11 @@ pub fn Source.height_of(self, settings: Settings, voltage: Int) -> Int {
   settings.ground_height() + above_ground
 }
 
+// Where the signal's bottom and top would be drawn if the screen had no edges.
+pub fn Source.peak_heights(self, settings: Settings) -> (Int, Int) {
+  (@height_of(settings, @signal.extremes.lowest), @height_of(settings, @signal.extremes.highest))
+}
+
 fn sample_time(settings: Settings, start: Int, index: Int) -> Int {
   start + settings.delay_time() + (index - lead_in_samples) * settings.sample_interval()
 }
@@ -136,6 +141,9 @@ fn awaited_crossing(source: Source, settings: Settings, armed_at: Int) -> Int? {
 }
 
 pub fn Trace.time_of(self, index: Int) -> Int { sample_time(@settings, @start, index) }
+
+// The times of the first sample, which is in the dim strip, and of the last.
+pub fn Trace.time_span(self) -> (Int, Int) { (@time_of(0), @time_of(sample_count - 1)) }
 
 // Where a sample would be if the screen had no edges.
 fn Trace.unclipped_height(self, index: Int) -> Int {
