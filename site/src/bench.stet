@@ -18,13 +18,15 @@ var class_seed = router.query("seed")?.to_int()
 var attempts = Job.all.map(it => Attempt.first(it, @class_seed, new_seed(), progress.entries))
 
 pub var job = log.first_undone(progress.entries) else Job.tone
-pub live source = @attempts[Int(@job)].source
-pub live settings = @attempts[Int(@job)].settings
-pub live cursors = @attempts[Int(@job)].cursors
-pub live verdict = @attempts[Int(@job)].verdict
-pub live has_strayed = @attempts[Int(@job)].has_strayed()
-pub live replaces_class_signal = @attempts[Int(@job)].replaces_class_signal
-pub live wants_hints = @attempts[Int(@job)].wants_hints
+live attempt = @attempts[Int(@job)]
+
+pub live source = @attempt.source
+pub live settings = @attempt.settings
+pub live cursors = @attempt.cursors
+pub live verdict = @attempt.verdict
+pub live has_strayed = @attempt.has_strayed()
+pub live replaces_class_signal = @attempt.replaces_class_signal
+pub live wants_hints = @attempt.wants_hints
 pub live hint = if @wants_hints { next_remedy(@source, @settings, @job.quantity) } else { none }
 
 // The controls to light up are those that misled, or before an answer, the one that the hint names.
@@ -41,7 +43,7 @@ var elapsed_ms = 0
 
 // The debrief stays at the moment when the answer was handed in.
 pub live is_running = not @is_stopped and @verdict is none
-live shown_ms = if @verdict is none { @elapsed_ms } else { @attempts[Int(@job)].judged_at_ms }
+live shown_ms = if @verdict is none { @elapsed_ms } else { @attempt.judged_at_ms }
 
 pub live trace = bright_sweep(@source, @settings, @shown_ms)
 pub live is_blank = @trace is none
@@ -70,20 +72,25 @@ fn new_seed() -> Int { Random.below(1_000_000_000) }
 
 pub fn open(chosen: Job) { @job = chosen }
 
+// Changes the attempt that's on the bench, and no other.
+fn change<T>(step: fn(edit Attempt) -> T) -> T { step(edit @attempts[Int(@job)]) }
+
 pub fn hand_in() {
-  if @attempts[Int(@job)].hand_in(@shown_ms) and @verdict is some(given) {
+  now_ms = @shown_ms
+  if change(it => it.hand_in(now_ms)) and @verdict is some(given) {
     progress.record(@job, given)
     focus_card()
   }
 }
 
 pub fn put_back() {
-  @attempts[Int(@job)].put_back()
+  change(it => it.put_back())
   focus_card()
 }
 
 pub fn try_again() {
-  @attempts[Int(@job)] = @attempts[Int(@job)].next(new_seed())
+  seed = new_seed()
+  change(it => it = it.next(seed))
   focus_card()
 }
 
@@ -95,11 +102,11 @@ pub fn open_next() {
 // The button that was pressed goes when the card changes, so the focus starts again from its top.
 fn focus_card() { Window.focus("job-card") }
 
-pub fn set_hints(are_wanted: Bool) { @attempts[Int(@job)].wants_hints = are_wanted }
+pub fn set_hints(are_wanted: Bool) { change(it => it.wants_hints = are_wanted) }
 
-pub fn turn(control: Control, to: Int) { @attempts[Int(@job)].turn(control, to) }
+pub fn turn(control: Control, to: Int) { change(it => it.turn(control, to)) }
 
-pub fn move_cursor(cursor: Cursor, to: Int) { @attempts[Int(@job)].move_cursor(cursor, to) }
+pub fn move_cursor(cursor: Cursor, to: Int) { change(it => it.move_cursor(cursor, to)) }
 
 // Stop only stops the clock. The knobs go on redrawing that moment of the signal.
 pub fn set_running(should_run: Bool) { @is_stopped = not should_run }
