@@ -84,6 +84,7 @@ proof fn two_points_are_slack(gap: Int, drawn: Int, full: Int, point: Int, truth
     if (gap - drawn).abs() <= 2 { is_right(gap * point, truth) }
   }
 
+  // At least 97 points are drawn, so two of them fit in what the 3% leaves of the 5%.
   if full >= 100 and 97 * truth <= 100 * drawn * point and (gap - drawn).abs() <= 2 {
     prove drawn >= 97
     prove 97 * gap * point >= 95 * drawn * point
